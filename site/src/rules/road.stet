@@ -1,0 +1,120 @@
+// The whole scene during one tick, and what strikes a walnut as that tick begins.
+import ./crows { lay_time, peck_time }
+import ./signal { Phase, last_beat }
+import ./spots { Spot, Touch }
+import ./street { Street }
+import ./traffic { Place, wave_at }
+import ./units { Dash, LaneNumber, dash_count, dash_position, lane_count, stride, ticks_per_bar }
+
+pub data Road {
+  street: Street,
+  phase: Phase,
+  spots: [[Spot; dash_count]; lane_count],
+  // How many whole bars have gone by since the traffic pulled away.
+  bars_gone: Size = 0,
+  is_red_called: Bool = false,
+}
+
+pub data Strike { lane: LaneNumber, dash: Dash, touch: Touch }
+
+// The street with its walnuts laid, and the traffic waiting at the line.
+pub fn Road.waiting(street: Street) -> Road {
+  var spots = [[Spot.bare(); dash_count]; lane_count]
+  for lane in 0..lane_count {
+    for dash in 0..dash_count {
+      if street.has_walnut(lane, dash) { spots[lane][dash] = Spot.laid() }
+    }
+  }
+
+  Road { street, phase: Phase { bar: :waiting }, spots }
+}
+
+// The same, just before the crows hop clear and the light turns green.
+pub fn Road.starting(street: Street) -> Road {
+  Road { ..Road.waiting(street), phase: Phase { bar: :revving, tick: last_beat - 2 } }
+}
+
+// The scene one tick later, when the street has been edited to `street`.
+pub fn Road.next(self, street: Street, calls_red: Bool) -> Road {
+  // No edit adds a tick to the bar or takes one away.
+  claim result.phase.tick == (@phase.tick + 1) % ticks_per_bar
+
+  var road = Road { ..self, street, phase: @phase.next(@is_red_due()) }
+  road.is_red_called = (@is_red_called or calls_red) and road.phase.light() == :green
+  if road.phase.tick == 0 {
+    road.bars_gone = if road.phase.bar == :pulling_away { 0 } else { @bars_gone + 1 }
+  }
+
+  road.advance_spots()
+  road
+}
+
+fn Road.is_red_due(self) -> Bool {
+  bars_in_a_lap = 2
+  @is_red_called or (@street.green_time.bars is some(bars) and @bars_gone + bars_in_a_lap >= bars)
+}
+
+fn Road.advance_spots(edit self) {
+  for lane in 0..lane_count {
+    for dash in 0..dash_count {
+      is_gap = @is_gap_at(lane, dash)
+      @spots[lane][dash].advance(@street.has_walnut(lane, dash), is_gap)
+      if @touch_at(lane, dash) is some(touch) { @spots[lane][dash].receive(touch) }
+    }
+  }
+}
+
+fn Road.is_gap_at(self, lane: LaneNumber, dash: Dash) -> Bool {
+  vehicle = @street.lanes[lane].vehicle
+  spot = dash_position(dash)
+  vehicle == :closed or not Place.all.any(place => {
+    wave_at(place, @phase) is some(wave) and wave.covers(vehicle.wheelbase(), spot, spot)
+  })
+}
+
+// What strikes the walnut on this dash as the tick begins, if anything does.
+pub fn Road.touch_at(self, lane: LaneNumber, dash: Dash) -> Touch? {
+  // A crack sounds exactly when a wheel meets a nut.
+  claim (result is some(:crack(_)))
+    == (@spots[lane][dash].has_walnut() and @has_wheel_on(lane, dash))
+
+  spot = @spots[lane][dash]
+  if not spot.has_walnut() { return none }
+  for place in Place.all {
+    wave = wave_at(place, @phase) else continue
+    axles = @street.lanes[lane].vehicle.axles()
+    if axles.find_where(lag => wave.axle(lag) == dash_position(dash)) is some(axle) {
+      return :crack(axle)
+    }
+  }
+
+  if not spot.is_tended() { return none }
+  clock = try @phase.red_clock()
+  if clock == peck_time(dash) { :peck } else if clock == lay_time(dash) { :lay } else { none }
+}
+
+spec fn Road.has_wheel_on(self, lane: LaneNumber, dash: Dash) -> Bool {
+  any place: Place {
+    wave_at(place, @phase) is some(wave) and any lag in @street.lanes[lane].vehicle.axles() {
+      wave.from - lag * stride == dash_position(dash)
+    }
+  }
+}
+
+pub fn Road.strikes(self) -> List<Strike> {
+  claim every strike in result { @touch_at(strike.lane, strike.dash) == strike.touch }
+  claim every lane in 0..lane_count {
+    every dash in 0..dash_count {
+      if @touch_at(lane, dash) is some(touch) { result.has(Strike { lane, dash, touch }) }
+    }
+  }
+
+  var strikes = List<Strike>()
+  for lane in 0..lane_count {
+    for dash in 0..dash_count {
+      if @touch_at(lane, dash) is some(touch) { strikes.push(Strike { lane, dash, touch }) }
+    }
+  }
+
+  strikes
+}

@@ -1,0 +1,116 @@
+import ./street { GreenTime, Lane }
+import ./vehicles { Vehicle }
+
+fn street_of(vehicle: Vehicle, row: Str, green_time: GreenTime = :brief) -> Street {
+  var street = Street { green_time }
+  street.lanes[2] = Lane.of(vehicle, row)
+  street
+}
+
+// The scene at each tick, starting from the first downbeat.
+fn run(street: Street, ticks: Int) -> List<Road> {
+  var road = Road.starting(street), roads = List<Road>()
+  while road.phase.bar != :pulling_away { road = road.next(street, false) }
+  for _ in 0..ticks {
+    roads.push(road)
+    road = road.next(street, false)
+  }
+
+  roads
+}
+
+fn times_of(roads: [Road], is_counted: fn(Touch) -> Bool) -> List<Int> {
+  var times = List<Int>()
+  for time, road in roads {
+    for strike in road.strikes() {
+      if is_counted(strike.touch) { times.push(time) }
+    }
+  }
+
+  times
+}
+
+fn crack_times(roads: [Road]) -> List<Int> { times_of(roads, touch => touch is :crack(_)) }
+
+test "a bus cracks a walnut twice on each lap, two beats apart" {
+  expect crack_times(run(street_of(:bus, "..o"), 256)) == [8, 24, 72, 88]
+}
+
+test "a roll that starts late in the last lap plays on into the red" {
+  times = crack_times(run(street_of(:truck, "...............o"), 256))
+  expect times[12..] == [124, 128, 132, 136, 138, 140, 142, 144, 145, 146, 147, 148]
+}
+
+test "a closed lane is silent" {
+  expect crack_times(run(street_of(:closed, "oooo"), 256)).is_empty()
+}
+
+test "on red the crows peck out the pattern, and then lay it again twice as fast" {
+  roads = run(street_of(:cart, "o..o...........o"), 257)
+  expect times_of(roads, touch => touch == :peck) == [128, 140, 188]
+  expect times_of(roads, touch => touch == :lay) == [192, 198, 222]
+  walnuts = [11, 12, 139, 140, 197, 198, 256].map(time => roads[time].spots[2][3].walnut)
+  expect walnuts == [:whole, :cracked, :cracked, :eaten, :eaten, :whole, :whole]
+}
+
+test "any street sounds as its score says, without a thought for where the wheels are" (
+  written: Street,
+) {
+  street = Street { ..written, green_time: :brief }
+  var expected = List<Int>()
+  for lane in street.lanes {
+    for dash, has_walnut in lane.walnuts {
+      if not has_walnut { continue }
+      for lag in lane.vehicle.axles() { expected.extend([4 * dash + lag, 64 + 4 * dash + lag]) }
+    }
+  }
+
+  expect crack_times(run(street, 256)) == expected.sorted()
+}
+
+test "green lasts for as many bars as it says" {
+  green_time = each(GreenTime.brief, GreenTime.short, GreenTime.long)
+  roads = run(street_of(:cart, "", green_time: green_time), 600)
+  red = roads.find_where(road => road.phase.light() == :red)
+  expect red == green_time.bars.map(bars => bars * 32)
+}
+
+test "a call for red ends a held green once, at the first lap that has room to brake" {
+  (called_at, red_at) = each((10, 64), (40, 128))
+  street = street_of(:cart, "", green_time: :held)
+  var road = run(street, 1)[0], reds = List<Int>()
+  for time in 1..700 {
+    road = road.next(street, time == called_at)
+    if road.phase.red_clock() == 0 { reds.push(time) }
+  }
+
+  expect reds == [red_at]
+}
+
+test "a crow holds its walnut until the truck has gone by" {
+  var road = run(street_of(:truck, ""), 1)[0], ticks = 0
+  while not road.spots[2][1].has_walnut() {
+    road = road.next(street_of(:truck, ".o"), false)
+    ticks += 1
+    expect road.strikes().is_empty()
+  }
+
+  // The tail is 26 strides behind the first axle, so it's clear of the second dash at tick 31.
+  expect ticks == 32
+}
+
+test "however it's been tapped, a wanted walnut lands within five beats" (
+  vehicle: Vehicle,
+  dash: Dash,
+  delay: u8,
+  taps: List<Bool>,
+) {
+  var street = street_of(vehicle, "")
+  var road = Road.starting(street)
+  for is_wanted in List.filled(delay, false) + taps + List.filled(40, true) {
+    street.lanes[2].walnuts[dash] = is_wanted
+    road = road.next(street, false)
+  }
+
+  expect road.spots[2][dash].has_walnut()
+}

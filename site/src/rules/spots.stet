@@ -1,0 +1,55 @@
+// One dash of one lane: the walnut that's really there, and its crow. A tap only says what's
+// wanted, and the spot catches up with that a tick at a time.
+import ./crows { Errand, away, over_dash, settled }
+
+pub type Walnut = absent | falling | whole | cracked | eaten
+
+// `last_errand` is where the crow is as the tick begins, and `errand` is where it is as it ends.
+pub type Spot {
+  pub readonly walnut: Walnut,
+  pub readonly last_errand: Errand,
+  pub readonly errand: Errand,
+}
+  // This is all that `no_crow_is_hit` asks of a crow.
+  claim (@errand - @last_errand).abs() <= 1
+
+pub fn Spot.bare() -> Spot { Spot { walnut: :absent, last_errand: away, errand: away } }
+
+pub fn Spot.laid() -> Spot {
+  Spot { walnut: :whole, last_errand: settled, errand: settled }
+}
+
+pub fn Spot.has_walnut(self) -> Bool { @walnut is :whole | :cracked | :eaten }
+pub fn Spot.has_crow(self) -> Bool { @last_errand != away or @errand != away }
+pub fn Spot.is_tended(self) -> Bool { @has_walnut() and @last_errand == settled }
+
+// Moves on to the next tick. A crow hovers until there's a gap, so that it misses the roofs.
+pub fn Spot.advance(edit self, is_wanted: Bool, is_gap: Bool) {
+  claim is_wanted or not @has_walnut()
+  claim if is_wanted and (old self).has_walnut() { @has_walnut() }
+
+  @walnut = match @walnut {
+    _ if not is_wanted => :absent
+    :absent if @errand == over_dash and is_gap => :falling
+    :falling => :whole
+    else => @walnut
+  }
+
+  goal = if not is_wanted { away } else if @has_walnut() { settled } else { over_dash }
+  @last_errand = @errand
+  @errand += (goal - @errand).clamp(-1, 1)
+}
+
+// What can happen to a walnut that's on the road. A crack says which axle made it.
+pub type Touch = crack(axle: Size) | peck | lay
+
+pub fn Spot.receive(edit self, touch: Touch) {
+  claim @has_walnut() == (old self).has_walnut()
+
+  if not @has_walnut() { return }
+  @walnut = match touch {
+    :crack(_) => :cracked
+    :peck => :eaten
+    :lay => :whole
+  }
+}
