@@ -1,0 +1,56 @@
+// The ticks that have been decided, from a moment ago to a moment ahead. Sound is booked from each
+// tick as it's added, and the picture draws that same tick when its time comes. An edit only
+// reaches the ticks that haven't been added yet, so the two can't disagree.
+import ./road { Road, Strike }
+import ./street { Street, Tempo }
+import ./units { ticks_per_bar, ticks_per_beat }
+
+// Times are in microseconds, on the speaker's clock.
+pub const second = 1_000_000
+
+pub data Tick { start: Int, end: Int, road: Road, strikes: List<Strike> }
+
+pub fn tick_length(tempo: Tempo) -> Int { 60 * second / (tempo * ticks_per_beat) }
+
+fn Tick.of(take road: Road, start: Int) -> Tick {
+  Tick { start, end: start + tick_length(road.street.tempo), strikes: road.strikes(), road }
+}
+
+// How much of the tick has gone by, from 0 to 1.
+pub fn Tick.progress(self, time: Int) -> F64 {
+  (F64(time - @start) / F64(@end - @start)).clamp(0.0, 1.0)
+}
+
+pub type Timeline { pub readonly ticks: List<Tick> }
+  claim @ticks.size > 0
+  // The tempo never stumbles. Each tick is as long as its tempo says, and it follows the one before
+  // with no gap and no overlap, as the next in the bar.
+  claim every tick in @ticks { tick.end - tick.start == tick_length(tick.road.street.tempo) }
+  claim every i in 1..@ticks.size {
+    @ticks[i].start == @ticks[i - 1].end
+      and @ticks[i].road.phase.tick == (@ticks[i - 1].road.phase.tick + 1) % ticks_per_bar
+  }
+
+pub fn Timeline.new(take road: Road, start: Int) -> Timeline {
+  Timeline { ticks: [Tick.of(road, start)] }
+}
+
+pub fn Timeline.newest(self) -> read Tick { @ticks[@ticks.size - 1] }
+
+// Decides one more tick, from the street as it's now written.
+pub fn Timeline.extend(edit self, street: Street, calls_red: Bool) {
+  // What has been booked is never changed.
+  claim identical(@ticks[..@ticks.size - 1], (old @ticks)[..])
+
+  tick = Tick.of(@newest().road.next(street, calls_red), @newest().end)
+  @ticks.push(tick)
+}
+
+pub fn Timeline.forget_before(edit self, time: Int) { @ticks.remove_range(0, @position_at(time)) }
+
+// The tick that's playing at this time, or else the nearest.
+pub fn Timeline.at(self, time: Int) -> read Tick { @ticks[@position_at(time)] }
+
+fn Timeline.position_at(self, time: Int) -> Int {
+  @ticks.find_where(tick => time < tick.end) else (@ticks.size - 1)
+}

@@ -1,0 +1,31 @@
+fn timeline_at(tempos: [Tempo]) -> Timeline {
+  var timeline = Timeline(Road.starting(Street { tempo: 120 }), 1000)
+  for tempo in tempos { timeline.extend(Street { tempo }, false) }
+  timeline
+}
+
+test "a new tempo begins where the last tick ended" {
+  starts = timeline_at([120, 150, 75, 75]).ticks.map(tick => tick.start)
+  expect starts == [1000, 63_500, 126_000, 176_000, 276_000]
+}
+
+test "no other edit moves a tick" (streets: List<(Street, Bool)>) {
+  var timeline = timeline_at([])
+  for (street, calls_red) in streets { timeline.extend(Street { ..street, tempo: 120 }, calls_red) }
+  for number, tick in timeline.ticks { expect tick.start == 1000 + number * 62_500 }
+}
+
+test "a time finds its tick, and how much of that has gone" {
+  timeline = timeline_at([120, 120])
+  starts = [0, 63_499, 63_500, 999_999].map(time => timeline.at(time).start)
+  expect starts == [1000, 1000, 63_500, 126_000]
+  expect timeline.at(94_750).progress(94_750) == 0.5
+}
+
+test "forgetting keeps the tick that's playing, or else the newest" {
+  var timeline = timeline_at([120, 120])
+  timeline.forget_before(70_000)
+  expect timeline.ticks.map(tick => tick.start) == [63_500, 126_000]
+  timeline.forget_before(999_999)
+  expect timeline.ticks.map(tick => tick.start) == [126_000]
+}
