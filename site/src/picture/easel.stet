@@ -1,0 +1,34 @@
+// Keeps a canvas as sharp as the screen, and paints each frame on it from the ground up.
+import browser
+import ./backdrop { draw_backdrop }
+import ./pen { Pen }
+import ./weather { draw_rain }
+
+pub type Easel { canvas: HTMLCanvasElement, backdrop: HTMLCanvasElement }
+
+pub fn Easel.new(canvas: HTMLCanvasElement) -> Easel {
+  backdrop = document.create_element("canvas")
+  backdrop.width = 1
+  Easel { canvas, backdrop }
+}
+
+pub fn Easel.paint(self, seconds: F64) {
+  @fit()
+  pen = Pen.on(@canvas) else return
+  pen.paste(@backdrop)
+  draw_rain(pen, seconds)
+}
+
+fn Easel.fit(self) {
+  // Finer than this costs more than it shows.
+  sharpness = min(window.device_pixel_ratio, 2.0)
+  width = (F64(@canvas.client_width) * sharpness).to_int_clamped(low: 1)
+  height = (F64(@canvas.client_height) * sharpness).to_int_clamped(low: 1)
+  if width == @backdrop.width and height == @backdrop.height { return }
+  for canvas in [@canvas, @backdrop] {
+    canvas.width = width
+    canvas.height = height
+  }
+
+  if Pen.on(@backdrop) is some(pen) { draw_backdrop(pen) }
+}

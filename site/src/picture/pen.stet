@@ -1,0 +1,115 @@
+// The few strokes that the whole picture is made of.
+import browser
+import math { tau }
+import ./colors { Color, white }
+import ./layout
+
+pub type Pen { context: CanvasRenderingContext2D }
+
+// Gives a pen that draws in the picture's units, whatever the canvas's size.
+pub fn Pen.on(canvas: HTMLCanvasElement) -> Pen? {
+  context = try canvas.get_context("2d")
+  zoom = F64(canvas.width) / layout.width
+  context.set_transform(zoom, 0, 0, zoom, -layout.left * zoom, 0)
+  context.line_cap = :round
+  context.line_join = :round
+  Pen { context }
+}
+
+// Draws with the origin moved to a point, and then turned and scaled.
+pub fn Pen.at(self, x: F64, y: F64, draw: fn(), turn: F64 = 0.0, scale: F64 = 1.0) {
+  @context.save()
+  @context.translate(x, y)
+  @context.rotate(turn)
+  @context.scale(scale, scale)
+  draw()
+  @context.restore()
+}
+
+// Draws in light, which adds to what's under it.
+pub fn Pen.shining(self, draw: fn()) {
+  @context.save()
+  @context.global_composite_operation = :lighter
+  draw()
+  @context.restore()
+}
+
+// Here and below, an outline is written as an SVG path.
+pub fn Pen.inside(self, outline: Str, draw: fn()) {
+  @context.save()
+  @context.clip(Path2D(outline))
+  draw()
+  @context.restore()
+}
+
+pub fn Pen.fill(self, outline: Str, color: Color) {
+  @context.fill_style = color.css()
+  @context.fill(Path2D(outline))
+}
+
+pub fn Pen.stroke(self, outline: Str, color: Color, thickness: F64) {
+  @set_stroke(color, thickness)
+  @context.stroke(Path2D(outline))
+}
+
+// A glass tube, whose core turns white as its brightness nears 1.
+pub fn Pen.neon(self, outline: Str, color: Color, brightness: F64) {
+  @stroke(outline, color.faded(0.22 * brightness), 8.0)
+  @stroke(outline, color.faded(0.5 + 0.5 * brightness), 2.8)
+  @stroke(outline, white.faded(brightness * brightness), 1.2)
+}
+
+pub fn Pen.box(self, x: F64, y: F64, width: F64, height: F64, color: Color, corner: F64 = 0.0) {
+  @context.fill_style = color.css()
+  @context.begin_path()
+  @context.round_rect(x, y, width, height, corner)
+  @context.fill()
+}
+
+pub fn Pen.disc(self, x: F64, y: F64, radius: F64, color: Color) {
+  @context.fill_style = color.css()
+  @context.begin_path()
+  @context.arc(x, y, radius, 0, tau)
+  @context.fill()
+}
+
+pub fn Pen.ring(self, x: F64, y: F64, radius: F64, color: Color, thickness: F64) {
+  @set_stroke(color, thickness)
+  @context.begin_path()
+  @context.arc(x, y, radius, 0, tau)
+  @context.stroke()
+}
+
+pub fn Pen.line(self, x: F64, y: F64, to_x: F64, to_y: F64, color: Color, thickness: F64) {
+  @set_stroke(color, thickness)
+  @context.begin_path()
+  @context.move_to(x, y)
+  @context.line_to(to_x, to_y)
+  @context.stroke()
+}
+
+// An oval of color that fades away toward its edge.
+pub fn Pen.glow(self, x: F64, y: F64, reach_x: F64, reach_y: F64, color: Color) {
+  gradient = @context.create_radial_gradient(0, 0, 0, 0, 0, 1)
+  gradient.add_color_stop(0, color.css())
+  gradient.add_color_stop(0.45, color.faded(0.35).css())
+  gradient.add_color_stop(1, color.faded(0.0).css())
+  @context.save()
+  @context.transform(reach_x, 0, 0, reach_y, x, y)
+  @context.fill_style = gradient
+  @context.fill_rect(-1, -1, 2, 2)
+  @context.restore()
+}
+
+// Covers the whole picture with another canvas.
+pub fn Pen.paste(self, canvas: HTMLCanvasElement) {
+  @context.save()
+  @context.reset_transform()
+  @context.draw_image(canvas, 0, 0)
+  @context.restore()
+}
+
+fn Pen.set_stroke(self, color: Color, thickness: F64) {
+  @context.stroke_style = color.css()
+  @context.line_width = thickness
+}

@@ -1,0 +1,17 @@
+/* The controls are placed in the picture's own units, which picture/layout.stet gives. */
+.stage {
+  --unit: calc(100cqi / 1320);
+  container-type: inline-size;
+  position: relative;
+  aspect-ratio: 1320 / 660;
+  border-radius: 14px;
+  overflow: clip;
+  box-shadow: 0 0 0 1px #ffffff1c, 0 0 90px #6b3cff2e;
+}
+
+canvas {
+  position: absolute;
+  inset: 0;
+  width: 100%;
+  height: 100%;
+}
