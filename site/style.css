@@ -24,6 +24,7 @@ main {
   min-height: 100dvh;
   margin: auto;
   padding-block: 10px;
+  background: none;
 }
 
 header {

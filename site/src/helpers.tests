@@ -9,9 +9,18 @@ pub fn open_street(address: Str = "/") -> BrowserTab {
   tab
 }
 
-// The color at a point of the picture, in its own units. Dash d is at x = 60d, and the middle of
-// lane l is at y = 201 + 66l.
+// The color at a point of the picture, in its own units. Dash d is at x = 60d, and in lane l
+// it's at y = 214 + 66l.
 pub fn color_at(tab: BrowserTab, x: F64, y: F64) -> TestColor {
   zoom = tab.bounding_box(css("canvas")).width / 1320.0
   tab.color_at(css("canvas"), (x + 360.0) * zoom, y * zoom)
+}
+
+// Whether the picture has a walnut's shell on this dash. It looks on both sides of the paint, since
+// a groove or the seam may be at any one point.
+pub fn shows_walnut(tab: BrowserTab, lane: Int, dash: Int) -> Bool {
+  [(-5.0, 6.0), (4.0, 6.0), (-4.0, -6.0)].any(((x, y)) => {
+    color = color_at(tab, F64(60 * dash) + x, F64(214 + 66 * lane) + y)
+    color.r > color.b + 70
+  })
 }

@@ -1,10 +1,12 @@
 // The street: a canvas, with the controls that belong to it laid over the top.
 import browser
+import ./dashes { Dashes }
 import ./picture/easel { Easel }
+import ./player
 
 fn animate(canvas: HTMLCanvasElement) {
   easel = Easel(canvas)
-  loop { easel.paint(await Window.next_frame() / 1000.0) }
+  loop { easel.paint(player.frame_at(await Window.next_frame())) }
 }
 
 pub view Stage() {
@@ -14,5 +16,6 @@ pub view Stage() {
       aria-label="A rainy street at night, seen from above"
       on.mount={await animate(element)}
     ></canvas>
+    <Dashes/>
   </div>
 }

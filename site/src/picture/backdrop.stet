@@ -3,8 +3,8 @@ import ../rules/traffic { stop_line }
 import ../rules/units { dash_count, lane_count, ticks_per_bar, ticks_per_beat, ticks_per_dash }
 import ./colors { Color, cyan, lamplight, night, orange, pink, rain, white }
 import ./layout {
-  dash_x, height, lane_width, lane_y, left, right, road_bottom, road_top, road_width, scatter,
-  shopfronts, sidewalk_width, stall_fronts, width,
+  dash_x, height, lane_top, left, right, road_bottom, road_top, road_width, scatter, shopfronts,
+  sidewalk_width, stall_fronts, track_y, width,
 }
 import ./pen { Pen }
 import ./weather { puddles }
@@ -39,8 +39,7 @@ fn draw_asphalt(pen: Pen) {
 // A dash that's on a beat is brighter, and one that begins a bar is brightest.
 fn draw_markings(pen: Pen) {
   for lane in 0..lane_count {
-    y = lane_y(lane)
-    edge = y - lane_width / 2.0
+    (edge, y) = (lane_top(lane), track_y(lane))
     if lane > 0 { pen.line(left, edge, right, edge, rain.faded(0.13), 1.5) }
     for dash in 0..dash_count {
       tick = dash * ticks_per_dash
@@ -59,7 +58,7 @@ fn draw_markings(pen: Pen) {
 
 fn draw_sidewalk(pen: Pen, top: F64, curb: F64) {
   (slab_length, slab_width) = (30.0, sidewalk_width / 2.0)
-  pen.box(left, top, width, sidewalk_width, Color(0x2b2545))
+  pen.box(left, top, width, sidewalk_width, Color(0x201b38))
   for slab in 0..(2.0 * width / slab_length).to_int_clamped() {
     (x, y) = (left + slab_length * F64(slab / 2), top + slab_width * F64(slab % 2))
     pen.box(
@@ -67,7 +66,7 @@ fn draw_sidewalk(pen: Pen, top: F64, curb: F64) {
       y,
       slab_length - 1.0,
       slab_width - 1.0,
-      Color(0x6a5c96).faded(0.25 + 0.14 * scatter(slab, 4)),
+      Color(0x6a5c96).faded(0.18 + 0.14 * scatter(slab, 4)),
     )
   }
 

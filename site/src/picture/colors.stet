@@ -1,4 +1,5 @@
 // The colors that several parts of the picture share.
+import ../rules/music { Sign }
 
 pub data Color { rgb: u32, opacity: F64 = 1.0 }
 
@@ -25,4 +26,6 @@ pub const blue = Color(0x6e8eff)
 pub const pink = Color(0xff5fcf)
 pub const violet = Color(0xc9a2ff)
 
-pub const neons = [red, orange, yellow, green, cyan, blue, pink, violet]
+pub fn neon_of(sign: Sign) -> Color {
+  [red, orange, yellow, green, cyan, blue, pink, violet][Int(sign)]
+}

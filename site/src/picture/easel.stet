@@ -1,7 +1,10 @@
 // Keeps a canvas as sharp as the screen, and paints each frame on it from the ground up.
 import browser
 import ./backdrop { draw_backdrop }
+import ./flock { draw_flock }
+import ./frame { Frame }
 import ./pen { Pen }
+import ./walnuts { draw_sparks, draw_walnuts }
 import ./weather { draw_rain }
 
 pub type Easel { canvas: HTMLCanvasElement, backdrop: HTMLCanvasElement }
@@ -12,11 +15,14 @@ pub fn Easel.new(canvas: HTMLCanvasElement) -> Easel {
   Easel { canvas, backdrop }
 }
 
-pub fn Easel.paint(self, seconds: F64) {
+pub fn Easel.paint(self, frame: Frame) {
   @fit()
   pen = Pen.on(@canvas) else return
   pen.paste(@backdrop)
-  draw_rain(pen, seconds)
+  draw_walnuts(pen, frame)
+  draw_sparks(pen, frame)
+  draw_flock(pen, frame)
+  draw_rain(pen, frame.seconds)
 }
 
 fn Easel.fit(self) {

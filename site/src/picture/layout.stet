@@ -17,7 +17,10 @@ pub const road_bottom = road_top + road_width
 pub const stall_fronts = road_bottom + sidewalk_width
 
 pub fn dash_x(dash: Dash) -> F64 { F64(dash_position(dash)) }
-pub fn lane_y(lane: LaneNumber) -> F64 { road_top + (F64(lane) + 0.5) * lane_width }
+pub fn lane_top(lane: LaneNumber) -> F64 { road_top + F64(lane) * lane_width }
+
+// The dashes run along one wheel track, and not down the middle, so that a tire meets each walnut.
+pub fn track_y(lane: LaneNumber) -> F64 { lane_top(lane) + 46.0 }
 
 // A number from 0 to 1 that looks random, but is the same each time for the same arguments.
 pub fn scatter(item: Int, aspect: Int) -> F64 {

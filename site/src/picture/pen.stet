@@ -26,6 +26,13 @@ pub fn Pen.at(self, x: F64, y: F64, draw: fn(), turn: F64 = 0.0, scale: F64 = 1.
   @context.restore()
 }
 
+pub fn Pen.faintly(self, opacity: F64, draw: fn()) {
+  @context.save()
+  @context.global_alpha = opacity.clamp(0.0, 1.0)
+  draw()
+  @context.restore()
+}
+
 // Draws in light, which adds to what's under it.
 pub fn Pen.shining(self, draw: fn()) {
   @context.save()

@@ -39,7 +39,7 @@ pub fn Road.next(self, street: Street, calls_red: Bool) -> Road {
   // No edit adds a tick to the bar or takes one away.
   claim result.phase.tick == (@phase.tick + 1) % ticks_per_bar
 
-  var road = Road { ..self, street, phase: @phase.next(@is_red_due()) }
+  var road = Road { ..self, street, phase: @next_phase() }
   road.is_red_called = (@is_red_called or calls_red) and road.phase.light() == :green
   if road.phase.tick == 0 {
     road.bars_gone = if road.phase.bar == :pulling_away { 0 } else { @bars_gone + 1 }
@@ -48,6 +48,8 @@ pub fn Road.next(self, street: Street, calls_red: Bool) -> Road {
   road.advance_spots()
   road
 }
+
+pub fn Road.next_phase(self) -> Phase { @phase.next(@is_red_due()) }
 
 fn Road.is_red_due(self) -> Bool {
   bars_in_a_lap = 2

@@ -1,0 +1,43 @@
+// A button over each dash. They're one stop for the Tab key, and the arrows move among them.
+import widgets/list_keys { Axis }
+import ./editor
+import ./rules/street { voice_of }
+import ./rules/units { dash_count, lane_count }
+
+// Where a key leads along one axis. It's none if the key doesn't move that way.
+pub fn step_by_key(key: Str, axis: Axis, from: Size, count: Size) -> Size? {
+  list_keys.item_after(try list_keys.move_for(key, axis), from, count, :wrap, _ => true)
+}
+
+fn move_focus(event: KeyEvent, lane: Size, dash: Size) {
+  if step_by_key(event.key, :row, dash, dash_count) is some(next) {
+    Window.focus("dash-{lane}-{next}")
+  } else if step_by_key(event.key, :column, lane, lane_count) is some(next) {
+    Window.focus("dash-{next}-{dash}")
+  } else {
+    return
+  }
+
+  event.prevent_default()
+}
+
+pub view Dashes() {
+  var current = (0, 0)
+
+  <div class="dashes" role="group" aria-label="Walnuts">
+    for lane in 0..lane_count {
+      for dash in 0..dash_count {
+        <button
+          id="dash-{lane}-{dash}"
+          class="plain"
+          aria-label="{voice_of(lane).label}, step {dash + 1}"
+          aria-pressed={editor.street.has_walnut(lane, dash)}
+          tabindex={if @current == (lane, dash) { 0 } else { -1 }}
+          on.focus={@current = (lane, dash)}
+          on.keydown={move_focus(event, lane, dash)}
+          on.click={editor.toggle_walnut(lane, dash)}
+        ></button>
+      }
+    }
+  </div>
+}

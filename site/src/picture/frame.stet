@@ -1,0 +1,39 @@
+// All that one frame of the picture is drawn from.
+import ../rules/road { Road, Strike }
+import ../rules/timeline { Timeline, second }
+import ../rules/units { ticks_per_beat }
+
+// How long a strike goes on showing.
+pub const afterglow = second * 7 / 10
+
+// A strike that has been heard. Its age runs from 0 to 1 over the afterglow.
+pub data Flash { strike: Strike, age: F64 }
+
+pub data Frame {
+  road: Road,
+  // How much of the tick has gone by, from 0 to 1.
+  progress: F64,
+  flashes: List<Flash>,
+  // The page's own clock, for things that don't keep time with the music.
+  seconds: F64,
+}
+
+pub fn Frame.of(timeline: Timeline, time: Int, seconds: F64) -> Frame {
+  var flashes = List<Flash>()
+  for tick in timeline.ticks {
+    age = F64(time - tick.start) / F64(afterglow)
+    if 0.0 <= age < 1.0 {
+      flashes.append(tick.strikes.map(strike => Flash { strike, age }))
+    }
+  }
+
+  playing = timeline.at(time)
+  Frame { road: playing.road, progress: playing.progress(time), flashes, seconds }
+}
+
+// How many beats of the bar have gone by.
+pub fn Frame.beats(self) -> F64 { (F64(@road.phase.tick) + @progress) / F64(ticks_per_beat) }
+
+pub fn Flash.brightness(self) -> F64 {
+  (1.0 - @age).powi(3) * (if @strike.touch is :crack(_) { 1.0 } else { 0.45 })
+}
