@@ -53,3 +53,5 @@ h1 {
     text-shadow: 0 0 6px #14c873, 0 0 26px var(--green);
   }
 }
+
+.floating-panel { background: #15122e; }

@@ -1,7 +1,9 @@
 // The street as it's written, and each way to change it.
 import ./rules/seeds { opening_street }
 import ./rules/units { Dash, LaneNumber }
+import ./rules/vehicles { Vehicle }
 
 pub var street = opening_street()
 
 pub fn toggle_walnut(lane: LaneNumber, dash: Dash) { @street.toggle_walnut(lane, dash) }
+pub fn choose_vehicle(lane: LaneNumber, vehicle: Vehicle) { @street.lanes[lane].vehicle = vehicle }

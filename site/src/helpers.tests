@@ -24,3 +24,13 @@ pub fn shows_walnut(tab: BrowserTab, lane: Int, dash: Int) -> Bool {
     color.r > color.b + 70
   })
 }
+
+pub fn shows_wheel(tab: BrowserTab, lane: Int, x: F64) -> Bool {
+  color = color_at(tab, x, F64(214 + 66 * lane))
+  min(color.r, min(color.g, color.b)) > 245
+}
+
+pub fn choose_vehicle(tab: BrowserTab, voice: Str, vehicle: Str) {
+  tab.click(css(".lane-sign", showing: voice))
+  tab.click(css(".choice", showing: vehicle))
+}

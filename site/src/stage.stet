@@ -1,6 +1,7 @@
 // The street: a canvas, with the controls that belong to it laid over the top.
 import browser
 import ./dashes { Dashes }
+import ./gantry { Gantry }
 import ./picture/easel { Easel }
 import ./player
 
@@ -16,6 +17,7 @@ pub view Stage() {
       aria-label="A rainy street at night, seen from above"
       on.mount={await animate(element)}
     ></canvas>
+    <Gantry/>
     <Dashes/>
   </div>
 }

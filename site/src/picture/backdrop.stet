@@ -53,7 +53,7 @@ fn draw_markings(pen: Pen) {
     }
   }
 
-  pen.box(F64(stop_line), road_top + 5.0, 6.0, road_width - 10.0, white.faded(0.55))
+  pen.box(F64(stop_line), road_top + 5.0, 6.0, road_width - 10.0, white.faded(0.3))
 }
 
 fn draw_sidewalk(pen: Pen, top: F64, curb: F64) {

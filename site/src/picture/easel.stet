@@ -3,6 +3,7 @@ import browser
 import ./backdrop { draw_backdrop }
 import ./flock { draw_flock }
 import ./frame { Frame }
+import ./lanes { draw_traffic, draw_traffic_light }
 import ./pen { Pen }
 import ./walnuts { draw_sparks, draw_walnuts }
 import ./weather { draw_rain }
@@ -19,7 +20,9 @@ pub fn Easel.paint(self, frame: Frame) {
   @fit()
   pen = Pen.on(@canvas) else return
   pen.paste(@backdrop)
+  draw_traffic_light(pen, frame.road.phase.light())
   draw_walnuts(pen, frame)
+  draw_traffic(pen, frame)
   draw_sparks(pen, frame)
   draw_flock(pen, frame)
   draw_rain(pen, frame.seconds)

@@ -11,7 +11,7 @@ fn riffs(voice: Voice) -> List<Lane> {
       Lane.of(:scooter, ".o.o.o.o.o.o.o.o"),
       Lane.of(:van, ".o...o...o...o.."),
       Lane.of(:taxi, ".o.o.o...o.o.o.."),
-      Lane.of(:tuk_tuk, "o.o.o.o.o.o.o.o."),
+      Lane.of(:bubble_car, "o.o.o.o.o.o.o.o."),
       Lane.of(:truck, ".o.......o......"),
     ]
     :clap => [
@@ -32,7 +32,7 @@ fn riffs(voice: Voice) -> List<Lane> {
       Lane.of(:bus, "o..o.....o......"),
     ]
     :bass => [
-      Lane.of(:tuk_tuk, "o..o.o..o..o..o."),
+      Lane.of(:bubble_car, "o..o.o..o..o..o."),
       Lane.of(:scooter, ".o.o.o.o.o.o.o.o"),
       Lane.of(:taxi, "o..o..o.o..o.o.."),
       Lane.of(:van, ".o...o...o...oo."),

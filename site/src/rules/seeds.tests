@@ -18,7 +18,7 @@ test "the opening street has a kick on every beat, and a clap on two and four" {
 
 test "it shows off a different vehicle in every lane" {
   vehicles = opening_street().lanes.map(lane => lane.vehicle)
-  expect vehicles == [:scooter, :bus, :truck, :taxi, :tuk_tuk, :van]
+  expect vehicles == [:scooter, :bus, :truck, :taxi, :bubble_car, :van]
 }
 
 test "every seeded street uses all its lanes, and has a kick on the downbeat" (seed: Int) {

@@ -5,7 +5,7 @@ import ./units { stride, ticks_per_beat }
 pub table Vehicle | label: Str    | rhythm: Str {
   cart            | "Noodle cart" | "One clean hit"
   scooter         | "Scooter"     | "A quick double click"
-  tuk_tuk         | "Tuk-tuk"     | "Again half a beat later"
+  bubble_car      | "Bubble car"  | "Again half a beat later"
   taxi            | "Taxi"        | "A skip off the beat"
   van             | "Van"         | "Again on the next beat"
   bus             | "Bus"         | "Answers two beats later"
@@ -25,7 +25,7 @@ pub fn Vehicle.axles(self) -> List<Int> {
   match self {
     :cart => [0]
     :scooter => [0, 2]
-    :tuk_tuk => [0, 4]
+    :bubble_car => [0, 4]
     :taxi => [0, 6]
     :van => [0, 8]
     :bus => [0, 16]
