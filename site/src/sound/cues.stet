@@ -1,0 +1,108 @@
+// What to play as a tick begins. On green, all of it comes from wheels meeting walnuts.
+import ../rules/crows { hop_time }
+import ../rules/music { Voice }
+import ../rules/road { Road, Strike }
+import ../rules/street { voice_of }
+import ../rules/timeline { Tick, second }
+import ../rules/units { Dash, dash_count, ticks_per_bar, ticks_per_beat, ticks_per_dash }
+import ./instruments { Sound }
+
+// `semitones` raises the sound from its own pitch, and `pan` runs from -1 on the left to 1.
+pub data Cue { sound: Sound, force: F64 = 1.0, semitones: F64 = 0.0, pan: F64 = 0.0 }
+
+pub fn cues_of(tick: Tick) -> List<Cue> {
+  var cues = breakdown(tick)
+  for strike in tick.strikes {
+    // Wheels that land together in one lane share its loudness.
+    together = F64(tick.strikes.count(other => other.lane == strike.lane))
+    cues.append(voice_cues(tick.road, strike, force_of(tick.road, strike) / together.pow(0.8)))
+  }
+
+  for dash in 0..dash_count {
+    forces =
+      tick.strikes.filter(strike => strike.dash == dash).map(strike => force_of(tick.road, strike))
+    if forces.max() is some(force) { cues.push(sign_cue(tick.road, dash, force)) }
+  }
+
+  cues
+}
+
+// The first axle is the heaviest. Those behind it start soft and swell, which shapes a roll.
+fn force_of(road: Road, strike: Strike) -> F64 {
+  axle_count = road.street.lanes[strike.lane].vehicle.axles().size
+  match strike.touch {
+    :crack(0) => 1.0
+    :crack(axle) => 0.25 + 0.55 * F64(axle) / F64(axle_count - 1)
+    :peck | :lay => 0.55
+  }
+}
+
+fn pan_of(dash: Dash) -> F64 { F64(dash) / F64(dash_count - 1) - 0.5 }
+
+fn sign_cue(road: Road, dash: Dash, force: F64) -> Cue {
+  note = road.street.scale.note_of(road.street.signs[dash])
+  Cue {
+    sound: :hum,
+    force: force * force.sqrt(),
+    semitones: F64(note.semitones() - 12),
+    pan: pan_of(dash),
+  }
+}
+
+// A beak keeps the lanes apart by their pitch.
+table peck_pitch(voice: Voice) -> F64 {
+  :hat   => 12.0
+  :clap  => 7.0
+  :taiko => 0.0
+  :chord => -5.0
+  :bass  => -12.0
+  :kick  => -24.0
+}
+
+fn voice_cues(road: Road, strike: Strike, force: F64) -> List<Cue> {
+  (voice, pan) = (voice_of(strike.lane), pan_of(strike.dash))
+  :crack(axle) =
+    strike.touch else return [Cue { sound: :peck, force, semitones: peck_pitch(voice), pan }]
+
+  // The chord changes with each lap, and the bass jumps an octave on every other axle.
+  (scale, lap) = (road.street.scale, road.bars_gone / 2)
+  var cues: List<Cue> = match voice {
+    :hat => [Cue { sound: :hat, force: force * force, pan }]
+    :clap => [Cue { sound: :clap, force: force.sqrt() }]
+    :taiko => [Cue { sound: :taiko, force, pan }]
+    :chord => scale.chord(lap)
+      .map(note => Cue { sound: :chord, force, semitones: F64(note.semitones()), pan })
+    :bass => [
+      Cue { sound: :bass, force, semitones: F64(scale.root(lap).semitones() + 24 + axle % 2 * 12) },
+    ]
+    :kick => [Cue { sound: :kick, force: force.sqrt() }]
+  }
+
+  cues.push(Cue { sound: :shell, force, semitones: F64(3 - 2 * strike.lane), pan })
+  cues
+}
+
+// Red is all wipers and idling bass. The engines rev through its last bar, and then the crows go.
+fn breakdown(tick: Tick) -> List<Cue> {
+  var cues = List<Cue>()
+  clock = tick.road.phase.red_clock() else return cues
+  if not (0 <= clock <= hop_time) { return cues }
+  if clock == hop_time { return [Cue { sound: :wings }] }
+  if clock % ticks_per_beat == 0 {
+    swing = F64(clock / ticks_per_beat % 2)
+    cues.push(Cue { sound: :wiper, semitones: -3.0 * swing, pan: swing - 0.5 })
+  }
+
+  if clock % ticks_per_dash == 0 {
+    root = tick.road.street.scale.root(clock / ticks_per_bar)
+    force = if clock % ticks_per_beat == 0 { 1.0 } else { 0.7 }
+    cues.push(Cue { sound: :engine, force, semitones: F64(root.semitones() + 24) })
+  }
+
+  if tick.road.phase.bar == :revving and tick.road.phase.tick == 0 {
+    bar_seconds = F64((tick.end - tick.start) * ticks_per_bar) / F64(second)
+    cues.push(Cue { sound: :rev, semitones: -12.0 * bar_seconds.log2() })
+  }
+
+  cues
+}
