@@ -1,4 +1,9 @@
+import widgets/toasts
+import ./controls { Controls }
+import ./sound/speaker { Speaker, WebSpeaker }
 import ./stage { Stage }
+
+with Speaker = WebSpeaker {}
 
 view Page() {
   <main class="dark">
@@ -6,5 +11,7 @@ view Page() {
       <h1>"Walnuts " <small>"at the"</small> <span>" Green Light"</span></h1>
     </header>
     <Stage/>
+    <Controls/>
+    <toasts.ToastList/>
   </main>
 }

@@ -1,5 +1,8 @@
 // What the page tests share.
 import test_tabs { BrowserTab, TestColor, css, open_tab, wait }
+import ./sound/cues { Cue }
+import ./sound/instruments { Sound }
+import ./sound/speaker { Reading, Speaker }
 
 // Frames are slow to draw without a GPU, so the tests ask for few of them.
 pub fn open_street(address: Str = "/") -> BrowserTab {
@@ -33,4 +36,31 @@ pub fn shows_wheel(tab: BrowserTab, lane: Int, x: F64) -> Bool {
 pub fn choose_vehicle(tab: BrowserTab, voice: Str, vehicle: Str) {
   tab.click(css(".lane-sign", showing: voice))
   tab.click(css(".choice", showing: vehicle))
+}
+
+// A speaker whose clock keeps pace with the page's. It starts from 0 when the speaker is opened.
+pub data FakeSpeaker { latency: Int = 0, opened_at: Int? = none }
+
+pub FakeSpeaker is Speaker {
+  fn open(edit self) -> Speaker.open {
+    @opened_at = none
+    :opened
+  }
+
+  fn clock(edit self, page_time: Int) -> Reading? {
+    start = @opened_at else page_time
+    @opened_at = start
+    Reading { now: page_time - start, offset: -start - @latency }
+  }
+
+  fn play(self, _cues: [Cue], _at: Int) {}
+  fn set_volume(self, _percent: Int) {}
+  fn hush(self) {}
+}
+
+// The times that a sound has been booked for, in microseconds.
+pub fn times_of(sound: Sound) -> List<Int> {
+  Speaker.play.calls
+    .filter(call => call.args.cues.any(cue => cue.sound == sound))
+    .map(call => call.args.at)
 }

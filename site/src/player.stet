@@ -1,28 +1,102 @@
-// Keeps the timeline going, and gives the picture its frames.
+// Keeps the timeline going, books its sounds, and gives the picture its frames.
+import browser
+import widgets/toasts
 import ./editor
 import ./picture/frame { Frame, afterglow }
 import ./rules/road { Road }
 import ./rules/timeline { Timeline, second }
+import ./sound/cues { cues_of }
+import ./sound/speaker { Reading, Speaker }
+
+// How far ahead the sound is booked. The page can freeze for nearly this long without missing a
+// note. A browser may wake a hidden page only once a second, so that needs more.
+const lead = second / 4
+const lead_while_hidden = 2 * second
 
 var timeline = Timeline(Road.waiting(editor.street), 0)
 
-fn microseconds(milliseconds: F64) -> Int { (milliseconds * 1000.0).to_int_clamped() }
+// What to add to the page's clock to get the point on the timeline that's being heard.
+var clock_offset = 0
+
+pub live is_playing = play.running
+
+pub fn start_or_stop() {
+  if not @is_playing { return play() }
+  play.stop()
+  Speaker.hush()
+}
 
 pub fn frame_at(page_time: F64) -> Frame {
-  Frame.of(@timeline, microseconds(page_time), page_time / 1000.0)
+  Frame.of(@timeline, microseconds(page_time) + @clock_offset, page_time / 1000.0)
+}
+
+fn microseconds(milliseconds: F64) -> Int { (milliseconds * 1000.0).to_int_clamped() }
+fn page_clock() -> Int { microseconds(window.performance.now()) }
+
+action play() {
+  skip if running
+
+  is_open = await Speaker.open() is :opened
+  if is_open and Speaker.clock(page_clock()) is some(start) {
+    @timeline = Timeline(Road.starting(editor.street), start.now)
+    @clock_offset = start.offset
+    while keep_ahead() { await sleep(40ms) }
+  }
+
+  Speaker.hush()
+  toasts.show("The browser isn't letting the page make sound, so the traffic is waiting.")
+}
+
+// The timer's next turn may already be a second away.
+task book_ahead_on_hiding {
+  run while @is_playing
+
+  loop {
+    await Window.wait_for(["visibilitychange"])
+    if @timeline.newest().road.phase.bar != :waiting { _ = keep_ahead() }
+  }
+}
+
+// Returns false if the speaker has stopped.
+fn keep_ahead() -> Bool {
+  reading = Speaker.clock(page_clock()) else return false
+  follow(reading)
+  horizon = reading.now + (if Window.is_visible() { lead } else { lead_while_hidden })
+  while @timeline.newest().end <= horizon {
+    @timeline.extend(editor.street, false)
+    @timeline.forget_before(page_clock() + @clock_offset - afterglow)
+    tick = @timeline.newest()
+
+    // After a long freeze, the notes that were missed are left out. The rest keep to the beat.
+    if tick.start >= reading.now { Speaker.play(cues_of(tick), tick.start) }
+  }
+
+  true
+}
+
+// The speaker's clock moves in small jumps, which would make the traffic judder. So the picture
+// goes by the page's clock, which is nudged toward the speaker's.
+fn follow(reading: Reading) {
+  error = reading.offset - @clock_offset
+  @clock_offset += if error.abs() > second / 10 { error } else { error / 8 }
 }
 
 // The ticks go on in silence while the traffic waits, so that crows can still bring walnuts.
 task idle {
+  run while not @is_playing
+
+  wait_at_the_line()
   loop {
     now = microseconds(await Window.next_frame())
 
     // A hidden tab gets no frames, and there's no need to catch up with those.
-    if now > @timeline.newest().end + second {
-      @timeline = Timeline(Road.waiting(editor.street), now)
-    }
-
+    if now > @timeline.newest().end + second { wait_at_the_line() }
     while @timeline.newest().end <= now + second / 30 { @timeline.extend(editor.street, false) }
     @timeline.forget_before(now - afterglow)
   }
+}
+
+fn wait_at_the_line() {
+  @timeline = Timeline(Road.waiting(editor.street), page_clock())
+  @clock_offset = 0
 }

@@ -53,7 +53,7 @@ const answers: List<Text> = ["25657643", "45676531", "23432101", "76535432", "25
 // Makes a street, given a way to pick one out of so many.
 fn compose(pick: fn(Int) -> Int) -> Street {
   var street = Street { scale: Scale.all[pick(Scale.all.size)] }
-  tempos = [118, 104, 112, 124, 130]
+  tempos = [120, 104, 112, 116, 128]
   street.tempo = tempos[pick(tempos.size)]
   for lane in 0..lane_count {
     choices = riffs(voice_of(lane))

@@ -1,0 +1,80 @@
+// The opening street is at 120 beats a minute, so a tick is 62.5 ms and the traffic covers 240
+// units a second. The first downbeat comes 625 ms after the press.
+import test_tabs { wait }
+import ./helpers { FakeSpeaker, choose_vehicle, open_street, shows_wheel, times_of }
+
+with test_tabs, Speaker = FakeSpeaker {}
+
+test "it's silent until the light turns green, and then the kick is on every beat" {
+  tab = open_street()
+  expect Speaker.play.calls.is_empty()
+  tab.click("Turn the light green")
+  wait(2s)
+  expect times_of(:kick) == [625_000, 1_125_000, 1_625_000, 2_125_000]
+  expect times_of(:clap) == [1_125_000, 2_125_000]
+}
+
+test "a wheel is on the walnut as its crack is heard, even through slow headphones"
+    with Speaker = FakeSpeaker { latency: 175_000 } {
+  tab = open_street()
+  tab.click("Turn the light green")
+
+  // The van's first axle has the walnut at x = 240 at 1,625 ms, which is heard 175 ms later.
+  wait(1600ms)
+  expect shows_wheel(tab, 5, 192.0) and not shows_wheel(tab, 5, 240.0)
+  wait(200ms)
+  expect times_of(:kick).has(1_625_000)
+  expect shows_wheel(tab, 5, 240.0) and shows_wheel(tab, 5, 120.0)
+  expect not shows_wheel(tab, 5, 110.0) and not shows_wheel(tab, 5, 130.0)
+}
+
+test "edits are heard, and don't move the beat" {
+  tab = open_street()
+  tab.click("Turn the light green")
+  wait(800ms)
+  tab.click("Clap, step 8")
+  choose_vehicle(tab, "Hi-hat", "Long truck")
+  wait(600ms)
+  tab.click("Clap, step 3")
+  wait(1200ms)
+  expect times_of(:clap) == [1_125_000, 2_375_000]
+  expect times_of(:kick) == [625_000, 1_125_000, 1_625_000, 2_125_000, 2_625_000]
+}
+
+test "stopping hushes the speaker, and a second start begins afresh" {
+  tab = open_street()
+  tab.click("Turn the light green")
+  wait(1s)
+  tab.click("Stop the traffic")
+  wait(1s)
+  expect Speaker.hush.calls.size == 1 and shows_wheel(tab, 5, -60.0)
+  tab.click("Turn the light green")
+  wait(600ms)
+  expect times_of(:kick) == [625_000, 1_125_000, 625_000]
+}
+
+test "a hidden tab books far enough ahead for a slow timer" {
+  tab = open_street()
+  tab.click("Turn the light green")
+  tab.hide()
+  expect times_of(:kick) == [625_000, 1_125_000, 1_625_000]
+}
+
+test "after a freeze, the missed notes are dropped and the rest are still on the beat" {
+  tab = open_street()
+  tab.click("Turn the light green")
+  Speaker.clock.answer_next(Reading { now: 2_000_000, offset: 1_760_000 })
+  wait(50ms)
+  expect times_of(:kick) == [2_125_000]
+}
+
+test "the page says so if the sound is refused, or is taken away" {
+  tab = open_street()
+  is_refused = each(true, false)
+  if is_refused { Speaker.open.answer_next(:refused) }
+  tab.click("Turn the light green")
+  if not is_refused { Speaker.clock.answer_next(none) }
+  wait(200ms)
+  expect tab.is_visible("The browser isn't letting the page make sound, so the traffic is waiting.")
+  expect tab.is_visible("Turn the light green")
+}

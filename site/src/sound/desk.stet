@@ -1,0 +1,95 @@
+// The mixing desk, in Web Audio.
+import browser
+import ./cues { Cue }
+import ./instruments { Sound, street_echo }
+import ./synthesis { sample_rate }
+
+pub type Desk {
+  pub readonly context: AudioContext,
+  recordings: List<AudioBuffer>,
+  echo: AudioNode,
+  mix: AudioNode,
+  volume: GainNode,
+  channel: Channel? = none,
+}
+
+// Each run of the music has a channel of its own. Closing it silences whatever was booked ahead.
+data Channel { dry: GainNode, wet: GainNode }
+
+pub fn Desk.new() -> Desk {
+  context = AudioContext(sample_rate: sample_rate)
+  echo = ConvolverNode(context, buffer: recording([street_echo(1_234_567), street_echo(7_654_321)]))
+  mix = DynamicsCompressorNode(
+    context,
+    threshold: -9,
+    knee: 8,
+    ratio: 6,
+    attack: 0.003,
+    release: 0.12,
+  )
+  volume = GainNode(context)
+  echo
+    .connect(mix)
+    .connect(GainNode(context, gain: 0.4))
+    .connect(limiter(context))
+    .connect(volume)
+    .connect(context.destination)
+  Desk {
+    context,
+    recordings: Sound.all.map(sound => recording([sound.samples()])),
+    echo,
+    mix,
+    volume,
+  }
+}
+
+// Rounds off any peak that gets past the compressor, so that even a full street can't clip.
+fn limiter(context: AudioContext) -> WaveShaperNode {
+  curve = List.filled_by(1001, i => F32((F64(i - 500) / 250.0).tanh()))
+  WaveShaperNode(context, curve: curve)
+}
+
+fn recording(channels: [List<F32>]) -> AudioBuffer {
+  buffer = AudioBuffer(
+    length: channels[0].size,
+    number_of_channels: channels.size,
+    sample_rate: sample_rate,
+  )
+  for number, samples in channels { buffer.copy_to_channel(samples, number) }
+  buffer
+}
+
+pub fn Desk.open_channel(edit self) {
+  @close_channel()
+  channel = Channel { dry: GainNode(@context), wet: GainNode(@context) }
+  channel.dry.connect(@mix)
+  channel.wet.connect(@echo)
+  @channel = channel
+}
+
+pub fn Desk.close_channel(edit self) {
+  channel = @channel.take() else return
+  for fader in [channel.dry, channel.wet] { @glide(fader, 0.0) }
+}
+
+// Loudness is heard as about the square root of the gain.
+pub fn Desk.set_volume(self, share: F64) { @glide(@volume, share * share) }
+
+fn Desk.glide(self, fader: GainNode, gain: F64) {
+  fader.gain.set_target_at_time(gain, @context.current_time, 0.02)
+}
+
+pub fn Desk.play(self, cue: Cue, seconds: F64) {
+  channel = @channel else return
+  source = AudioBufferSourceNode(
+    @context,
+    buffer: @recordings[Int(cue.sound)],
+    playback_rate: (cue.semitones / 12.0).exp2(),
+  )
+  placed = source
+    .connect(GainNode(@context, gain: cue.sound.level * cue.force))
+    .connect(StereoPannerNode(@context, pan: cue.pan))
+  placed.connect(channel.dry)
+  placed.connect(GainNode(@context, gain: cue.sound.wetness)).connect(channel.wet)
+  source.start(seconds)
+}
