@@ -1,4 +1,5 @@
 // The street as it's written, and each way to change it.
+import ./rules/music { Sign }
 import ./rules/seeds { opening_street }
 import ./rules/units { Dash, LaneNumber }
 import ./rules/vehicles { Vehicle }
@@ -7,3 +8,4 @@ pub var street = opening_street()
 
 pub fn toggle_walnut(lane: LaneNumber, dash: Dash) { @street.toggle_walnut(lane, dash) }
 pub fn choose_vehicle(lane: LaneNumber, vehicle: Vehicle) { @street.lanes[lane].vehicle = vehicle }
+pub fn choose_sign(dash: Dash, sign: Sign) { @street.signs[dash] = sign }

@@ -4,6 +4,7 @@ import ./dashes { Dashes }
 import ./gantry { Gantry }
 import ./picture/easel { Easel }
 import ./player
+import ./shops { Shops }
 
 fn animate(canvas: HTMLCanvasElement) {
   easel = Easel(canvas)
@@ -19,5 +20,6 @@ pub view Stage() {
     ></canvas>
     <Gantry/>
     <Dashes/>
+    <Shops/>
   </div>
 }

@@ -13,6 +13,7 @@ pub fn draw_backdrop(pen: Pen) {
   pen.box(left, 0.0, width, height, night)
   draw_asphalt(pen)
   draw_markings(pen)
+  draw_shops(pen)
   draw_sidewalk(pen, shopfronts, road_top)
   draw_sidewalk(pen, road_bottom, road_bottom)
   for stall in 0..11 { draw_stall(pen, stall) }
@@ -56,6 +57,18 @@ fn draw_markings(pen: Pen) {
   pen.box(F64(stop_line), road_top + 5.0, 6.0, road_width - 10.0, white.faded(0.3))
 }
 
+fn draw_shops(pen: Pen) {
+  for shop in 0..23 {
+    (x, roof) = (left - 28.0 + 60.0 * F64(shop), -8.0 + 14.0 * scatter(shop, 5))
+    pen.box(x, roof, 56.0, shopfronts - roof, Color(0x1d1838).faded(0.5 + 0.5 * scatter(shop, 6)))
+    pen.hatch(
+      List.filled_by(11, course => (x, 8.0 + 10.0 * F64(course), 56.0)),
+      night.faded(0.45),
+      1.0,
+    )
+  }
+}
+
 fn draw_sidewalk(pen: Pen, top: F64, curb: F64) {
   (slab_length, slab_width) = (30.0, sidewalk_width / 2.0)
   pen.box(left, top, width, sidewalk_width, Color(0x201b38))
@@ -90,7 +103,7 @@ fn draw_stall(pen: Pen, stall: Size) {
       stall_fronts + 6.0,
       stripe_width,
       60.0,
-      cloth.faded(0.6),
+      cloth.faded(0.42),
       corner: 6.0,
     )
   }

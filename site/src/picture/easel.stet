@@ -1,9 +1,11 @@
 // Keeps a canvas as sharp as the screen, and paints each frame on it from the ground up.
 import browser
 import ./backdrop { draw_backdrop }
+import ./festival { draw_festival }
 import ./flock { draw_flock }
 import ./frame { Frame }
 import ./lanes { draw_traffic, draw_traffic_light }
+import ./neon { draw_signs }
 import ./pen { Pen }
 import ./walnuts { draw_sparks, draw_walnuts }
 import ./weather { draw_rain }
@@ -20,6 +22,8 @@ pub fn Easel.paint(self, frame: Frame) {
   @fit()
   pen = Pen.on(@canvas) else return
   pen.paste(@backdrop)
+  draw_signs(pen, frame)
+  draw_festival(pen, frame)
   draw_traffic_light(pen, frame.road.phase.light())
   draw_walnuts(pen, frame)
   draw_traffic(pen, frame)

@@ -95,6 +95,12 @@ pub fn Pen.line(self, x: F64, y: F64, to_x: F64, to_y: F64, color: Color, thickn
   @context.stroke()
 }
 
+// Draws many level lines of one color. Each is an x, a y and a length.
+pub fn Pen.hatch(self, lines: [(F64, F64, F64)], color: Color, thickness: F64) {
+  @context.fill_style = color.css()
+  for (x, y, length) in lines { @context.fill_rect(x, y, length, thickness) }
+}
+
 // An oval of color that fades away toward its edge.
 pub fn Pen.glow(self, x: F64, y: F64, reach_x: F64, reach_y: F64, color: Color) {
   gradient = @context.create_radial_gradient(0, 0, 0, 0, 0, 1)
