@@ -21,7 +21,7 @@
 
 .go {
   min-width: 220px;
-  border-color: var(--green);
+  border: 1px solid var(--green);
   background: var(--green);
   color: #04200f;
   box-shadow: 0 0 28px #3dffa270;
@@ -32,3 +32,58 @@
   color: var(--green);
   box-shadow: none;
 }
+
+.call {
+  min-width: 172px;
+  border: 1px solid var(--red);
+  background: transparent;
+  color: #ff8f99;
+}
+
+.settings {
+  display: grid;
+  flex: 1 1 560px;
+  grid-template-columns: repeat(auto-fit, minmax(128px, 1fr));
+  gap: 12px 16px;
+}
+
+label {
+  grid-template-rows: auto 36px;
+  align-items: center;
+  gap: 2px;
+  font-size: 0.8rem;
+  color: #bdb6dc;
+}
+
+b { color: white; }
+select { background-color: #15122e; }
+
+footer {
+  display: flex;
+  flex-wrap: wrap;
+  justify-content: space-between;
+  gap: 4px 24px;
+  color: #bdb6dc;
+}
+
+footer p { margin: 0; }
+
+.caption {
+  min-width: min(100%, 24rem);
+  color: white;
+}
+
+.caption::before {
+  content: "";
+  display: inline-block;
+  width: 10px;
+  height: 10px;
+  margin-inline: 6px 10px;
+  border-radius: 50%;
+  background: var(--lamp);
+  box-shadow: 0 0 10px var(--lamp);
+}
+
+.light-green { --lamp: var(--green); }
+.light-amber { --lamp: var(--amber); }
+.light-red { --lamp: var(--red); }

@@ -1,17 +1,69 @@
 // The controls under the street.
 import icons { Icon }
+import ./editor
 import ./player
+import ./rules/music { Scale }
+import ./rules/street { GreenTime, fastest_tempo, slowest_tempo }
 
 pub view Controls() {
   <div class="controls">
-    <div class="transport">
-      <button class="go" class.stop={player.is_playing} on.click={player.start_or_stop()}>
-        if player.is_playing {
-          <Icon name={icons.square}/> "Stop the traffic"
-        } else {
-          <Icon name={icons.play}/> "Turn the light green"
-        }
-      </button>
-    </div>
+    <Transport/>
+    <Settings/>
+  </div>
+  <footer>
+    <p class="caption light-{player.light.name}">{player.caption}</p>
+    <p>"Tap the road for a walnut, a lane's name for its vehicle, or a neon sign for its note."</p>
+  </footer>
+}
+
+view Transport() {
+  <div class="transport">
+    <button class="go" class.stop={player.is_playing} on.click={player.start_or_stop()}>
+      <Icon name={if player.is_playing { icons.square } else { icons.play }}/>
+      if player.is_playing { "Stop the traffic" } else { "Turn the light green" }
+    </button>
+    <button class="call" disabled={not player.can_call_red} on.click={player.call_red()}>
+      <Icon name={icons.hand}/>
+      if player.is_red_called { "Red is coming" } else { "Call red" }
+    </button>
+  </div>
+}
+
+view Settings() {
+  <div class="settings">
+    <label>
+      <span>"Tempo " <b>"{editor.street.tempo} bpm"</b></span>
+      <input
+        type="range"
+        aria-label="Tempo"
+        min={slowest_tempo}
+        max={fastest_tempo}
+        value={editor.street.tempo}
+        on.input={editor.set_tempo(value)}
+      />
+    </label>
+    <label>
+      <span>"Volume " <b>"{player.volume}%"</b></span>
+      <input
+        type="range"
+        aria-label="Volume"
+        min="0"
+        max="100"
+        value={player.volume}
+        on.input={player.set_volume(value)}
+      />
+    </label>
+    <label>
+      "Scale"
+      <select value={editor.street.scale} on.change={editor.choose_scale(value)}>
+        for scale in Scale.all { <option value={scale.name}>{scale.label}</option> }
+      </select>
+    </label>
+    <label>
+      "Green lasts"
+      <select value={editor.street.green_time} on.change={editor.choose_green_time(value)}>
+        for time in GreenTime.all { <option value={time.name}>{time.label}</option> }
+      </select>
+    </label>
   </div>
 }

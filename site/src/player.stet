@@ -3,7 +3,9 @@ import browser
 import widgets/toasts
 import ./editor
 import ./picture/frame { Frame, afterglow }
+import ./rules/caption { caption_of }
 import ./rules/road { Road }
+import ./rules/signal { Light }
 import ./rules/timeline { Timeline, second }
 import ./sound/cues { cues_of }
 import ./sound/speaker { Reading, Speaker }
@@ -18,12 +20,27 @@ var timeline = Timeline(Road.waiting(editor.street), 0)
 // What to add to the page's clock to get the point on the timeline that's being heard.
 var clock_offset = 0
 
+pub var light = Light.red
+pub var caption = ""
+pub var is_red_called = false
+pub var volume = 85
+
 pub live is_playing = play.running
+pub live can_call_red = @light == :green and not @is_red_called
 
 pub fn start_or_stop() {
   if not @is_playing { return play() }
   play.stop()
   Speaker.hush()
+}
+
+pub fn call_red() {
+  if @can_call_red { @is_red_called = true }
+}
+
+pub fn set_volume(percent: Int) {
+  @volume = percent
+  Speaker.set_volume(percent)
 }
 
 pub fn frame_at(page_time: F64) -> Frame {
@@ -40,6 +57,7 @@ action play() {
   if is_open and Speaker.clock(page_clock()) is some(start) {
     @timeline = Timeline(Road.starting(editor.street), start.now)
     @clock_offset = start.offset
+    Speaker.set_volume(@volume)
     while keep_ahead() { await sleep(40ms) }
   }
 
@@ -63,7 +81,7 @@ fn keep_ahead() -> Bool {
   follow(reading)
   horizon = reading.now + (if Window.is_visible() { lead } else { lead_while_hidden })
   while @timeline.newest().end <= horizon {
-    @timeline.extend(editor.street, false)
+    @timeline.extend(editor.street, @is_red_called)
     @timeline.forget_before(page_clock() + @clock_offset - afterglow)
     tick = @timeline.newest()
 
@@ -71,7 +89,16 @@ fn keep_ahead() -> Bool {
     if tick.start >= reading.now { Speaker.play(cues_of(tick), tick.start) }
   }
 
+  report()
   true
+}
+
+// Tells the controls about the tick that's being heard.
+fn report() {
+  road = @timeline.at(page_clock() + @clock_offset).road
+  @light = road.phase.light()
+  @caption = caption_of(road)
+  if @light != :green { @is_red_called = false }
 }
 
 // The speaker's clock moves in small jumps, which would make the traffic judder. So the picture
@@ -93,10 +120,12 @@ task idle {
     if now > @timeline.newest().end + second { wait_at_the_line() }
     while @timeline.newest().end <= now + second / 30 { @timeline.extend(editor.street, false) }
     @timeline.forget_before(now - afterglow)
+    report()
   }
 }
 
 fn wait_at_the_line() {
   @timeline = Timeline(Road.waiting(editor.street), page_clock())
   @clock_offset = 0
+  report()
 }

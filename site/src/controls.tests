@@ -1,0 +1,59 @@
+import test_tabs { css, wait }
+import ./helpers { FakeSpeaker, color_at, open_street, times_of }
+import ./sound/speaker { Speaker }
+
+with test_tabs, Speaker = FakeSpeaker {}
+
+test "a new tempo takes over from the last tick that was booked" {
+  tab = open_street()
+  tab.click("Turn the light green")
+  tab.type("Tempo", "150")
+  expect tab.is_visible("150 bpm")
+  wait(1200ms)
+
+  // Five ticks of 62.5 ms were booked at the press, and five of 50 ms lead to the downbeat.
+  expect times_of(:kick) == [562_500, 962_500, 1_362_500]
+}
+
+test "a scale retunes the signs" {
+  tab = open_street()
+  tab.type("Scale", "Rainy hirajoshi")
+  expect tab.texts(css(".shop"))[..5] == ["A4", "E5", "B4", "E5", "C5"]
+}
+
+test "a volume that's set before the music starts is the one that it starts at" {
+  tab = open_street()
+  tab.type("Volume", "30")
+  before = Speaker.set_volume.calls.size
+  tab.click("Turn the light green")
+  expect Speaker.set_volume.calls[before].args.percent == 30
+}
+
+test "calling red brings one breakdown to a light that's held on green" {
+  set_time_limit(120s)
+  tab = open_street()
+  tab.set_frame_rate(1)
+  tab.type("Green lasts", "Until I call red")
+  expect tab.is_disabled("Call red")
+  tab.click("Turn the light green")
+  wait(2s)
+  expect tab.is_visible("Green, bar 1.") and color_at(tab, -202.0, 58.0).g > 240
+  tab.click("Call red")
+  expect tab.is_disabled("Red is coming")
+  wait(4s)
+  expect tab.is_visible("Red. The crows peck out your pattern.") and tab.is_disabled("Call red")
+  expect color_at(tab, -202.0, 58.0).g < 120 and color_at(tab, -94.0, 58.0).r > 240
+  expect times_of(:wiper).first() == 4_625_000 and times_of(:kick).last() == 4_125_000
+  wait(9s)
+  expect tab.is_visible("Green, bar 2.") and tab.is_enabled("Call red")
+}
+
+test "stopping forgets a call for red" {
+  tab = open_street()
+  tab.click("Turn the light green")
+  wait(800ms)
+  tab.click("Call red")
+  tab.click("Stop the traffic")
+  wait(200ms)
+  expect tab.is_visible("The traffic is waiting for you.") and tab.is_disabled("Call red")
+}

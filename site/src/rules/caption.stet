@@ -1,0 +1,26 @@
+// What's going on, in words.
+import ./road { Road }
+import ./signal { last_beat }
+
+pub fn caption_of(road: Road) -> Text {
+  match road.phase.bar {
+    _ if road.street.is_bare() => "The road is bare. Tap a dash to send for a walnut."
+    :waiting => "The traffic is waiting for you."
+    :pulling_away | :entering | :crossing =>
+      green_caption(road.bars_gone + 1, road.street.green_time.bars)
+    :braking => "Amber. The last wheels roll through."
+    :pecking_near | :pecking_far => "Red. The crows peck out your pattern."
+    :laying => "Red. The crows lay fresh walnuts."
+    :revving if road.phase.tick < last_beat => "Red. The engines are revving."
+    :revving => "Hop clear!"
+  }
+}
+
+// Green may have been shortened to less than has already gone by.
+fn green_caption(bar: Int, bar_count: Int?) -> Text {
+  if bar_count is some(count) and bar <= count {
+    "Green, bar {bar} of {count}."
+  } else {
+    "Green, bar {bar}."
+  }
+}
