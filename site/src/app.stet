@@ -2,6 +2,7 @@ import widgets/toasts
 import ./controls { Controls }
 import ./sound/speaker { Speaker, WebSpeaker }
 import ./stage { Stage }
+import ./toolbar { Toolbar }
 
 with Speaker = WebSpeaker {}
 
@@ -9,6 +10,7 @@ view Page() {
   <main class="dark">
     <header>
       <h1>"Walnuts " <small>"at the"</small> <span>" Green Light"</span></h1>
+      <Toolbar/>
     </header>
     <Stage/>
     <Controls/>

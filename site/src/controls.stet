@@ -39,7 +39,8 @@ view Settings() {
         min={slowest_tempo}
         max={fastest_tempo}
         value={editor.street.tempo}
-        on.input={editor.set_tempo(value)}
+        on.input={editor.slide_tempo(value)}
+        on.change={editor.finish_edit()}
       />
     </label>
     <label>

@@ -1,15 +1,54 @@
 // The street as it's written, and each way to change it.
+import extra/undo { History }
 import ./rules/music { Scale, Sign }
-import ./rules/seeds { opening_street }
-import ./rules/street { GreenTime, Tempo }
+import ./rules/seeds { opening_street, seeded_street }
+import ./rules/street { GreenTime, Street, Tempo }
 import ./rules/units { Dash, LaneNumber }
 import ./rules/vehicles { Vehicle }
 
 pub var street = opening_street()
+pub var history = History<Street>.new()
 
-pub fn toggle_walnut(lane: LaneNumber, dash: Dash) { @street.toggle_walnut(lane, dash) }
-pub fn choose_vehicle(lane: LaneNumber, vehicle: Vehicle) { @street.lanes[lane].vehicle = vehicle }
-pub fn choose_sign(dash: Dash, sign: Sign) { @street.signs[dash] = sign }
-pub fn choose_scale(scale: Scale) { @street.scale = scale }
-pub fn choose_green_time(green_time: GreenTime) { @street.green_time = green_time }
-pub fn set_tempo(tempo: Tempo) { @street.tempo = tempo }
+// One slide of the tempo is one step to undo, however many values it passes through.
+var is_sliding = false
+
+fn change(make_change: fn(edit Street)) {
+  var changed = @street
+  @history.change(edit changed, make_change)
+  @street = changed
+  finish_edit()
+}
+
+pub fn finish_edit() { @is_sliding = false }
+
+pub fn toggle_walnut(lane: LaneNumber, dash: Dash) { change(it => it.toggle_walnut(lane, dash)) }
+
+pub fn choose_vehicle(lane: LaneNumber, vehicle: Vehicle) {
+  change(it => it.lanes[lane].vehicle = vehicle)
+}
+
+pub fn choose_sign(dash: Dash, sign: Sign) { change(it => it.signs[dash] = sign) }
+pub fn choose_scale(scale: Scale) { change(it => it.scale = scale) }
+pub fn choose_green_time(green_time: GreenTime) { change(it => it.green_time = green_time) }
+pub fn sweep() { change(it => it.sweep()) }
+
+pub fn reseed() {
+  seeded = seeded_street(Random.below(1_000_000_000))
+  change(it => it = seeded)
+}
+
+pub fn slide_tempo(tempo: Tempo) {
+  if not @is_sliding { @history.record(@street) }
+  @is_sliding = true
+  @street.tempo = tempo
+}
+
+pub fn step_back() {
+  @history.undo(edit @street)
+  finish_edit()
+}
+
+pub fn step_forward() {
+  @history.redo(edit @street)
+  finish_edit()
+}

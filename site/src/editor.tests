@@ -1,0 +1,46 @@
+import test_tabs { BrowserTab, css, wait }
+import ./helpers { open_street, shows_walnut }
+
+with test_tabs
+
+fn walnut_count(tab: BrowserTab) -> Int { tab.count(css(".dashes [aria-pressed=true]")) }
+
+test "sweeping up bares the road, and can be undone and redone" {
+  tab = open_street()
+  expect tab.is_disabled("Undo") and tab.is_disabled("Redo")
+  tab.click("Sweep up")
+  wait(400ms)
+  expect walnut_count(tab) == 0 and not shows_walnut(tab, 5, 4) and tab.is_disabled("Sweep up")
+  expect tab.is_visible("The road is bare. Tap a dash to send for a walnut.")
+  tab.click("Undo")
+  expect walnut_count(tab) == 25
+  tab.click("Redo")
+  expect walnut_count(tab) == 0
+}
+
+test "a new street replaces the old one, until that's undone" {
+  tab = open_street()
+  signs_and_lanes = css(".shop, .lane-sign")
+  opening = tab.texts(signs_and_lanes)
+  tab.click("New street")
+  expect tab.texts(signs_and_lanes) != opening
+  tab.click("Undo")
+  expect tab.texts(signs_and_lanes) == opening
+}
+
+test "each slide of the tempo is one step to undo" {
+  tab = open_street()
+  for end in [-50.0, 400.0] {
+    tab.point_at("Tempo", 40.0, 8.0)
+    tab.pointer_down()
+    tab.point_at("Tempo", 60.0, 8.0)
+    tab.point_at("Tempo", end, 8.0)
+    tab.pointer_up()
+  }
+
+  expect tab.is_visible("160 bpm")
+  tab.click("Undo")
+  expect tab.is_visible("70 bpm")
+  tab.click("Undo")
+  expect tab.value("Tempo") == "120" and tab.is_disabled("Undo")
+}

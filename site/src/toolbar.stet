@@ -1,0 +1,31 @@
+// The buttons above the street, which act on all of it.
+import icons { Icon }
+import ./editor
+
+pub view Toolbar() {
+  <div class="toolbar">
+    <Tool label="New street" icon={icons.dices} on.click={editor.reseed()}/>
+    <Tool
+      label="Sweep up"
+      icon={icons.brush_cleaning}
+      disabled={editor.street.is_bare()}
+      on.click={editor.sweep()}
+    />
+    <Tool
+      label="Undo"
+      icon={icons.undo_2}
+      disabled={not editor.history.can_undo()}
+      on.click={editor.step_back()}
+    />
+    <Tool
+      label="Redo"
+      icon={icons.redo_2}
+      disabled={not editor.history.can_redo()}
+      on.click={editor.step_forward()}
+    />
+  </div>
+}
+
+view Tool(label: Str, icon: icons.Drawing, ...button) {
+  <button class="ghost" ...><Icon name={icon}/>{label}</button>
+}
