@@ -1,12 +1,13 @@
 // The street as it's written, and each way to change it.
 import extra/undo { History }
+import ./keeping
 import ./rules/music { Scale, Sign }
-import ./rules/seeds { opening_street, seeded_street }
+import ./rules/seeds { seeded_street }
 import ./rules/street { GreenTime, Street, Tempo }
 import ./rules/units { Dash, LaneNumber }
 import ./rules/vehicles { Vehicle }
 
-pub var street = opening_street()
+pub var street = keeping.load()
 pub var history = History<Street>.new()
 
 // One slide of the tempo is one step to undo, however many values it passes through.
@@ -19,7 +20,10 @@ fn change(make_change: fn(edit Street)) {
   finish_edit()
 }
 
-pub fn finish_edit() { @is_sliding = false }
+pub fn finish_edit() {
+  @is_sliding = false
+  keeping.save(@street)
+}
 
 pub fn toggle_walnut(lane: LaneNumber, dash: Dash) { change(it => it.toggle_walnut(lane, dash)) }
 

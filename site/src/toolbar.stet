@@ -1,6 +1,7 @@
 // The buttons above the street, which act on all of it.
 import icons { Icon }
 import ./editor
+import ./keeping
 
 pub view Toolbar() {
   <div class="toolbar">
@@ -23,6 +24,7 @@ pub view Toolbar() {
       disabled={not editor.history.can_redo()}
       on.click={editor.step_forward()}
     />
+    <Tool label="Share" icon={icons.link} on.click={keeping.share(editor.street)}/>
   </div>
 }
 

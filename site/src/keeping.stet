@@ -1,0 +1,45 @@
+// Where the street is kept between visits. Your own is in the browser's storage. One that came by a
+// link stays in the address as you edit it, so that a friend's street never replaces yours.
+import browser
+import router
+import widgets/toasts
+import ./rules/code { decode, encode }
+import ./rules/seeds { opening_street }
+import ./rules/street { Street }
+
+const storage_key = "street"
+
+var has_warned = false
+
+fn linked_street() -> Street? { decode(try router.query("street")) }
+fn saved_street() -> Street? { decode(try Storage.get(:local, storage_key)) }
+
+pub fn load() -> Street { linked_street() else saved_street() else opening_street() }
+
+pub fn save(street: Street) {
+  if linked_street() is not none { return router.replace("?street={encode(street)}") }
+  is_saved = Storage.set(:local, storage_key, encode(street))
+  if not is_saved and not @has_warned {
+    toasts.show("This browser won't save your street. Share it to keep a link.", kind: :warning)
+  }
+
+  @has_warned = not is_saved
+}
+
+task explain_broken_link {
+  if router.query("street") is not none and linked_street() is none {
+    toasts.show("That link is damaged, so this is your own street.", kind: :warning)
+  }
+}
+
+pub action share(street: Street) {
+  skip if running
+
+  link = "{window.origin}{window.location.pathname}?street={encode(street)}"
+  if await Clipboard.write(link) {
+    toasts.show("Copied a link to this street.", kind: :success)
+  } else {
+    router.replace("?street={encode(street)}")
+    toasts.show("The link is in the address bar, ready to copy.")
+  }
+}

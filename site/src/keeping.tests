@@ -1,0 +1,48 @@
+import test_tabs { BrowserTab }
+import ./helpers { open_street }
+
+with test_tabs
+
+fn has_walnut(tab: BrowserTab, dash: Str) -> Bool { tab.attribute(dash, "aria-pressed") == "true" }
+
+test "edits outlast a reload, and so does an undo" {
+  tab = open_street()
+  tab.click("Kick, step 2")
+  tab.type("Tempo", "99")
+  tab.click("Kick, step 3")
+  tab.click("Undo")
+  tab.reload()
+  expect has_walnut(tab, "Kick, step 2") and not has_walnut(tab, "Kick, step 3")
+  expect tab.is_visible("99 bpm")
+}
+
+test "a link opens the street that was shared, and editing that leaves your own alone" {
+  tab = open_street()
+  tab.click("Kick, step 2")
+  tab.click("Share")
+  (_, some(query)) = (tab.copied() else "").cut('?') else panic("no link was copied")
+  tab.click("Kick, step 2")
+  tab.visit("/?{query}")
+  tab.click("Kick, step 3")
+  tab.reload()
+  expect has_walnut(tab, "Kick, step 2") and has_walnut(tab, "Kick, step 3")
+  tab.visit("/")
+  expect not has_walnut(tab, "Kick, step 2") and not has_walnut(tab, "Kick, step 3")
+}
+
+test "a damaged link says so, and damaged storage gives the opening street" {
+  tab = open_street()
+  tab.store(:local, "street", "walnuts")
+  tab.visit("/?street=120.midnight")
+  expect tab.is_visible("That link is damaged, so this is your own street.")
+  expect has_walnut(tab, "Kick, step 1")
+}
+
+test "full storage is mentioned once, and the edits still happen" {
+  tab = open_street()
+  tab.set_storage_full(true)
+  tab.click("Kick, step 2")
+  tab.click("Kick, step 3")
+  expect tab.count(test_tabs.css(".toast"), showing: "won't save your street") == 1
+  expect has_walnut(tab, "Kick, step 3")
+}
