@@ -54,4 +54,4 @@ h1 {
   }
 }
 
-.floating-panel { background: #15122e; }
+.floating-panel, dialog, .toast { background: #15122e; }

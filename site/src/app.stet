@@ -1,5 +1,6 @@
 import widgets/toasts
 import ./controls { Controls }
+import ./help { Help }
 import ./sound/speaker { Speaker, WebSpeaker }
 import ./stage { Stage }
 import ./toolbar { Toolbar }
@@ -7,13 +8,14 @@ import ./toolbar { Toolbar }
 with Speaker = WebSpeaker {}
 
 view Page() {
-  <main class="dark">
+  <main class="dark" on.keydown={help.press(event)}>
     <header>
       <h1>"Walnuts " <small>"at the"</small> <span>" Green Light"</span></h1>
       <Toolbar/>
     </header>
     <Stage/>
     <Controls/>
+    <Help/>
     <toasts.ToastList/>
   </main>
 }

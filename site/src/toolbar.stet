@@ -1,6 +1,7 @@
 // The buttons above the street, which act on all of it.
 import icons { Icon }
 import ./editor
+import ./help
 import ./keeping
 
 pub view Toolbar() {
@@ -25,6 +26,7 @@ pub view Toolbar() {
       on.click={editor.step_forward()}
     />
     <Tool label="Share" icon={icons.link} on.click={keeping.share(editor.street)}/>
+    <Tool label="Help" icon={icons.circle_question_mark} on.click={help.open()}/>
   </div>
 }
 

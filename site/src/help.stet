@@ -1,0 +1,62 @@
+// The keyboard shortcuts, and the sheet that explains the page.
+import widgets/dialog
+import widgets/shortcuts { Command }
+import ./editor
+import ./player
+
+type Action = start_or_stop | call_red | reseed | undo | redo | help
+
+const commands: List<Command<Action>> = [
+  Command { id: :start_or_stop, label: "Turn the light green, or stop", keys: "g" },
+  Command { id: :call_red, label: "Call red", keys: "r" },
+  Command { id: :reseed, label: "New street", keys: "n" },
+  Command { id: :undo, label: "Undo", keys: "mod+z" },
+  Command { id: :redo, label: "Redo", keys: "mod+shift+z" },
+  Command { id: :help, label: "Help", keys: "?" },
+]
+
+var listener = shortcuts.Listener()
+var is_open = false
+
+pub fn open() { @is_open = true }
+
+pub fn press(event: KeyEvent) {
+  chosen = @listener.press(event, commands) else return
+  if event.repeat and chosen is not (:undo | :redo) { return }
+  match chosen {
+    :start_or_stop => player.start_or_stop()
+    :call_red => player.call_red()
+    :reseed => editor.reseed()
+    :undo => editor.step_back()
+    :redo => editor.step_forward()
+    :help => open()
+  }
+}
+
+pub view Help() {
+  if @is_open {
+    <dialog.Dialog aria-label="How the street works" on.close={@is_open = false}>
+      <div class="stack">
+        <h2>"How the street works"</h2>
+        <p>
+          <b>"Walnuts are notes. "</b>
+          "Each lane is a voice, and each dash is half a beat. Tap a dash and a crow drops a walnut there. Tap it again to clear it."
+        </p>
+        <p>
+          <b>"Wheels are rhythm. "</b>
+          "Every axle cracks every walnut that it crosses, so a bus plays yours twice and a truck makes a roll of it."
+        </p>
+        <p>
+          <b>"Signs are the tune. "</b>
+          "A crack lights the sign in line with it, which hums its note."
+        </p>
+        <p>
+          <b>"Red is the breakdown. "</b>
+          "Call it, and the light changes as soon as the traffic has room to stop."
+        </p>
+        <shortcuts.Sheet class="wide-only" commands={commands}/>
+        <button on.click={@is_open = false}>"Back to the street"</button>
+      </div>
+    </dialog.Dialog>
+  }
+}
