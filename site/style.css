@@ -16,6 +16,10 @@ body {
 
 /* The page is as wide as it can be while the street and its controls still fit in the window. */
 main {
+  --popover: #15122e;
+  --card: #15122e;
+  --accent: #2a2454;
+  --secondary: #2a2454;
   display: grid;
   grid-template-columns: minmax(0, 1fr);
   align-content: center;
@@ -54,4 +58,9 @@ h1 {
   }
 }
 
-.floating-panel, dialog, .toast { background: #15122e; }
+.floating-panel { writing-mode: horizontal-tb; }
+
+@media (max-width: 700px) {
+  h1 { font-size: 1.35rem; }
+  .toasts { --toasts-inset: auto 12px 76px auto; }
+}

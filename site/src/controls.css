@@ -87,3 +87,25 @@ footer p { margin: 0; }
 .light-green { --lamp: var(--green); }
 .light-amber { --lamp: var(--amber); }
 .light-red { --lamp: var(--red); }
+
+/* The street is taller than a phone's screen, so these two buttons stay within reach. */
+@media (max-width: 700px) {
+  .transport {
+    position: fixed;
+    inset: auto 0 0;
+    z-index: 1;
+    padding: 10px 12px;
+    background: #080714e6;
+  }
+
+  .transport button {
+    flex: 2;
+    min-width: 0;
+    height: 46px;
+    padding-inline: 8px;
+    font-size: 0.85rem;
+  }
+
+  .transport .go { flex: 3; }
+  footer { padding-bottom: 70px; }
+}

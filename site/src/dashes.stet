@@ -5,14 +5,17 @@ import ./rules/street { voice_of }
 import ./rules/units { dash_count, lane_count }
 
 // Where a key leads along one axis. It's none if the key doesn't move that way.
-pub fn step_by_key(key: Str, axis: Axis, from: Size, count: Size) -> Size? {
+fn step_by_key(key: Str, axis: Axis, from: Size, count: Size) -> Size? {
   list_keys.item_after(try list_keys.move_for(key, axis), from, count, :wrap, _ => true)
 }
 
 fn move_focus(event: KeyEvent, lane: Size, dash: Size) {
-  if step_by_key(event.key, :row, dash, dash_count) is some(next) {
+  // On a phone, stage.css stands the street on end.
+  is_on_end = Window.matches_media("(max-width: 700px)")
+  (along, across) = if is_on_end { (Axis.column, Axis.row) } else { (Axis.row, Axis.column) }
+  if step_by_key(event.key, along, dash, dash_count) is some(next) {
     Window.focus("dash-{lane}-{next}")
-  } else if step_by_key(event.key, :column, lane, lane_count) is some(next) {
+  } else if step_by_key(event.key, across, lane, lane_count) is some(next) {
     Window.focus("dash-{next}-{dash}")
   } else {
     return

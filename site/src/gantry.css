@@ -82,3 +82,25 @@ small {
 .paint-bus { --paint: #3dffa2; }
 .paint-truck { --paint: #ff8c32; }
 .paint-closed { --paint: #c9a2ff; }
+
+@container (max-inline-size: 1150px) {
+  .lane-sign { background-image: none; }
+}
+
+@container (max-inline-size: 900px) {
+  .lane-sign small { display: none; }
+}
+
+@media (max-width: 700px) {
+  .lane-sign {
+    writing-mode: horizontal-tb;
+    flex-direction: column;
+    justify-content: center;
+    padding: 0;
+    font-size: max(9px, 16 * var(--unit));
+  }
+
+  .lane-sign .emblem { font-size: 1.6em; }
+  .lane-sign .words { flex: none; }
+  .lane-sign small { display: none; }
+}

@@ -15,8 +15,11 @@ pub fn open_street(address: Str = "/") -> BrowserTab {
 // The color at a point of the picture, in its own units. Dash d is at x = 60d, and in lane l
 // it's at y = 214 + 66l.
 pub fn color_at(tab: BrowserTab, x: F64, y: F64) -> TestColor {
-  zoom = tab.bounding_box(css("canvas")).width / 1320.0
-  tab.color_at(css("canvas"), (x + 360.0) * zoom, y * zoom)
+  canvas = tab.bounding_box(css("canvas"))
+  zoom = max(canvas.width, canvas.height) / 1320.0
+  (along, across) = ((x + 360.0) * zoom, y * zoom)
+  point = if canvas.width > canvas.height { (along, across) } else { (across, along) }
+  tab.color_at(css("canvas"), point.0, point.1)
 }
 
 // Whether the picture has a walnut's shell on this dash. It looks on both sides of the paint, since

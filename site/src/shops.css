@@ -16,7 +16,6 @@
   cursor: pointer;
 }
 
-.shop::after { display: none; }
 .shop:hover, .shop[aria-expanded="true"] { background: #ffffff14; }
 .shop:focus-visible { box-shadow: inset 0 0 0 2px white; }
 
@@ -29,4 +28,9 @@
   stroke-width: 2.6;
   stroke-linecap: round;
   stroke-linejoin: round;
+}
+
+/* There's no room for the note's name beside its sign, but the menu still has it. */
+@media (max-width: 700px) {
+  .shop { color: transparent; }
 }

@@ -15,3 +15,12 @@ canvas {
   width: 100%;
   height: 100%;
 }
+
+/* On a phone the street runs down the screen. This swaps the axes of all that's laid over it. */
+@media (max-width: 700px) {
+  .stage {
+    writing-mode: vertical-lr;
+    width: 100%;
+    aspect-ratio: 660 / 1320;
+  }
+}

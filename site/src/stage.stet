@@ -8,7 +8,11 @@ import ./shops { Shops }
 
 fn animate(canvas: HTMLCanvasElement) {
   easel = Easel(canvas)
-  loop { easel.paint(player.frame_at(await Window.next_frame())) }
+  loop {
+    var frame = player.frame_at(await Window.next_frame())
+    if Window.matches_media("(prefers-reduced-motion: reduce)") { frame.calm() }
+    easel.paint(frame)
+  }
 }
 
 pub view Stage() {

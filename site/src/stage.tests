@@ -1,5 +1,5 @@
-import test_tabs { wait }
-import ./helpers { color_at, open_street }
+import test_tabs { BrowserTab, TestColor, css, wait }
+import ./helpers { color_at, open_street, shows_walnut }
 
 with test_tabs
 
@@ -12,4 +12,35 @@ test "the dashes are brighter on the beat, at any size of window" {
       [120.0, 180.0, 150.0].map(x => color_at(tab, x, 346.0).g) else panic("there are three")
     expect beat > offbeat + 30 and offbeat > asphalt + 20
   }
+}
+
+test "on a phone the street runs down the screen, with each button still over its dash" {
+  tab = open_street()
+  tab.resize(360, 800)
+  tab.tap("Taiko, step 4")
+  wait(1200ms)
+  expect not tab.overflows_horizontally(css("html"))
+  (canvas, button) = (tab.bounding_box(css("canvas")), tab.bounding_box("Taiko, step 4"))
+  expect canvas.height.is_near(2.0 * canvas.width, 1.0)
+  expect (button.x - canvas.x).is_near(canvas.width * 300.0 / 660.0, 1.0)
+  expect (button.y - canvas.y).is_near(canvas.width * 510.0 / 660.0, 1.0)
+  expect shows_walnut(tab, 2, 3) and not shows_walnut(tab, 2, 5)
+  tab.press_in("Taiko, step 4", "down")
+  expect tab.is_focused("Taiko, step 5")
+}
+
+test "the wipers move, unless less motion has been asked for" {
+  tab = open_street()
+  is_reduced = each(true, false)
+  tab.set_reduced_motion(is_reduced)
+  wait(200ms)
+  before = across_the_bus_windshield(tab)
+
+  // One frame on, they'd be passing the same place on their way back.
+  wait(400ms)
+  expect (across_the_bus_windshield(tab) == before) == is_reduced
+}
+
+fn across_the_bus_windshield(tab: BrowserTab) -> List<TestColor> {
+  List.filled_by(16, i => color_at(tab, -43.0, 254.0 + F64(i)))
 }

@@ -6,7 +6,7 @@ import ./layout { left, right, road_bottom, scatter, shopfronts, sidewalk_width,
 import ./pen { Pen }
 
 pub fn draw_festival(pen: Pen, frame: Frame) {
-  for person in 0..12 { draw_umbrella(pen, person, frame.beats()) }
+  for person in 0..12 { draw_umbrella(pen, person, frame.beats) }
   pen.line(left, stall_fronts + 16.0, right, stall_fronts + 16.0, night, 1.5)
   for lantern in 0..33 { draw_lantern(pen, lantern, frame.seconds) }
 }

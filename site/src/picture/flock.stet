@@ -63,7 +63,7 @@ fn crow_of(frame: Frame, lane: LaneNumber, dash: Dash) -> Crow? {
   }
 }
 
-fn dancing(frame: Frame) -> F64 { 0.6 * (1.0 - frame.beats().floor_mod(1.0)).powi(2) }
+fn dancing(frame: Frame) -> F64 { 0.6 * (1.0 - frame.beats.floor_mod(1.0)).powi(2) }
 
 fn pecking(frame: Frame, lane: LaneNumber, dash: Dash) -> F64 {
   flash = frame.flashes.last_where(it => it.strike.lane == lane and it.strike.dash == dash)

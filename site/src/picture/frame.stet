@@ -14,7 +14,8 @@ pub data Frame {
   // How much of the tick has gone by, from 0 to 1.
   progress: F64,
   flashes: List<Flash>,
-  // The page's own clock, for things that don't keep time with the music.
+  // These two only move the scenery. One counts through the bar, and the other is the page's clock.
+  beats: F64,
   seconds: F64,
 }
 
@@ -28,11 +29,16 @@ pub fn Frame.of(timeline: Timeline, time: Int, seconds: F64) -> Frame {
   }
 
   playing = timeline.at(time)
-  Frame { road: playing.road, progress: playing.progress(time), flashes, seconds }
+  progress = playing.progress(time)
+  beats = (F64(playing.road.phase.tick) + progress) / F64(ticks_per_beat)
+  Frame { road: playing.road, progress, flashes, beats, seconds }
 }
 
-// How many beats of the bar have gone by.
-pub fn Frame.beats(self) -> F64 { (F64(@road.phase.tick) + @progress) / F64(ticks_per_beat) }
+// Holds the scenery still, so that only the score moves.
+pub fn Frame.calm(edit self) {
+  @beats = 0.0
+  @seconds = 0.0
+}
 
 pub fn Flash.brightness(self) -> F64 {
   (1.0 - @age).powi(3) * (if @strike.touch is :crack(_) { 1.0 } else { 0.45 })

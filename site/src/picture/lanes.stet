@@ -15,7 +15,7 @@ pub fn draw_traffic(pen: Pen, frame: Frame) {
     for place in Place.all {
       wave = wave_at(place, frame.road.phase) else continue
       x = blend(F64(wave.from), F64(wave.to), frame.progress)
-      pen.at(x, track_y(lane), () => draw_vehicle(pen, vehicle, frame.beats()))
+      pen.at(x, track_y(lane), () => draw_vehicle(pen, vehicle, frame.beats))
     }
   }
 }

@@ -48,7 +48,12 @@ pub fn draw_signs(pen: Pen, frame: Frame) {
 fn draw_sign(pen: Pen, sign: Sign, x: F64, lit: F64) {
   (y, color) = (72.0 - 6.5 * F64(Int(sign)), neon_of(sign))
   pen.glow(x, y, 40.0 + 34.0 * lit, 44.0 + 34.0 * lit, color.faded(0.16 + 0.62 * lit))
-  pen.at(x, y, () => pen.neon(tubes_of(sign), color, 0.25 + 0.75 * lit), scale: 1.0 + 0.16 * lit)
+  pen.at(
+    x,
+    y,
+    () => pen.upright(() => pen.neon(tubes_of(sign), color, 0.25 + 0.75 * lit)),
+    scale: 1.0 + 0.16 * lit,
+  )
   pen.box(x - 27.0, shopfronts - 3.0, 54.0, 3.0, color.faded(0.4 + 0.6 * lit))
   pen.glow(
     x,

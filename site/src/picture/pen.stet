@@ -4,16 +4,23 @@ import math { tau }
 import ./colors { Color, white }
 import ./layout
 
-pub type Pen { context: CanvasRenderingContext2D }
+pub type Pen { context: CanvasRenderingContext2D, is_on_end: Bool }
 
-// Gives a pen that draws in the picture's units, whatever the canvas's size.
+// Gives a pen that draws in the picture's units, whatever the canvas's size. On a tall canvas the
+// axes are swapped, so that the traffic runs downward.
 pub fn Pen.on(canvas: HTMLCanvasElement) -> Pen? {
   context = try canvas.get_context("2d")
-  zoom = F64(canvas.width) / layout.width
-  context.set_transform(zoom, 0, 0, zoom, -layout.left * zoom, 0)
+  zoom = F64(max(canvas.width, canvas.height)) / layout.width
+  is_on_end = canvas.height > canvas.width
+  if is_on_end {
+    context.set_transform(0, zoom, zoom, 0, 0, -layout.left * zoom)
+  } else {
+    context.set_transform(zoom, 0, 0, zoom, -layout.left * zoom, 0)
+  }
+
   context.line_cap = :round
   context.line_join = :round
-  Pen { context }
+  Pen { context, is_on_end }
 }
 
 // Draws with the origin moved to a point, and then turned and scaled.
@@ -22,6 +29,14 @@ pub fn Pen.at(self, x: F64, y: F64, draw: fn(), turn: F64 = 0.0, scale: F64 = 1.
   @context.translate(x, y)
   @context.rotate(turn)
   @context.scale(scale, scale)
+  draw()
+  @context.restore()
+}
+
+// Draws the right way up, whichever way the street runs.
+pub fn Pen.upright(self, draw: fn()) {
+  @context.save()
+  if @is_on_end { @context.transform(0, 1, 1, 0, 0, 0) }
   draw()
   @context.restore()
 }
