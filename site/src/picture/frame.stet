@@ -20,18 +20,19 @@ pub data Frame {
 }
 
 pub fn Frame.of(timeline: Timeline, time: Int, seconds: F64) -> Frame {
-  var flashes = List<Flash>()
+  // A walnut shows only its latest strike, or a road full of trucks would be too slow to draw.
+  var flashes = Map<(Int, Int), Flash>()
   for tick in timeline.ticks {
     age = F64(time - tick.start) / F64(afterglow)
     if 0.0 <= age < 1.0 {
-      flashes.append(tick.strikes.map(strike => Flash { strike, age }))
+      for strike in tick.strikes { flashes[(strike.lane, strike.dash)] = Flash { strike, age } }
     }
   }
 
   playing = timeline.at(time)
   progress = playing.progress(time)
   beats = (F64(playing.road.phase.tick) + progress) / F64(ticks_per_beat)
-  Frame { road: playing.road, progress, flashes, beats, seconds }
+  Frame { road: playing.road, progress, flashes: flashes.values(), beats, seconds }
 }
 
 // Holds the scenery still, so that only the score moves.

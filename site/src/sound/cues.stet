@@ -4,27 +4,39 @@ import ../rules/music { Voice }
 import ../rules/road { Road, Strike }
 import ../rules/street { voice_of }
 import ../rules/timeline { Tick, second }
-import ../rules/units { Dash, dash_count, ticks_per_bar, ticks_per_beat, ticks_per_dash }
+import ../rules/units {
+  Dash, dash_count, lane_count, ticks_per_bar, ticks_per_beat, ticks_per_dash,
+}
 import ./instruments { Sound }
 
 // `semitones` raises the sound from its own pitch, and `pan` runs from -1 on the left to 1.
 pub data Cue { sound: Sound, force: F64 = 1.0, semitones: F64 = 0.0, pan: F64 = 0.0 }
 
+// Every crack has its own snap. Strikes that come together in one lane play its voice once, as the
+// hardest of them would, and the same goes for those under one sign.
 pub fn cues_of(tick: Tick) -> List<Cue> {
   var cues = breakdown(tick)
   for strike in tick.strikes {
-    // Wheels that land together in one lane share its loudness.
-    together = F64(tick.strikes.count(other => other.lane == strike.lane))
-    cues.append(voice_cues(tick.road, strike, force_of(tick.road, strike) / together.pow(0.8)))
+    if strike.touch is :crack(_) { cues.push(shell_cue(tick.road, strike)) }
+  }
+
+  for lane in 0..lane_count {
+    if hardest(tick, it => it.lane == lane) is some(strike) {
+      cues.append(voice_cues(tick.road, strike))
+    }
   }
 
   for dash in 0..dash_count {
-    forces =
-      tick.strikes.filter(strike => strike.dash == dash).map(strike => force_of(tick.road, strike))
-    if forces.max() is some(force) { cues.push(sign_cue(tick.road, dash, force)) }
+    if hardest(tick, it => it.dash == dash) is some(strike) {
+      cues.push(sign_cue(tick.road, strike))
+    }
   }
 
   cues
+}
+
+fn hardest(tick: Tick, is_included: fn(Strike) -> Bool) -> Strike? {
+  tick.strikes.filter(is_included).max_by(strike => force_of(tick.road, strike))
 }
 
 // The first axle is the heaviest. Those behind it start soft and swell, which shapes a roll.
@@ -39,14 +51,14 @@ fn force_of(road: Road, strike: Strike) -> F64 {
 
 fn pan_of(dash: Dash) -> F64 { F64(dash) / F64(dash_count - 1) - 0.5 }
 
-fn sign_cue(road: Road, dash: Dash, force: F64) -> Cue {
-  note = road.street.scale.note_of(road.street.signs[dash])
-  Cue {
-    sound: :hum,
-    force: force * force.sqrt(),
-    semitones: F64(note.semitones() - 12),
-    pan: pan_of(dash),
-  }
+fn shell_cue(road: Road, strike: Strike) -> Cue {
+  semitones = F64(3 - 2 * strike.lane)
+  Cue { sound: :shell, force: force_of(road, strike), semitones, pan: pan_of(strike.dash) }
+}
+
+fn sign_cue(road: Road, strike: Strike) -> Cue {
+  semitones = F64(road.street.scale.note_of(road.street.signs[strike.dash]).semitones() - 12)
+  Cue { sound: :hum, force: force_of(road, strike).pow(1.5), semitones, pan: pan_of(strike.dash) }
 }
 
 // A beak keeps the lanes apart by their pitch.
@@ -59,14 +71,14 @@ table peck_pitch(voice: Voice) -> F64 {
   :kick  => -24.0
 }
 
-fn voice_cues(road: Road, strike: Strike, force: F64) -> List<Cue> {
-  (voice, pan) = (voice_of(strike.lane), pan_of(strike.dash))
+fn voice_cues(road: Road, strike: Strike) -> List<Cue> {
+  (voice, force, pan) = (voice_of(strike.lane), force_of(road, strike), pan_of(strike.dash))
   :crack(axle) =
     strike.touch else return [Cue { sound: :peck, force, semitones: peck_pitch(voice), pan }]
 
   // The chord changes with each lap, and the bass jumps an octave on every other axle.
   (scale, lap) = (road.street.scale, road.bars_gone / 2)
-  var cues: List<Cue> = match voice {
+  match voice {
     :hat => [Cue { sound: :hat, force: force * force, pan }]
     :clap => [Cue { sound: :clap, force: force.sqrt() }]
     :taiko => [Cue { sound: :taiko, force, pan }]
@@ -77,9 +89,6 @@ fn voice_cues(road: Road, strike: Strike, force: F64) -> List<Cue> {
     ]
     :kick => [Cue { sound: :kick, force: force.sqrt() }]
   }
-
-  cues.push(Cue { sound: :shell, force, semitones: F64(3 - 2 * strike.lane), pan })
-  cues
 }
 
 // Red is all wipers and idling bass. The engines rev through its last bar, and then the crows go.

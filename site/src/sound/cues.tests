@@ -26,7 +26,7 @@ test "each lane has its own voice" {
   lane = each(0..6)
   var street = Street {}
   street.lanes[lane] = Lane.of(:cart, "o")
-  expect cues_of(cycle_of(street)[0])[0].sound.name
+  expect cues_of(cycle_of(street)[0])[1].sound.name
     == ["hat", "clap", "taiko", "chord", "bass", "kick"][lane]
 }
 
@@ -55,4 +55,12 @@ test "red has wipers, idling bass and soft pecks, and no drums" {
   expect counts == [15, 30, 6, 1, 1, 0, 0]
   expect heard(red, :hum).all(cue => cue.force < 0.5)
   expect cues_of(red[120]) == [Cue { sound: :wings }]
+}
+
+test "two wheels that land together in a lane crack two shells, but beat the drum once" {
+  var street = Street {}
+  street.lanes[5] = Lane.of(:van, "o.o")
+  cues = cues_of(cycle_of(street)[8])
+  expect cues.map(cue => cue.sound) == [:shell, :shell, :kick, :hum, :hum]
+  expect cues[2].force == 1.0
 }

@@ -1,0 +1,55 @@
+#!/usr/bin/env node
+// Plays the fullest, fastest street through the built page and real Web Audio, while editing it.
+// It has to be audible, it mustn't clip, and every sound has to start on a tick.
+import assert from "node:assert/strict"
+import { writeFileSync } from "node:fs"
+import { chromium, runInPage } from "./support/chromium.mjs"
+
+if (!chromium) {
+  writeFileSync(process.env.SKIP_FILE, "There's no Chromium on this machine.")
+  process.exit(0)
+}
+
+// This runs inside the page.
+async function listen() {
+  const starts = []
+  let meter
+  const { connect } = AudioNode.prototype
+  AudioNode.prototype.connect = function (to) {
+    if (to instanceof AudioDestinationNode) {
+      meter = connect.call(this, new AnalyserNode(this.context, { fftSize: 32768 }))
+    }
+    return connect.call(this, to)
+  }
+  const { start } = AudioBufferSourceNode.prototype
+  AudioBufferSourceNode.prototype.start = function (time) {
+    if (!this.loop) starts.push(time)
+    start.call(this, time)
+  }
+
+  const volume = document.querySelector("[aria-label=Volume]")
+  volume.value = 100
+  volume.dispatchEvent(new Event("input", { bubbles: true }))
+  document.querySelector(".go").click()
+
+  const samples = new Float32Array(32768)
+  let peak = 0
+  do {
+    await new Promise(resolve => setTimeout(resolve, 100))
+    document.querySelector("#dash-2-9").click()
+    meter.getFloatTimeDomainData(samples)
+    for (const sample of samples) peak = Math.max(peak, Math.abs(sample))
+  } while (meter.context.currentTime < 6)
+  return { starts, peak }
+}
+
+const street = "160.midnight.held.0123456776543210" + ".truck-ffff".repeat(6)
+const { starts, peak } = await runInPage(`/?street=${street}`, listen)
+assert(0.3 < peak && peak < 1, `the loudest sample was ${peak}`)
+
+const tickSeconds = 60 / 160 / 8
+for (const time of starts) {
+  const ticks = (time - starts[0]) / tickSeconds
+  assert(Math.abs(ticks - Math.round(ticks)) < 0.0001, `a sound started at tick ${ticks}`)
+}
+console.log(`${starts.length} sounds started on a tick, and the loudest sample was ${peak.toFixed(2)}.`)

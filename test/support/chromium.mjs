@@ -1,0 +1,69 @@
+// Serves the built site on the loopback address, and drives Chromium over its debugging pipe.
+import { spawn, spawnSync } from "node:child_process"
+import { once } from "node:events"
+import { mkdtemp, readFile, rm } from "node:fs/promises"
+import { createServer } from "node:http"
+import { tmpdir } from "node:os"
+import { join } from "node:path"
+
+export const chromium = [process.env.CHROME, process.env.CHROME_PATH, "chromium", "google-chrome"]
+  .find(name => name && spawnSync(name, ["--version"]).status === 0)
+
+function serve(folder) {
+  return createServer(async (request, response) => {
+    const { pathname } = new URL(request.url, "http://127.0.0.1")
+    const body = await readFile(join(folder, pathname === "/" ? "index.html" : pathname))
+      .catch(() => null)
+    const type = pathname.endsWith("js") ? "text/javascript" : "text/html"
+    response.writeHead(body ? 200 : 404, { "content-type": type }).end(body)
+  }).listen(0, "127.0.0.1")
+}
+
+// Returns a function that sends one command and waits for its answer.
+function connect(browser) {
+  const waiting = []
+  let unread = ""
+  browser.stdio[4].on("data", chunk => {
+    const messages = (unread + chunk).split("\0")
+    unread = messages.pop()
+    for (const message of messages.map(text => JSON.parse(text))) waiting[message.id]?.(message)
+  })
+
+  return async (method, params, sessionId) => {
+    const id = waiting.length
+    browser.stdio[3].write(JSON.stringify({ id, method, params, sessionId }) + "\0")
+    const { result, error } = await new Promise(resolve => waiting.push(resolve))
+    const failure = error ?? result.exceptionDetails
+    if (failure) throw new Error(JSON.stringify(failure))
+    return result
+  }
+}
+
+// Opens the page, runs `visit` inside it as if a person had just pressed something, and returns
+// what that returns.
+export async function runInPage(address, visit) {
+  const server = serve(process.env.SITE)
+  const profile = await mkdtemp(join(tmpdir(), "walnuts-"))
+  const browser = spawn(
+    chromium,
+    ["--headless", "--no-sandbox", "--disable-gpu", "--mute-audio", "--window-size=1280,900",
+      "--remote-debugging-pipe", `--user-data-dir=${profile}`],
+    { stdio: ["ignore", "ignore", "ignore", "pipe", "pipe"], timeout: 180_000 },
+  )
+  const exited = once(browser, "exit").then(() => server.close())
+  const send = connect(browser)
+  try {
+    const { targetId } = await send("Target.createTarget", { url: "about:blank" })
+    const { sessionId } = await send("Target.attachToTarget", { targetId, flatten: true })
+    const url = `http://127.0.0.1:${server.address().port}${address}`
+    await send("Page.navigate", { url }, sessionId)
+    const options = { awaitPromise: true, returnByValue: true, userGesture: true }
+    const run = expression => send("Runtime.evaluate", { expression, ...options }, sessionId)
+    while (!(await run("document.querySelector('canvas') !== null")).result.value);
+    return (await run(`(${visit})()`)).result.value
+  } finally {
+    browser.kill()
+    await exited
+    await rm(profile, { recursive: true, maxRetries: 10 })
+  }
+}
