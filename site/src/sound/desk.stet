@@ -1,12 +1,13 @@
 // The mixing desk, in Web Audio.
 import browser
 import ./cues { Cue }
-import ./instruments { Sound, street_echo }
+import ./instruments { Sound, rainfall, street_echo }
 import ./synthesis { sample_rate }
 
 pub type Desk {
   pub readonly context: AudioContext,
   recordings: List<AudioBuffer>,
+  rain: AudioBuffer,
   echo: AudioNode,
   mix: AudioNode,
   volume: GainNode,
@@ -14,11 +15,14 @@ pub type Desk {
 }
 
 // Each run of the music has a channel of its own. Closing it silences whatever was booked ahead.
-data Channel { dry: GainNode, wet: GainNode }
+data Channel { dry: GainNode, wet: GainNode, rain: AudioBufferSourceNode }
+
+// Noise sounds wide if each ear has its own.
+const ear_seeds = [1_234_567, 7_654_321]
 
 pub fn Desk.new() -> Desk {
   context = AudioContext(sample_rate: sample_rate)
-  echo = ConvolverNode(context, buffer: recording([street_echo(1_234_567), street_echo(7_654_321)]))
+  echo = ConvolverNode(context, buffer: recording(ear_seeds.map(street_echo)))
   mix = DynamicsCompressorNode(
     context,
     threshold: -9,
@@ -37,6 +41,7 @@ pub fn Desk.new() -> Desk {
   Desk {
     context,
     recordings: Sound.all.map(sound => recording([sound.samples()])),
+    rain: recording(ear_seeds.map(rainfall)),
     echo,
     mix,
     volume,
@@ -61,7 +66,13 @@ fn recording(channels: [List<F32>]) -> AudioBuffer {
 
 pub fn Desk.open_channel(edit self) {
   @close_channel()
-  channel = Channel { dry: GainNode(@context), wet: GainNode(@context) }
+
+  // The loop leaves out the fade at the recording's end.
+  rain =
+    AudioBufferSourceNode(@context, buffer: @rain, loop_value: true, loop_end: 0.9 * @rain.duration)
+  channel = Channel { dry: GainNode(@context), wet: GainNode(@context), rain }
+  rain.connect(GainNode(@context, gain: 0.06)).connect(channel.dry)
+  rain.start()
   channel.dry.connect(@mix)
   channel.wet.connect(@echo)
   @channel = channel
@@ -70,6 +81,7 @@ pub fn Desk.open_channel(edit self) {
 pub fn Desk.close_channel(edit self) {
   channel = @channel.take() else return
   for fader in [channel.dry, channel.wet] { @glide(fader, 0.0) }
+  channel.rain.stop(@context.current_time + 0.2)
 }
 
 // Loudness is heard as about the square root of the gain.

@@ -3,17 +3,17 @@ import ./synthesis { Filter, Noise, attack, decay, render, saw, sine, thump }
 
 // `level` is its place in the mix, and `wetness` is how much of it rings on between the buildings.
 pub table Sound | level: F64 | wetness: F64 {
-  hat           | 0.2        | 0.08
-  clap          | 0.55       | 0.35
-  taiko         | 0.42       | 0.25
-  chord         | 0.12       | 0.5
-  bass          | 0.4        | 0.0
-  kick          | 0.8        | 0.0
-  shell         | 0.12       | 0.15
-  hum           | 0.13       | 0.9
-  peck          | 0.17       | 0.4
-  wiper         | 0.13       | 0.15
-  engine        | 0.27       | 0.0
+  hat           | 0.32       | 0.08
+  clap          | 0.75       | 0.35
+  taiko         | 0.46       | 0.25
+  chord         | 0.17       | 0.5
+  bass          | 0.36       | 0.0
+  kick          | 0.66       | 0.0
+  shell         | 0.22       | 0.15
+  hum           | 0.15       | 0.9
+  peck          | 0.34       | 0.4
+  wiper         | 0.17       | 0.15
+  engine        | 0.25       | 0.0
   rev           | 0.3        | 0.3
   wings         | 0.3        | 0.4
 }
@@ -141,7 +141,7 @@ fn wiper() -> List<F32> {
 fn engine() -> List<F32> {
   var filter = Filter {}
   render(0.22, time => {
-    filter.split(saw(middle_c / 4.0, time), 240.0, resonance: 1.5).low * attack(time, 0.012)
+    filter.split(saw(middle_c / 4.0, time), 340.0, resonance: 1.5).low * attack(time, 0.012)
       * decay(time, 0.16)
   })
 }
@@ -166,11 +166,21 @@ fn wings() -> List<F32> {
   })
 }
 
-// How the street answers a click. Each ear has its own seed.
+// How the street answers a click.
 pub fn street_echo(seed: Int) -> List<F32> {
   var noise = Noise { state: seed }, walls = Filter {}, rumble = Filter {}
   render(2.0, time => {
     muffled = walls.split(noise.next(), 4200.0 - 1500.0 * time).low
     rumble.split(muffled, 220.0).high * attack(time, 0.02) * decay(time, 0.42)
+  })
+}
+
+// A hiss, with the odd drop landing close by.
+pub fn rainfall(seed: Int) -> List<F32> {
+  var noise = Noise { state: seed }, air = Filter {}, puddle = Filter {}
+  render(3.0, _ => {
+    drop = if noise.next() > 0.998 { 30.0 * noise.next() } else { 0.0 }
+    air.split(noise.next(), 3200.0, resonance: 0.4).band
+      + 0.3 * puddle.split(drop, 2400.0, resonance: 5.0).band
   })
 }
