@@ -36,6 +36,9 @@ pub fn shows_wheel(tab: BrowserTab, lane: Int, x: F64) -> Bool {
   min(color.r, min(color.g, color.b)) > 245
 }
 
+// Nothing else on the ground is as black as a crow.
+pub fn shows_crow(tab: BrowserTab, x: F64, y: F64) -> Bool { color_at(tab, x, y).b < 25 }
+
 pub fn choose_vehicle(tab: BrowserTab, voice: Str, vehicle: Str) {
   tab.click(css(".lane-sign", showing: voice))
   tab.click(css(".choice", showing: vehicle))

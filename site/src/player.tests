@@ -1,7 +1,7 @@
 // The opening street is at 120 beats a minute, so a tick is 62.5 ms and the traffic covers 240
 // units a second. The first downbeat comes 625 ms after the press.
 import test_tabs { wait }
-import ./helpers { FakeSpeaker, choose_vehicle, open_street, shows_wheel, times_of }
+import ./helpers { FakeSpeaker, choose_vehicle, open_street, shows_crow, shows_wheel, times_of }
 
 with test_tabs, Speaker = FakeSpeaker {}
 
@@ -77,4 +77,20 @@ test "the page says so if the sound is refused, or is taken away" {
   wait(200ms)
   expect tab.is_visible("The browser isn't letting the page make sound, so the traffic is waiting.")
   expect tab.is_visible("Turn the light green")
+}
+
+test "the crows stand by their walnuts, and hop to the curb as the light turns green" {
+  tab = open_street()
+  expect shows_crow(tab, 261.0, 523.0) and not shows_crow(tab, 272.0, 589.0)
+  tab.click("Turn the light green")
+  wait(800ms)
+  expect shows_crow(tab, 272.0, 589.0) and not shows_crow(tab, 261.0, 523.0)
+}
+
+test "nothing that someone might press at random breaks the page" {
+  set_time_limit(120s)
+  tab = open_street()
+  tab.set_frame_rate(1)
+  tab.click("Turn the light green")
+  expect tab.run_random_steps(25) succeeds
 }

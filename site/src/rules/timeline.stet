@@ -23,6 +23,8 @@ pub fn Tick.progress(self, time: Int) -> F64 {
 
 pub type Timeline { pub readonly ticks: List<Tick> }
   claim @ticks.size > 0
+  // What is heard comes from the same scene as what is drawn.
+  claim every tick in @ticks { tick.strikes == tick.road.strikes() }
   // The tempo never stumbles. Each tick is as long as its tempo says, and it follows the one before
   // with no gap and no overlap, as the next in the bar.
   claim every tick in @ticks { tick.end - tick.start == tick_length(tick.road.street.tempo) }
