@@ -13,11 +13,18 @@ var has_warned = false
 
 fn linked_street() -> Street? { decode(try router.query("street")) }
 fn saved_street() -> Street? { decode(try Storage.get(:local, storage_key)) }
+fn own_street() -> Street { saved_street() else opening_street() }
 
-pub fn load() -> Street { linked_street() else saved_street() else opening_street() }
+pub fn load() -> Street { linked_street() else own_street() }
 
 pub fn save(street: Street) {
-  if linked_street() is not none { return router.replace("?street={encode(street)}") }
+  if linked_street() is some(linked) {
+    router.replace("?street={encode(street)}")
+
+    // A link to your own street, which Share may have left in the address, is still yours to save.
+    if linked != own_street() { return }
+  }
+
   is_saved = Storage.set(:local, storage_key, encode(street))
   if not is_saved and not @has_warned {
     toasts.show("This browser won't save your street. Share it to keep a link.", kind: :warning)

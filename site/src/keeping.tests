@@ -1,9 +1,15 @@
-import test_tabs { BrowserTab }
+import test_tabs { BrowserTab, css }
 import ./helpers { open_street }
 
 with test_tabs
 
 fn has_walnut(tab: BrowserTab, dash: Str) -> Bool { tab.attribute(dash, "aria-pressed") == "true" }
+
+fn shared_address(tab: BrowserTab) -> Text {
+  tab.click("Share")
+  (_, some(query)) = (tab.copied() else "").cut('?') else panic("no link was copied")
+  "/?{query}"
+}
 
 test "edits outlast a reload, and so does an undo" {
   tab = open_street()
@@ -19,15 +25,24 @@ test "edits outlast a reload, and so does an undo" {
 test "a link opens the street that was shared, and editing that leaves your own alone" {
   tab = open_street()
   tab.click("Kick, step 2")
-  tab.click("Share")
-  (_, some(query)) = (tab.copied() else "").cut('?') else panic("no link was copied")
+  address = shared_address(tab)
   tab.click("Kick, step 2")
-  tab.visit("/?{query}")
+  tab.visit(address)
   tab.click("Kick, step 3")
   tab.reload()
   expect has_walnut(tab, "Kick, step 2") and has_walnut(tab, "Kick, step 3")
   tab.visit("/")
   expect not has_walnut(tab, "Kick, step 2") and not has_walnut(tab, "Kick, step 3")
+}
+
+test "a link to your own street goes on saving it" {
+  tab = open_street()
+  tab.click("Kick, step 2")
+  tab.visit(shared_address(tab))
+  tab.click("Kick, step 3")
+  tab.click("Kick, step 4")
+  tab.visit("/")
+  expect has_walnut(tab, "Kick, step 3") and has_walnut(tab, "Kick, step 4")
 }
 
 test "a damaged link says so, and damaged storage gives the opening street" {
@@ -43,6 +58,6 @@ test "full storage is mentioned once, and the edits still happen" {
   tab.set_storage_full(true)
   tab.click("Kick, step 2")
   tab.click("Kick, step 3")
-  expect tab.count(test_tabs.css(".toast"), showing: "won't save your street") == 1
+  expect tab.count(css(".toast"), showing: "won't save your street") == 1
   expect has_walnut(tab, "Kick, step 3")
 }
