@@ -23,9 +23,6 @@ pub table Sign | label: Str {
   moon         | "Moon"
 }
 
-pub fn Sign.next(self) -> Sign { Sign.all[(Int(self) + 1) % Sign.all.size] }
-pub fn Sign.previous(self) -> Sign { Sign.all[(Int(self) - 1).floor_mod(Sign.all.size)] }
-
 pub table Scale | label: Str {
   midnight      | "Midnight minor"
   festival      | "Festival major"

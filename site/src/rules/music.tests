@@ -16,8 +16,3 @@ test "the minor scale opens on an A minor seventh, and comes back to it" {
 test "notes are counted in semitones on both sides of middle C" {
   expect [-16, -1, 0, 5, 7].map(key => Note { key }.semitones()) == [-27, -1, 0, 9, 12]
 }
-
-test "the signs go round in both directions" {
-  expect Sign.noodles.next() == :fish and Sign.moon.next() == :noodles
-  expect Sign.all.all(sign => sign.next().previous() == sign)
-}
