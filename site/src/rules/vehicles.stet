@@ -10,7 +10,7 @@ pub table Vehicle | label: Str    | rhythm: Str {
   van             | "Van"         | "Again on the next beat"
   bus             | "Bus"         | "Answers two beats later"
   truck           | "Long truck"  | "A drum roll"
-  closed          | "Lane closed" | "No traffic, and no sound"
+  closed          | "Lane closed" | "Left to the crows"
 }
 
 // How far the body may reach ahead of the first axle, and behind the last.
