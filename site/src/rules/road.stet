@@ -17,6 +17,8 @@ pub data Road {
 
 pub data Strike { lane: LaneNumber, dash: Dash, touch: Touch }
 
+pub fn Strike.is_crack(self) -> Bool { @touch is :crack(_) }
+
 // The street with its walnuts laid, and the traffic waiting at the line.
 pub fn Road.waiting(street: Street) -> Road {
   var spots = [[Spot.bare(); dash_count]; lane_count]

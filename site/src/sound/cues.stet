@@ -12,16 +12,19 @@ import ./instruments { Sound }
 // `semitones` raises the sound from its own pitch, and `pan` runs from -1 on the left to 1.
 pub data Cue { sound: Sound, force: F64 = 1.0, semitones: F64 = 0.0, pan: F64 = 0.0 }
 
-// Every crack has its own snap. Strikes that come together in one lane play its voice once, as the
-// hardest of them would, and the same goes for those under one sign.
+// Every crack has its own snap. Cracks that come together in one lane play its voice once, as the
+// hardest of them would, and the same goes for the strikes under one sign. A peck is heard beside
+// the wheels, so neither takes the other's note away.
 pub fn cues_of(tick: Tick) -> List<Cue> {
   var cues = breakdown(tick)
   for strike in tick.strikes {
-    if strike.touch is :crack(_) { cues.push(shell_cue(tick.road, strike)) }
+    cues.push(
+      if strike.is_crack() { shell_cue(tick.road, strike) } else { peck_cue(tick.road, strike) }
+    )
   }
 
   for lane in 0..lane_count {
-    if hardest(tick, it => it.lane == lane) is some(strike) {
+    if hardest(tick, it => it.lane == lane and it.is_crack()) is some(strike) {
       cues.append(voice_cues(tick.road, strike))
     }
   }
@@ -71,10 +74,14 @@ table peck_pitch(voice: Voice) -> F64 {
   :kick  => -24.0
 }
 
+fn peck_cue(road: Road, strike: Strike) -> Cue {
+  semitones = peck_pitch(voice_of(strike.lane))
+  Cue { sound: :peck, force: force_of(road, strike), semitones, pan: pan_of(strike.dash) }
+}
+
 fn voice_cues(road: Road, strike: Strike) -> List<Cue> {
   (voice, force, pan) = (voice_of(strike.lane), force_of(road, strike), pan_of(strike.dash))
-  :crack(axle) =
-    strike.touch else return [Cue { sound: :peck, force, semitones: peck_pitch(voice), pan }]
+  :crack(axle) = strike.touch else panic("only a wheel plays a lane's voice")
 
   // The chord changes with each lap, and the bass jumps an octave on every other axle.
   (scale, lap) = (road.street.scale, road.bars_gone / 2)

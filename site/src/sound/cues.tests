@@ -64,3 +64,72 @@ test "two wheels that land together in a lane crack two shells, but beat the dru
   expect cues.map(cue => cue.sound) == [:shell, :shell, :kick, :hum, :hum]
   expect cues[2].force == 1.0
 }
+
+fn times_heard(ticks: [Tick], sound: Sound) -> List<Int> {
+  var times = List<Int>()
+  for time, tick in ticks { times.append(heard([tick], sound).map(_ => time)) }
+  times
+}
+
+test "a roll that runs into the red keeps all twelve beats, and the crows keep their pecks" {
+  var street = Street {}
+  street.lanes[2] = Lane.of(:truck, "o....o.........o")
+  ticks = cycle_of(street)
+
+  // The first peck comes with a soft axle, and the second with a hard one.
+  expect times_heard(ticks[..192], :peck) == [128, 148, 188]
+  expect times_heard(ticks, :taiko).filter(time => time >= 124)
+    == [124, 128, 132, 136, 138, 140, 142, 144, 145, 146, 147, 148]
+}
+
+// When a wheel meets this dash in `cycle_of`, going by the score alone.
+fn wheel_times(lane: Lane, dash: Int) -> List<Int> {
+  if not lane.walnuts[dash] { return [] }
+  lane.vehicle.axles().flat_map(lag => [4 * dash + lag, 64 + 4 * dash + lag])
+}
+
+fn beak_times(lane: Lane, dash: Int) -> List<Int> {
+  if lane.walnuts[dash] { [128 + 4 * dash, 192 + 2 * dash] } else { [] }
+}
+
+test "through green and red, any street plays its score and nothing else" (street: Street) {
+  voices: List<List<Text>> = [
+    ["hat"],
+    ["clap"],
+    ["taiko"],
+    ["chord", "chord", "chord", "chord"],
+    ["bass"],
+    ["kick"],
+  ]
+  var sounds = List.filled(256, List<Text>()), signs = List.filled(256, Set<Int>())
+  for number, lane in street.lanes {
+    var beats = Set<Int>()
+    for dash in 0..dash_count {
+      for time in wheel_times(lane, dash) {
+        sounds[time].push("shell")
+        beats.add(time)
+      }
+
+      for time in beak_times(lane, dash) { sounds[time].push("peck") }
+      for time in wheel_times(lane, dash) + beak_times(lane, dash) { signs[time].add(dash) }
+    }
+
+    for time in beats { sounds[time].extend(voices[number]) }
+  }
+
+  for time, tick in cycle_of(street) {
+    cues = cues_of(tick)
+    struck = cues.filter(cue => cue.sound is not (:hum | :wiper | :engine | :rev | :wings))
+    expect struck.map(cue => "{cue.sound.name}").sorted() == sounds[time].sorted()
+
+    var tune = List<F64>()
+    for dash in 0..dash_count {
+      if signs[time].has(dash) {
+        tune.push(F64(street.scale.note_of(street.signs[dash]).semitones()))
+      }
+    }
+
+    expect cues.filter(cue => cue.sound == :hum).map(cue => cue.semitones + 12.0) == tune
+    expect cues.all(cue => 0.0 < cue.force <= 1.0)
+  }
+}
