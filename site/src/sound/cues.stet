@@ -2,7 +2,7 @@
 import ../rules/crows { hop_time }
 import ../rules/music { Voice }
 import ../rules/road { Road, Strike }
-import ../rules/street { voice_of }
+import ../rules/street { Street, voice_of }
 import ../rules/timeline { Tick, second }
 import ../rules/units {
   Dash, dash_count, lane_count, ticks_per_bar, ticks_per_beat, ticks_per_dash,
@@ -16,26 +16,71 @@ pub data Cue { sound: Sound, force: F64 = 1.0, semitones: F64 = 0.0, pan: F64 = 
 // hardest of them would, and the same goes for the strikes under one sign. A peck is heard beside
 // the wheels, so neither takes the other's note away.
 pub fn cues_of(tick: Tick) -> List<Cue> {
+  claim result.count(cue => cue.sound == :shell) == tick.strikes.count(it => it.touch is :crack(_))
+
+  // A lane's voice sounds exactly when a walnut cracks there, whatever else is going on.
+  claim every lane in 0..lane_count { plays_voice(result, lane) == has_crack(tick, lane) }
+  claim every strike in tick.strikes { hums_sign(result, tick.road.street, strike.dash) }
+
   var cues = breakdown(tick)
   for strike in tick.strikes {
+    invariant every cue in cues { lane_of(cue.sound) is none }
+
     cues.push(
       if strike.is_crack() { shell_cue(tick.road, strike) } else { peck_cue(tick.road, strike) }
     )
   }
 
   for lane in 0..lane_count {
+    invariant every other in 0..lane_count {
+      plays_voice(cues, other) == (other < lane and has_crack(tick, other))
+    }
+
     if hardest(tick, it => it.lane == lane and it.is_crack()) is some(strike) {
       cues.append(voice_cues(tick.road, strike))
     }
   }
 
   for dash in 0..dash_count {
+    invariant every lane in 0..lane_count { plays_voice(cues, lane) == has_crack(tick, lane) }
+    invariant every strike in tick.strikes {
+      if strike.dash < dash { hums_sign(cues, tick.road.street, strike.dash) }
+    }
+
     if hardest(tick, it => it.dash == dash) is some(strike) {
       cues.push(sign_cue(tick.road, strike))
     }
   }
 
   cues
+}
+
+spec fn has_crack(tick: Tick, lane: Int) -> Bool {
+  any strike in tick.strikes { strike.lane == lane and strike.touch is :crack(_) }
+}
+
+spec fn plays_voice(cues: [Cue], lane: Int) -> Bool {
+  any cue in cues { lane_of(cue.sound) == lane }
+}
+
+// The hum's own pitch is an octave above middle C.
+spec fn hums_sign(cues: [Cue], street: Street, dash: Dash) -> Bool {
+  note = street.scale.note_of(street.signs[dash])
+  any cue in cues {
+    cue.sound == :hum and cue.semitones == F64(note.semitones() - 12)
+  }
+}
+
+spec fn lane_of(sound: Sound) -> Int? {
+  match sound {
+    :hat => 0
+    :clap => 1
+    :taiko => 2
+    :chord => 3
+    :bass => 4
+    :kick => 5
+    else => none
+  }
 }
 
 fn hardest(tick: Tick, is_included: fn(Strike) -> Bool) -> Strike? {
@@ -80,6 +125,9 @@ fn peck_cue(road: Road, strike: Strike) -> Cue {
 }
 
 fn voice_cues(road: Road, strike: Strike) -> List<Cue> {
+  proved require strike.is_crack()
+  claim result.size > 0 and every cue in result { lane_of(cue.sound) == strike.lane }
+
   (voice, force, pan) = (voice_of(strike.lane), force_of(road, strike), pan_of(strike.dash))
   :crack(axle) = strike.touch else panic("only a wheel plays a lane's voice")
 
@@ -100,6 +148,9 @@ fn voice_cues(road: Road, strike: Strike) -> List<Cue> {
 
 // Red is all wipers and idling bass. The engines rev through its last bar, and then the crows go.
 fn breakdown(tick: Tick) -> List<Cue> {
+  claim every cue in result { cue.sound is :wiper | :engine | :rev | :wings }
+  claim result.is_empty() or tick.road.phase.light() == :red
+
   var cues = List<Cue>()
   clock = tick.road.phase.red_clock() else return cues
   if not (0 <= clock <= hop_time) { return cues }
