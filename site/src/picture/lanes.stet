@@ -10,10 +10,10 @@ import ./pen { Pen }
 
 pub fn draw_traffic(pen: Pen, frame: Frame) {
   for lane in 0..lane_count {
-    vehicle = frame.road.street.lanes[lane].vehicle
-    if vehicle == :closed { draw_cones(pen, lane) }
+    if frame.road.vehicle_in(:near, lane) == :closed { draw_cones(pen, lane) }
     for place in Place.all {
       wave = wave_at(place, frame.road.phase) else continue
+      vehicle = frame.road.vehicle_in(place, lane)
       x = blend(F64(wave.from), F64(wave.to), frame.progress)
       pen.at(x, track_y(lane), () => draw_vehicle(pen, vehicle, frame.beats))
     }

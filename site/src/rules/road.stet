@@ -3,13 +3,17 @@ import ./crows { lay_time, peck_time }
 import ./signal { Phase, last_beat }
 import ./spots { Spot, Touch }
 import ./street { Street }
-import ./traffic { Place, wave_at }
+import ./traffic { Place, brings_new_wave, is_in_sight, wave_at }
 import ./units { Dash, LaneNumber, dash_count, dash_position, lane_count, stride, ticks_per_bar }
+import ./vehicles { Vehicle }
 
 pub data Road {
   street: Street,
   phase: Phase,
   spots: [[Spot; dash_count]; lane_count],
+  // What's really driving in each wave. The street only says what's wanted.
+  near_vehicles: [Vehicle; lane_count],
+  far_vehicles: [Vehicle; lane_count],
   // How many whole bars have gone by since the traffic pulled away.
   bars_gone: Size = 0,
   is_red_called: Bool = false,
@@ -28,7 +32,14 @@ pub fn Road.waiting(street: Street) -> Road {
     }
   }
 
-  Road { street, phase: Phase { bar: :waiting }, spots }
+  vehicles = street.vehicles()
+  Road {
+    street,
+    phase: Phase { bar: :waiting },
+    spots,
+    near_vehicles: vehicles,
+    far_vehicles: vehicles,
+  }
 }
 
 // The same, just before the crows hop clear and the light turns green.
@@ -47,6 +58,7 @@ pub fn Road.next(self, street: Street, calls_red: Bool) -> Road {
     road.bars_gone = if road.phase.bar == :pulling_away { 0 } else { @bars_gone + 1 }
   }
 
+  road.advance_vehicles()
   road.advance_spots()
   road
 }
@@ -56,6 +68,19 @@ pub fn Road.next_phase(self) -> Phase { @phase.next(@is_red_due()) }
 fn Road.is_red_due(self) -> Bool {
   bars_in_a_lap = 2
   @is_red_called or (@street.green_time.bars is some(bars) and @bars_gone + bars_in_a_lap >= bars)
+}
+
+pub fn Road.vehicle_in(self, place: Place, lane: LaneNumber) -> Vehicle {
+  if place == :near { @near_vehicles[lane] } else { @far_vehicles[lane] }
+}
+
+// A vehicle that's on its way finishes its lap. If another took its place, wheels would jump over
+// walnuts without cracking them.
+fn Road.advance_vehicles(edit self) {
+  if brings_new_wave(@phase) { @far_vehicles = @near_vehicles }
+  if wave_at(:near, @phase) is some(wave) and (wave.is_waiting() or not is_in_sight(wave.from)) {
+    @near_vehicles = @street.vehicles()
+  }
 }
 
 fn Road.advance_spots(edit self) {
@@ -69,10 +94,11 @@ fn Road.advance_spots(edit self) {
 }
 
 fn Road.is_gap_at(self, lane: LaneNumber, dash: Dash) -> Bool {
-  vehicle = @street.lanes[lane].vehicle
   spot = dash_position(dash)
-  vehicle == :closed or not Place.all.any(place => {
-    wave_at(place, @phase) is some(wave) and wave.covers(vehicle.wheelbase(), spot, spot)
+  not Place.all.any(place => {
+    vehicle = @vehicle_in(place, lane)
+    wave = wave_at(place, @phase) else return false
+    vehicle != :closed and wave.covers(vehicle.wheelbase(), spot, spot)
   })
 }
 
@@ -86,7 +112,7 @@ pub fn Road.touch_at(self, lane: LaneNumber, dash: Dash) -> Touch? {
   if not spot.has_walnut() { return none }
   for place in Place.all {
     wave = wave_at(place, @phase) else continue
-    axles = @street.lanes[lane].vehicle.axles()
+    axles = @vehicle_in(place, lane).axles()
     if axles.find_where(lag => wave.axle(lag) == dash_position(dash)) is some(axle) {
       return :crack(axle)
     }
@@ -99,7 +125,7 @@ pub fn Road.touch_at(self, lane: LaneNumber, dash: Dash) -> Touch? {
 
 spec fn Road.has_wheel_on(self, lane: LaneNumber, dash: Dash) -> Bool {
   any place: Place {
-    wave_at(place, @phase) is some(wave) and any lag in @street.lanes[lane].vehicle.axles() {
+    wave_at(place, @phase) is some(wave) and any lag in @vehicle_in(place, lane).axles() {
       wave.from - lag * stride == dash_position(dash)
     }
   }

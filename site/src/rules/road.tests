@@ -114,3 +114,33 @@ test "however it's been tapped, a wanted walnut lands within five beats" (
 
   expect road.spots[2][dash].has_walnut()
 }
+
+// Like `run`, but the street is edited to `after` for the tick `edited_at` and all that follow.
+fn run_edited(before: Street, after: Street, edited_at: Int, ticks: Int) -> List<Road> {
+  var roads = run(before, edited_at)
+  for time in edited_at..ticks { roads.push(roads[time - 1].next(after, false)) }
+  roads
+}
+
+test "a bus that's changed for a van in the middle of a lap still gives its answer" {
+  roads = run_edited(street_of(:bus, "..o"), street_of(:van, "..o"), 20, 128)
+  expect crack_times(roads) == [8, 24, 72, 80]
+}
+
+test "whenever a vehicle is changed, each lap plays one whole rhythm" {
+  (before, after) = each((Vehicle.truck, Vehicle.taxi), (Vehicle.closed, Vehicle.truck))
+  edited_at = each(1..290)
+  roads = run_edited(street_of(before, "o"), street_of(after, "o"), edited_at, 384)
+
+  // The second lap's traffic comes into sight at tick 38, and the next at 99. That stands at the
+  // line from 127, where it can still be changed, until the light turns green at 252.
+  laps = [(0, false), (64, edited_at < 38), (256, edited_at < 252), (320, true)]
+  expect crack_times(roads) == laps.flat_map(((start, is_changed)) => {
+    (if is_changed { after } else { before }).axles().map(lag => start + lag)
+  })
+}
+
+test "a crow waits for the last truck in a lane that has just been closed" {
+  roads = run_edited(street_of(:truck, ""), street_of(:closed, ".o"), 1, 64)
+  expect roads.find_where(road => road.spots[2][1].has_walnut()) == 32
+}

@@ -38,6 +38,12 @@ pub fn Lane.of(vehicle: Vehicle, row: Str) -> Lane {
 
 pub fn Street.has_walnut(self, lane: LaneNumber, dash: Dash) -> Bool { @lanes[lane].walnuts[dash] }
 
+pub fn Street.vehicles(self) -> [Vehicle; lane_count] {
+  var vehicles = [Vehicle.closed; lane_count]
+  for lane in 0..lane_count { vehicles[lane] = @lanes[lane].vehicle }
+  vehicles
+}
+
 pub fn Street.is_bare(self) -> Bool { not @lanes.any(lane => lane.walnuts.has(true)) }
 
 pub fn Street.toggle_walnut(edit self, lane: LaneNumber, dash: Dash) {

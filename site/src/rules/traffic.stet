@@ -56,6 +56,18 @@ pub fn wave_at(place: Place, phase: Phase) -> Wave? {
   }
 }
 
+// Halfway through each lap the near wave becomes the far one, and another sets out behind it.
+pub fn brings_new_wave(phase: Phase) -> Bool {
+  phase.bar is :crossing | :braking and phase.tick == 0
+}
+
+pub fn Wave.is_waiting(self) -> Bool { @from == waiting_place and @to == waiting_place }
+
+// Whether the longest vehicle would be in the picture, with its first axle here.
+pub fn is_in_sight(axle: Int) -> Bool {
+  road_start - overhang <= axle <= road_end + longest_wheelbase * stride + overhang
+}
+
 // Where the axle that's `lag` strides behind the first is, as the tick begins.
 pub fn Wave.axle(self, lag: Int) -> Int { @from - lag * stride }
 
@@ -91,8 +103,4 @@ pub proof fn traffic_never_jumps(phase: Phase, is_red_due: Bool, place: Place) {
   claim if wave_at(place, next) is some(wave) and is_in_sight(wave.from) {
     any earlier: Place { wave_at(earlier, phase)?.to == wave.from }
   }
-}
-
-spec fn is_in_sight(axle: Int) -> Bool {
-  road_start <= axle + overhang and axle - longest_wheelbase * stride - overhang <= road_end
 }
