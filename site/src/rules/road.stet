@@ -3,9 +3,9 @@ import ./crows { lay_time, peck_time }
 import ./signal { Phase, last_beat }
 import ./spots { Spot, Touch }
 import ./street { Street }
-import ./traffic { Place, brings_new_wave, is_in_sight, wave_at }
+import ./traffic { Place, brings_new_wave, is_in_sight, road_start, stop_line, wave_at }
 import ./units { Dash, LaneNumber, dash_count, dash_position, lane_count, stride, ticks_per_bar }
-import ./vehicles { Vehicle }
+import ./vehicles { Vehicle, overhang }
 
 pub data Road {
   street: Street,
@@ -51,6 +51,31 @@ pub fn Road.starting(street: Street) -> Road {
 pub fn Road.next(self, street: Street, calls_red: Bool) -> Road {
   // No edit adds a tick to the bar or takes one away.
   claim result.phase.tick == (@phase.tick + 1) % ticks_per_bar
+  claim result.street == street and result.phase == @next_phase()
+
+  // No axle jumps. A vehicle that's in sight as one tick ends carries on as the next begins, and
+  // none comes from nowhere.
+  claim every place: Place {
+    every lane in 0..lane_count {
+      if wave_at(place, @phase) is some(wave) and is_in_sight(wave.to) {
+        any later: Place { carries_on(self, place, result, later, lane) }
+      }
+    }
+  }
+
+  claim every place: Place {
+    every lane in 0..lane_count {
+      if wave_at(place, result.phase) is some(wave) and is_in_sight(wave.from) {
+        any earlier: Place { carries_on(self, earlier, result, place, lane) }
+      }
+    }
+  }
+
+  // Nor is a choice ignored. What stands still, or has yet to come into sight, is what's chosen.
+  claim if wave_at(:near, result.phase) is some(wave)
+      and (wave.from == wave.to or wave.from + overhang < road_start) {
+    every lane in 0..lane_count { result.vehicle_in(:near, lane) == street.lanes[lane].vehicle }
+  }
 
   var road = Road { ..self, street, phase: @next_phase() }
   road.is_red_called = (@is_red_called or calls_red) and road.phase.light() == :green
@@ -61,6 +86,15 @@ pub fn Road.next(self, street: Street, calls_red: Bool) -> Road {
   road.advance_vehicles()
   road.advance_spots()
   road
+}
+
+// It's the same vehicle in the same place, except that one that stands at the line may be changed.
+spec fn carries_on(road: Road, earlier: Place, next: Road, later: Place, lane: LaneNumber) -> Bool {
+  before = wave_at(earlier, road.phase) else return false
+  after = wave_at(later, next.phase) else return false
+  is_standing_at_line = after.from == after.to and after.from + overhang == stop_line
+  before.to == after.from
+    and (road.vehicle_in(earlier, lane) == next.vehicle_in(later, lane) or is_standing_at_line)
 }
 
 pub fn Road.next_phase(self) -> Phase { @phase.next(@is_red_due()) }

@@ -2,7 +2,7 @@
 // and the waves are a lap apart. Both the sound and the picture take their wheels from here.
 import ./signal { Bar, Phase, go_tick }
 import ./units { Dash, dash_count, dash_position, dash_spacing, stride, ticks_per_bar }
-import ./vehicles { longest_wheelbase, overhang }
+import ./vehicles { Vehicle, longest_wheelbase, overhang }
 
 // Where a first axle waits, and the line that the bumper then touches.
 pub const waiting_place = -dash_spacing
@@ -65,6 +65,11 @@ pub fn Wave.is_waiting(self) -> Bool { @from == waiting_place and @to == waiting
 
 // Whether the longest vehicle would be in the picture, with its first axle here.
 pub fn is_in_sight(axle: Int) -> Bool {
+  claim every vehicle: Vehicle {
+    (nose, tail) = (axle + overhang, axle - vehicle.wheelbase() * stride - overhang)
+    if road_start <= nose and tail <= road_end { result }
+  }
+
   road_start - overhang <= axle <= road_end + longest_wheelbase * stride + overhang
 }
 
@@ -92,8 +97,8 @@ pub proof fn wheels_meet_dashes_on_the_tick(phase: Phase, place: Place, lag: Siz
   }
 }
 
-// Traffic never jumps. Whatever is in the picture as one tick ends is there as the next begins, and
-// the other way round.
+// A wave never jumps. If it's in the picture as one tick ends, it's there as the next begins, and
+// the other way round. `Road.next` claims the same of what's in it.
 pub proof fn traffic_never_jumps(phase: Phase, is_red_due: Bool, place: Place) {
   spec next = phase.next(is_red_due)
   claim if wave_at(place, phase) is some(wave) and is_in_sight(wave.to) {
