@@ -20,6 +20,13 @@ pub data Frame {
 }
 
 pub fn Frame.of(timeline: Timeline, time: Int, seconds: F64) -> Frame {
+  // The picture is of the tick that holds this time.
+  claim every tick in timeline.ticks {
+    if tick.start <= time < tick.end {
+      result.road == tick.road and identical(result.progress, tick.progress(time))
+    }
+  }
+
   // A walnut shows only its latest strike, or a road full of trucks would be too slow to draw.
   var flashes = Map<(Int, Int), Flash>()
   for tick in timeline.ticks {

@@ -10,7 +10,13 @@ pub const second = 1_000_000
 
 pub data Tick { start: Int, end: Int, road: Road, strikes: List<Strike> }
 
-pub fn tick_length(tempo: Tempo) -> Int { 60 * second / (tempo * ticks_per_beat) }
+pub fn tick_length(tempo: Tempo) -> Int {
+  // It's a thirty-second note, rounded down to a microsecond: eight make a beat, and `tempo` beats
+  // make a minute. The numbers are written out, so that the constants are checked too.
+  claim result * 8 * tempo <= 60_000_000 < (result + 1) * 8 * tempo
+
+  60 * second / (tempo * ticks_per_beat)
+}
 
 fn Tick.of(take road: Road, start: Int) -> Tick {
   Tick { start, end: start + tick_length(road.street.tempo), strikes: road.strikes(), road }
@@ -34,6 +40,10 @@ pub type Timeline { pub readonly ticks: List<Tick> }
   }
 
 pub fn Timeline.new(take road: Road, start: Int) -> Timeline {
+  claim result.ticks.size == 1
+    and result.ticks[0].start == start
+    and result.ticks[0].road == old road
+
   Timeline { ticks: [Tick.of(road, start)] }
 }
 
@@ -43,15 +53,36 @@ pub fn Timeline.newest(self) -> read Tick { @ticks[@ticks.size - 1] }
 pub fn Timeline.extend(edit self, street: Street, calls_red: Bool) {
   // What has been booked is never changed.
   claim identical(@ticks[..@ticks.size - 1], (old @ticks)[..])
+  claim @ticks[@ticks.size - 1].road == @ticks[@ticks.size - 2].road.next(street, calls_red)
 
   tick = Tick.of(@newest().road.next(street, calls_red), @newest().end)
   @ticks.push(tick)
 }
 
-pub fn Timeline.forget_before(edit self, time: Int) { @ticks.remove_range(0, @position_at(time)) }
+pub fn Timeline.forget_before(edit self, time: Int) {
+  // It drops just the ticks that are over by then, but never the newest.
+  spec before = old @ticks
+  claim identical(@ticks[..], before[before.size - @ticks.size..])
+  claim every i in 0..before.size - @ticks.size { before[i].end <= time }
+  claim time < @ticks[0].end or @ticks.size == 1
+
+  @ticks.remove_range(0, @position_at(time))
+}
 
 // The tick that's playing at this time, or else the nearest.
-pub fn Timeline.at(self, time: Int) -> read Tick { @ticks[@position_at(time)] }
+pub fn Timeline.at(self, time: Int) -> read Tick {
+  spec oldest = @ticks[0]
+  spec newest = @ticks[@ticks.size - 1]
+  claim if oldest.start <= time < newest.end { result.start <= time < result.end }
+  claim every tick in @ticks {
+    if tick.start <= time < tick.end { result == tick }
+  }
+
+  claim if time < oldest.start { result == oldest }
+  claim if time >= newest.end { result == newest }
+
+  @ticks[@position_at(time)]
+}
 
 fn Timeline.position_at(self, time: Int) -> Int {
   @ticks.find_where(tick => time < tick.end) else (@ticks.size - 1)

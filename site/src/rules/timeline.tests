@@ -29,3 +29,9 @@ test "forgetting keeps the tick that's playing, or else the newest" {
   timeline.forget_before(999_999)
   expect timeline.ticks.map(tick => tick.start) == [126_000]
 }
+
+test "a tick goes by evenly, and waits at either end" {
+  tick = timeline_at([75]).newest()
+  times = [0, 63_500, 73_500, 138_500, 163_500, 999_999]
+  expect times.map(time => tick.progress(time)) == [0.0, 0.0, 0.1, 0.75, 1.0, 1.0]
+}
