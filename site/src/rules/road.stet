@@ -1,5 +1,5 @@
 // The whole scene during one tick, and what strikes a walnut as that tick begins.
-import ./crows { lay_time, peck_time }
+import ./crows { Pose, at_walnut, lay_time, peck_time, pose }
 import ./signal { Phase, last_beat }
 import ./spots { Spot, Touch }
 import ./street { Street }
@@ -77,6 +77,12 @@ pub fn Road.next(self, street: Street, calls_red: Bool) -> Road {
     every lane in 0..lane_count { result.vehicle_in(:near, lane) == street.lanes[lane].vehicle }
   }
 
+  claim every lane in 0..lane_count {
+    every dash in 0..dash_count {
+      follows(@spots[lane][dash], result.spots[lane][dash], street.has_walnut(lane, dash))
+    }
+  }
+
   var road = Road { ..self, street, phase: @next_phase() }
   road.is_red_called = (@is_red_called or calls_red) and road.phase.light() == :green
   if road.phase.tick == 0 {
@@ -84,7 +90,7 @@ pub fn Road.next(self, street: Street, calls_red: Bool) -> Road {
   }
 
   road.advance_vehicles()
-  road.advance_spots()
+  for lane in 0..lane_count { road.advance_spots(lane) }
   road
 }
 
@@ -95,6 +101,13 @@ spec fn carries_on(road: Road, earlier: Place, next: Road, later: Place, lane: L
   is_standing_at_line = after.from == after.to and after.from + overhang == stop_line
   before.to == after.from
     and (road.vehicle_in(earlier, lane) == next.vehicle_in(later, lane) or is_standing_at_line)
+}
+
+// A crow takes up where it left off, so that the ticks of `no_crow_is_hit` join into one flight. A
+// walnut that's on the road stays there for just as long as it's wanted.
+spec fn follows(before: Spot, after: Spot, is_wanted: Bool) -> Bool {
+  after.last_errand == before.errand
+    and (if before.has_walnut() or not is_wanted { after.has_walnut() == is_wanted } else { true })
 }
 
 pub fn Road.next_phase(self) -> Phase { @phase.next(@is_red_due()) }
@@ -117,13 +130,17 @@ fn Road.advance_vehicles(edit self) {
   }
 }
 
-fn Road.advance_spots(edit self) {
-  for lane in 0..lane_count {
-    for dash in 0..dash_count {
-      is_gap = @is_gap_at(lane, dash)
-      @spots[lane][dash].advance(@street.has_walnut(lane, dash), is_gap)
-      if @touch_at(lane, dash) is some(touch) { @spots[lane][dash].receive(touch) }
-    }
+fn Road.advance_spots(edit self, lane: LaneNumber) {
+  spec before = old @spots
+  claim every other in 0..lane_count { other == lane or identical(@spots[other], before[other]) }
+  claim every dash in 0..dash_count {
+    follows(before[lane][dash], @spots[lane][dash], @street.has_walnut(lane, dash))
+  }
+
+  for dash in 0..dash_count {
+    is_gap = @is_gap_at(lane, dash)
+    @spots[lane][dash].advance(@street.has_walnut(lane, dash), is_gap)
+    if @touch_at(lane, dash) is some(touch) { @spots[lane][dash].receive(touch) }
   }
 }
 
@@ -141,6 +158,11 @@ pub fn Road.touch_at(self, lane: LaneNumber, dash: Dash) -> Touch? {
   // A crack sounds exactly when a wheel meets a nut.
   claim (result is some(:crack(_)))
     == (@spots[lane][dash].has_walnut() and @has_wheel_on(lane, dash))
+
+  // Only a crow that's standing at its walnut pecks or lays.
+  claim if result is some(:peck | :lay) {
+    pose(@spots[lane][dash].last_errand, dash, @phase) == Pose { out: at_walnut, height: 0 }
+  }
 
   spot = @spots[lane][dash]
   if not spot.has_walnut() { return none }
@@ -173,9 +195,20 @@ pub fn Road.strikes(self) -> List<Strike> {
     }
   }
 
+  // Nothing is struck twice at once.
+  claim every later in 0..result.size {
+    every earlier in 0..later { result[earlier] != result[later] }
+  }
+
   var strikes = List<Strike>()
   for lane in 0..lane_count {
+    invariant every strike in strikes { strike.lane < lane }
+
     for dash in 0..dash_count {
+      invariant every strike in strikes {
+        strike.lane < lane or (strike.lane == lane and strike.dash < dash)
+      }
+
       if @touch_at(lane, dash) is some(touch) { strikes.push(Strike { lane, dash, touch }) }
     }
   }

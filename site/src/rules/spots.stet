@@ -25,6 +25,7 @@ pub fn Spot.is_tended(self) -> Bool { @has_walnut() and @last_errand == settled 
 
 // Moves on to the next tick. A crow hovers until there's a gap, so that it misses the roofs.
 pub fn Spot.advance(edit self, is_wanted: Bool, is_gap: Bool) {
+  claim @last_errand == old @errand
   claim is_wanted or not @has_walnut()
   claim if is_wanted and (old self).has_walnut() { @has_walnut() }
 
@@ -45,6 +46,7 @@ pub type Touch = crack(axle: Size) | peck | lay
 
 pub fn Spot.receive(edit self, touch: Touch) {
   claim @has_walnut() == (old self).has_walnut()
+  claim @last_errand == old @last_errand and @errand == old @errand
 
   if not @has_walnut() { return }
   @walnut = match touch {
