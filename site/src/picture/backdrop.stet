@@ -9,7 +9,7 @@ import ./layout {
 import ./pen { Pen }
 import ./weather { puddles }
 
-pub fn draw_backdrop(pen: Pen) {
+pub fn draw_backdrop(pen: any Pen) {
   pen.box(left, 0.0, width, height, night)
   draw_asphalt(pen)
   draw_markings(pen)
@@ -19,7 +19,7 @@ pub fn draw_backdrop(pen: Pen) {
   for stall in 0..11 { draw_stall(pen, stall) }
 }
 
-fn draw_asphalt(pen: Pen) {
+fn draw_asphalt(pen: any Pen) {
   pen.box(left, road_top, width, road_width, Color(0x17172e))
   pen.shining(() => {
     pen.glow(120.0, road_top, 520.0, 330.0, pink.faded(0.11))
@@ -38,7 +38,7 @@ fn draw_asphalt(pen: Pen) {
 }
 
 // A dash that's on a beat is brighter, and one that begins a bar is brightest.
-fn draw_markings(pen: Pen) {
+fn draw_markings(pen: any Pen) {
   for lane in 0..lane_count {
     (edge, y) = (lane_top(lane), track_y(lane))
     if lane > 0 { pen.line(left, edge, right, edge, rain.faded(0.13), 1.5) }
@@ -57,7 +57,7 @@ fn draw_markings(pen: Pen) {
   pen.box(F64(stop_line), road_top + 5.0, 6.0, road_width - 10.0, white.faded(0.3))
 }
 
-fn draw_shops(pen: Pen) {
+fn draw_shops(pen: any Pen) {
   for shop in 0..23 {
     (x, roof) = (left - 28.0 + 60.0 * F64(shop), -8.0 + 14.0 * scatter(shop, 5))
     pen.box(x, roof, 56.0, shopfronts - roof, Color(0x1d1838).faded(0.5 + 0.5 * scatter(shop, 6)))
@@ -69,7 +69,7 @@ fn draw_shops(pen: Pen) {
   }
 }
 
-fn draw_sidewalk(pen: Pen, top: F64, curb: F64) {
+fn draw_sidewalk(pen: any Pen, top: F64, curb: F64) {
   (slab_length, slab_width) = (30.0, sidewalk_width / 2.0)
   pen.box(left, top, width, sidewalk_width, Color(0x201b38))
   for slab in 0..(2.0 * width / slab_length).to_int_clamped() {
@@ -88,7 +88,7 @@ fn draw_sidewalk(pen: Pen, top: F64, curb: F64) {
 
 const awning_colors = [Color(0xb52c48), Color(0x1f7f8c), Color(0xc4741f), Color(0x5b45b0)]
 
-fn draw_stall(pen: Pen, stall: Size) {
+fn draw_stall(pen: any Pen, stall: Size) {
   (x, stripe_width) = (left + 120.0 * F64(stall) + 6.0, 12.0)
   pen.shining(() => pen.glow(x + 54.0, stall_fronts, 80.0, 70.0, orange.faded(0.2)))
   for stripe in 0..9 {

@@ -24,7 +24,7 @@ pub table paint_of(vehicle: Vehicle) -> Color {
   :closed     => violet
 }
 
-pub fn draw_vehicle(pen: Pen, vehicle: Vehicle, beats: F64) {
+pub fn draw_vehicle(pen: any Pen, vehicle: Vehicle, beats: F64) {
   paint = paint_of(vehicle)
   tail = -F64(vehicle.wheelbase() * stride) - nose
   match vehicle {
@@ -44,7 +44,7 @@ pub fn draw_vehicle(pen: Pen, vehicle: Vehicle, beats: F64) {
 }
 
 // The axles are drawn over the body, since they're what there is to read.
-fn draw_axle(pen: Pen, x: F64, paint: Color, has_two_wheels: Bool) {
+fn draw_axle(pen: any Pen, x: F64, paint: Color, has_two_wheels: Bool) {
   if has_two_wheels {
     pen.line(x, 0.0, x, 2.0 * middle, white.faded(0.22), 1.5)
     pen.box(x - 6.5, 2.0 * middle - 5.0, 13.0, 6.0, paint, corner: 2.5)
@@ -55,7 +55,7 @@ fn draw_axle(pen: Pen, x: F64, paint: Color, has_two_wheels: Bool) {
   pen.box(x - 6.0, -3.5, 12.0, 7.0, white, corner: 3.0)
 }
 
-fn draw_lamps(pen: Pen, tail: F64) {
+fn draw_lamps(pen: any Pen, tail: F64) {
   pen.shining(() => {
     for side in [-12.0, 12.0] {
       pen.glow(nose + 34.0, side, 84.0, 19.0, lamplight.faded(0.26))
@@ -66,7 +66,7 @@ fn draw_lamps(pen: Pen, tail: F64) {
 }
 
 // A panel of dark metal, with its edge lit by the neon.
-fn draw_panel(pen: Pen, back: F64, front: F64, reach: F64, paint: Color, corner: F64) {
+fn draw_panel(pen: any Pen, back: F64, front: F64, reach: F64, paint: Color, corner: F64) {
   (length, edge) = (front - back, 1.5)
   pen.box(back, -reach, length, 2.0 * reach, paint, corner: corner)
   pen.box(
@@ -79,7 +79,7 @@ fn draw_panel(pen: Pen, back: F64, front: F64, reach: F64, paint: Color, corner:
   )
 }
 
-fn draw_body(pen: Pen, vehicle: Vehicle, tail: F64, paint: Color) {
+fn draw_body(pen: any Pen, vehicle: Vehicle, tail: F64, paint: Color) {
   if vehicle == :truck {
     draw_panel(pen, -22.0, nose, half_width - 1.0, paint, 7.0)
     draw_panel(pen, tail, -27.0, half_width, paint, 2.0)
@@ -111,7 +111,7 @@ fn draw_body(pen: Pen, vehicle: Vehicle, tail: F64, paint: Color) {
 }
 
 // The wipers cross the glass once in each beat.
-fn draw_windshield(pen: Pen, x: F64, beats: F64) {
+fn draw_windshield(pen: any Pen, x: F64, beats: F64) {
   pen.at(x, 0.0, () => {
     pen.fill("M0-14L11-17Q17 0 11 17L0 14Z", glass)
     pen.fill("M0-14L11-17Q17 0 11 17L0 14Z", rain.faded(0.3))
@@ -126,7 +126,7 @@ fn draw_windshield(pen: Pen, x: F64, beats: F64) {
   })
 }
 
-fn draw_scooter(pen: Pen, paint: Color) {
+fn draw_scooter(pen: any Pen, paint: Color) {
   pen.shining(() => {
     pen.glow(48.0, 0.0, 70.0, 18.0, lamplight.faded(0.3))
     pen.glow(-48.0, 0.0, 30.0, 8.0, red.faded(0.65))
@@ -138,7 +138,7 @@ fn draw_scooter(pen: Pen, paint: Color) {
   pen.disc(-15.0, 0.0, 7.0, pink)
 }
 
-fn draw_cart(pen: Pen, paint: Color) {
+fn draw_cart(pen: any Pen, paint: Color) {
   pen.shining(() => pen.glow(8.0, 0.0, 60.0, 44.0, orange.faded(0.4)))
   draw_panel(pen, -14.0, nose, half_width - 2.0, paint, 3.0)
   pen.stroke("M-10-10h34M-10 0h34M-10 10h34", lamplight.faded(0.75), 4.5)

@@ -6,7 +6,7 @@ import ./flock { draw_flock }
 import ./frame { Frame }
 import ./lanes { draw_traffic, draw_traffic_light }
 import ./neon { draw_signs }
-import ./pen { Pen }
+import ./pen { CanvasPen }
 import ./walnuts { draw_sparks, draw_walnuts }
 import ./weather { draw_rain }
 
@@ -20,7 +20,7 @@ pub fn Easel.new(canvas: HTMLCanvasElement) -> Easel {
 
 pub fn Easel.paint(self, frame: Frame) {
   @fit()
-  pen = Pen.on(@canvas) else return
+  pen = CanvasPen.on(@canvas) else return
   pen.paste(@backdrop)
   draw_signs(pen, frame)
   draw_festival(pen, frame)
@@ -43,5 +43,5 @@ fn Easel.fit(self) {
     canvas.height = height
   }
 
-  if Pen.on(@backdrop) is some(pen) { draw_backdrop(pen) }
+  if CanvasPen.on(@backdrop) is some(pen) { draw_backdrop(pen) }
 }

@@ -71,7 +71,7 @@ fn pecking(frame: Frame, lane: LaneNumber, dash: Dash) -> F64 {
   (1.0 - flash.age).powi(5)
 }
 
-pub fn draw_flock(pen: Pen, frame: Frame) {
+pub fn draw_flock(pen: any Pen, frame: Frame) {
   var flock = List<Crow>()
   for lane in 0..lane_count {
     for dash in 0..dash_count {
@@ -96,7 +96,7 @@ pub fn draw_flock(pen: Pen, frame: Frame) {
 }
 
 // Its beak points along x.
-fn draw_crow(pen: Pen, crow: Crow, wingbeat: F64) {
+fn draw_crow(pen: any Pen, crow: Crow, wingbeat: F64) {
   if crow.is_flying {
     span = 20.0 + 5.0 * wingbeat
     for tip in [span, -span] {
@@ -120,7 +120,7 @@ fn draw_crow(pen: Pen, crow: Crow, wingbeat: F64) {
   })
 }
 
-fn draw_feathers(pen: Pen, outline: Str) {
+fn draw_feathers(pen: any Pen, outline: Str) {
   pen.stroke(outline, sheen.faded(0.8), 2.0)
   pen.fill(outline, feathers)
 }

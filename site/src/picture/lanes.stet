@@ -8,7 +8,7 @@ import ./frame { Frame }
 import ./layout { blend, lane_top, road_bottom, road_top, track_y }
 import ./pen { Pen }
 
-pub fn draw_traffic(pen: Pen, frame: Frame) {
+pub fn draw_traffic(pen: any Pen, frame: Frame) {
   for lane in 0..lane_count {
     if frame.road.vehicle_in(:near, lane) == :closed { draw_cones(pen, lane) }
     for place in Place.all {
@@ -20,7 +20,7 @@ pub fn draw_traffic(pen: Pen, frame: Frame) {
   }
 }
 
-fn draw_cones(pen: Pen, lane: LaneNumber) {
+fn draw_cones(pen: any Pen, lane: LaneNumber) {
   for across in [14.0, 33.0, 52.0] {
     pen.at(F64(stop_line) - 16.0, lane_top(lane) + across, () => {
       pen.box(-8.0, -8.0, 16.0, 16.0, orange.faded(0.5), corner: 3.0)
@@ -36,7 +36,7 @@ table color_of(light: Light) -> Color {
   :red   => red
 }
 
-pub fn draw_traffic_light(pen: Pen, showing: Light) {
+pub fn draw_traffic_light(pen: any Pen, showing: Light) {
   (line, y) = (F64(stop_line) + 3.0, 58.0)
   pen.stroke("M-70 {y}H-48V{road_top - 16.0}", Color(0x55507c), 6.0)
   pen.box(-236.0, y - 33.0, 176.0, 66.0, Color(0x55507c), corner: 33.0)

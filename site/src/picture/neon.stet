@@ -25,7 +25,7 @@ fn lighting(frame: Frame, dash: Dash) -> F64 {
     else 0.0
 }
 
-pub fn draw_signs(pen: Pen, frame: Frame) {
+pub fn draw_signs(pen: any Pen, frame: Frame) {
   pen.shining(() => {
     for dash, sign in frame.road.street.signs {
       draw_sign(pen, sign, dash_x(dash), lighting(frame, dash))
@@ -45,7 +45,7 @@ pub fn draw_signs(pen: Pen, frame: Frame) {
 }
 
 // A higher note hangs higher, so that the row of signs reads as the tune.
-fn draw_sign(pen: Pen, sign: Sign, x: F64, lit: F64) {
+fn draw_sign(pen: any Pen, sign: Sign, x: F64, lit: F64) {
   (y, color) = (72.0 - 6.5 * F64(Int(sign)), neon_of(sign))
   pen.glow(x, y, 40.0 + 34.0 * lit, 44.0 + 34.0 * lit, color.faded(0.16 + 0.62 * lit))
   pen.at(
@@ -65,7 +65,7 @@ fn draw_sign(pen: Pen, sign: Sign, x: F64, lit: F64) {
 }
 
 // A puddle breaks a reflection into wavering bands.
-fn draw_ripples(pen: Pen, dash: Dash, color: Color, seconds: F64) {
+fn draw_ripples(pen: any Pen, dash: Dash, color: Color, seconds: F64) {
   band_count = 56
   var bands = List<(F64, F64, F64)>()
   for band in 0..band_count {

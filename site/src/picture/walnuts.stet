@@ -11,7 +11,7 @@ const shell = Color(0xdca05a)
 const grooves = Color(0x7a4620)
 const kernel = Color(0xfff0c4)
 
-pub fn draw_walnuts(pen: Pen, frame: Frame) {
+pub fn draw_walnuts(pen: any Pen, frame: Frame) {
   for lane in 0..lane_count {
     for dash in 0..dash_count {
       walnut = frame.road.spots[lane][dash].walnut
@@ -25,14 +25,14 @@ pub fn draw_walnuts(pen: Pen, frame: Frame) {
 }
 
 // A cracked walnut gapes to show its kernel, and an eaten one is two empty cups.
-pub fn draw_walnut(pen: Pen, walnut: Walnut) {
+pub fn draw_walnut(pen: any Pen, walnut: Walnut) {
   gape = if walnut is :cracked | :eaten { 1.8 } else { 0.0 }
   if walnut == :cracked { pen.disc(0.0, 0.0, 8.5, kernel) }
   pen.at(0.0, -gape, () => draw_half(pen, walnut))
   pen.at(0.0, gape, () => draw_half(pen, walnut), turn: tau / 2.0)
 }
 
-fn draw_half(pen: Pen, walnut: Walnut) {
+fn draw_half(pen: any Pen, walnut: Walnut) {
   outline = "M-12.5 0C-11-14 11-14 12.5 0Z"
   pen.fill(outline, shell)
   pen.stroke(outline, grooves, 1.1)
@@ -43,7 +43,7 @@ fn draw_half(pen: Pen, walnut: Walnut) {
   }
 }
 
-pub fn draw_sparks(pen: Pen, frame: Frame) {
+pub fn draw_sparks(pen: any Pen, frame: Frame) {
   pen.shining(() => {
     for flash in frame.flashes {
       (lane, dash) = (flash.strike.lane, flash.strike.dash)

@@ -42,7 +42,7 @@ fn puddle(seed: Int, x: F64, y: F64, radius: F64) -> Text {
 const drop_count = 110
 
 // Each drop falls as a streak, spreads as a ripple, and then starts again somewhere else.
-pub fn draw_rain(pen: Pen, seconds: F64) {
+pub fn draw_rain(pen: any Pen, seconds: F64) {
   for drop in 0..drop_count {
     age = seconds * 1.2 + scatter(drop, 0)
     round = age.to_int_clamped()
