@@ -23,12 +23,16 @@ data Crow {
   has_walnut: Bool,
 }
 
-// Each crow waits on the nearer curb, facing the road, beside the others from its dash.
-fn on_curb(lane: LaneNumber, dash: Dash) -> Stance {
+// A crow looks larger as it rises toward the eye.
+fn size_at(height: F64) -> F64 { 1.0 + 0.5 * height }
+
+// Each crow waits on the nearer curb, facing the road, beside the others from its dash. As it rises
+// it backs away and takes the middle place, so that its beak and wings stay out of the traffic.
+fn on_curb(lane: LaneNumber, dash: Dash, height: F64) -> Stance {
   lanes_per_curb = lane_count / 2
   rank = lane % lanes_per_curb
-  x = dash_x(dash) + 16.0 * F64(rank)
-  setback = 25.0 + 5.0 * F64(rank % 2)
+  x = dash_x(dash) + 16.0 * blend(F64(rank), 1.0, height)
+  setback = (25.0 + 5.0 * F64(rank % 2)) * size_at(height)
   if lane < lanes_per_curb {
     Stance { x, y: road_top - setback, heading: 0.5 * pi }
   } else {
@@ -47,7 +51,7 @@ fn crow_of(frame: Frame, lane: LaneNumber, dash: Dash) -> Crow? {
   to = pose(spot.errand, dash, frame.road.next_phase())
   out = blend(F64(from.out), F64(to.out), frame.progress) / F64(at_walnut)
   height = blend(F64(from.height), F64(to.height), frame.progress) / F64(above_traffic)
-  (curb, walnut) = (on_curb(lane, dash), beside_walnut(lane, dash))
+  (curb, walnut) = (on_curb(lane, dash, height), beside_walnut(lane, dash))
   fidget = 0.13 * (1.7 * frame.seconds + 9.0 * scatter(lane, dash)).sin()
   Crow {
     stance: Stance {
@@ -59,7 +63,10 @@ fn crow_of(frame: Frame, lane: LaneNumber, dash: Dash) -> Crow? {
     opacity: min(blend(F64(spot.last_errand), F64(spot.errand), frame.progress), 1.0),
     nod: if out == 0.0 { dancing(frame) } else { pecking(frame, lane, dash) },
     is_flying: height > 0.0 or from.out != to.out,
-    has_walnut: spot.walnut == :absent and frame.road.street.has_walnut(lane, dash),
+    // Any lower, a walnut in its beak would stick out over the curb.
+    has_walnut: height == 1.0
+      and spot.walnut == :absent
+      and frame.road.street.has_walnut(lane, dash),
   }
 }
 
@@ -84,13 +91,7 @@ pub fn draw_flock(pen: any Pen, frame: Frame) {
     wingbeat = (34.0 * frame.seconds + x).sin()
     pen.faintly(crow.opacity, () => {
       pen.disc(x + 2.0 + 10.0 * crow.height, y + 3.0 + 22.0 * crow.height, 10.0, night.faded(0.3))
-      pen.at(
-        x,
-        y,
-        () => draw_crow(pen, crow, wingbeat),
-        turn: heading,
-        scale: 1.0 + 0.5 * crow.height,
-      )
+      pen.at(x, y, () => draw_crow(pen, crow, wingbeat), turn: heading, scale: size_at(crow.height))
     })
   }
 }

@@ -1,17 +1,46 @@
+import ../rules/crows { reach_ahead, reach_back }
 import ../rules/road { Road }
 import ../rules/street { Lane, Street }
 import ../rules/traffic { Place, wave_at }
+import ./bodywork { draw_vehicle }
+import ./tracing { Bounds, Paper, Sheet, solid_bounds }
 
-// A crow's wings reach 25 units from its middle, and its beak 22. A truck runs from 388 units
-// behind its first axle to 28 ahead, and keeps at least 5 from either curb.
-fn is_hit(crow: Crow, frame: Frame) -> Bool {
-  Stance { x, y, .. } = crow.stance
-  is_in_road = road_top + 5.0 < y + 22.0 and y - 22.0 < road_bottom - 5.0
-  crow.height < 1.0 and is_in_road and Place.all.any(place => {
+with Paper = Sheet {}
+
+fn is_in_road(drawn: Bounds) -> Bool { road_top < drawn.bottom and drawn.top < road_bottom }
+
+// There's a truck in every lane, so nowhere between the curbs counts as safe.
+fn is_hit(crow: Bounds, truck: Bounds, frame: Frame) -> Bool {
+  is_in_road(crow) and Place.all.any(place => {
     wave = wave_at(place, frame.road.phase) else return false
     axle = blend(F64(wave.from), F64(wave.to), frame.progress)
-    axle - 388.0 < x + 25.0 and x - 25.0 < axle + 28.0
+    axle + truck.left < crow.right and crow.left < axle + truck.right
   })
+}
+
+// Measures one crow through a change of the lights, in each frame where it isn't above the traffic.
+fn watch_crow(lane: LaneNumber, dash: Dash, tap_times: [Int]) {
+  truck = solid_bounds(pen => draw_vehicle(pen, :truck, 0.0))
+  var street = Street { lanes: [Lane { vehicle: :truck }; lane_count], green_time: :brief }
+  street.toggle_walnut(lane, dash)
+  var road = Road.starting(street)
+  for time in 0..280 {
+    for progress in [0.0, 0.3, 0.7, 1.0] {
+      beats = (F64(road.phase.tick) + progress) / 8.0
+      frame = Frame { road, progress, flashes: [], beats, seconds: (F64(time) + progress) / 16.0 }
+      crow = crow_of(frame, lane, dash) else continue
+      if crow.height == 1.0 { continue }
+      drawn = solid_bounds(pen => draw_flock(pen, frame))
+      expect not is_hit(drawn, truck, frame)
+
+      // This is the room that `no_crow_is_hit` leaves for it.
+      expect dash_x(dash) - F64(reach_back) <= drawn.left or not is_in_road(drawn)
+      expect drawn.right <= dash_x(dash) + F64(reach_ahead) or not is_in_road(drawn)
+    }
+
+    if tap_times.has(time) { street.toggle_walnut(lane, dash) }
+    road = road.next(street, false)
+  }
 }
 
 test "as it's drawn, no truck touches a crow, whenever its dash is tapped" (
@@ -19,16 +48,25 @@ test "as it's drawn, no truck touches a crow, whenever its dash is tapped" (
   dash: Dash,
   tap_times: List<u8>,
 ) {
-  var street = Street { lanes: [Lane { vehicle: :truck }; lane_count], green_time: :brief }
-  street.toggle_walnut(lane, dash)
-  var road = Road.starting(street)
-  for time in 0..280 {
-    for progress in [0.0, 0.3, 0.7, 1.0] {
-      frame = Frame { road, progress, flashes: [], beats: 0.0, seconds: 0.0 }
-      if crow_of(frame, lane, dash) is some(crow) { expect not is_hit(crow, frame) }
-    }
+  watch_crow(lane, dash, tap_times.map(time => Int(time) + 10))
+}
 
-    if tap_times.any(tap_time => Int(tap_time) + 10 == time) { street.toggle_walnut(lane, dash) }
-    road = road.next(street, false)
-  }
+test "a crow keeps clear as it lands and takes off, at any moment of the lights" {
+  (lane, first_tap) = (each(0..lane_count), each(0..8))
+
+  // With a tap every four ticks, it's always on its way up or down.
+  watch_crow(lane, each(0, 15), List.filled_by(70, i => first_tap + 4 * i))
+}
+
+test "a crow that's sent away as a truck passes keeps its beak in, even if it's called back" {
+  watch_crow(0, 0, [10])
+  watch_crow(0, 0, [10, 11])
+}
+
+test "a crow that's sent for comes in above the traffic, with a walnut in its beak" {
+  var road = Road.waiting(Street {}), street = Street {}
+  street.toggle_walnut(2, 3)
+  for _ in 0..3 { road = road.next(street, false) }
+  crow = crow_of(Frame { road, progress: 0.5, flashes: [], beats: 0.0, seconds: 0.0 }, 2, 3)
+  expect crow?.has_walnut == true and crow?.height == 1.0
 }

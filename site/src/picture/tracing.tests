@@ -1,6 +1,6 @@
 // A pen that measures what's drawn, so that tests needn't keep their own copies of any sizes.
 import vectors { Vec2 }
-import ./colors { Color }
+import ./colors { Color, night }
 import ./pen { Pen }
 
 type Point = Vec2<F64>
@@ -31,6 +31,13 @@ pub fn marks_of(draw: fn(TracingPen)) -> List<Mark> {
   draw(TracingPen {})
   Paper.tear_off()
 }
+
+// How far a thing reaches, leaving out the light that it gives and the shadow that it casts.
+pub fn solid_bounds(draw: fn(TracingPen)) -> Bounds {
+  bounds_of(marks_of(draw).filter(mark => not mark.is_light and not is_shadow(mark.color)))
+}
+
+fn is_shadow(color: Color) -> Bool { color.rgb == night.rgb and color.opacity < 0.5 }
 
 pub shared port Paper = Sheet { add, count, move_from, light_from, tear_off }
 
