@@ -2,13 +2,9 @@
 // Plays the fullest, fastest street through the built page and real Web Audio, while editing it.
 // It has to be audible, it mustn't clip, and every sound has to start on a tick.
 import assert from "node:assert/strict"
-import { writeFileSync } from "node:fs"
-import { chromium, runInPage } from "./support/chromium.mjs"
+import { runInPage, skipWithoutChromium } from "./support/chromium.mjs"
 
-if (!chromium) {
-  writeFileSync(process.env.SKIP_FILE, "There's no Chromium on this machine.")
-  process.exit(0)
-}
+skipWithoutChromium()
 
 // This runs inside the page.
 async function listen() {

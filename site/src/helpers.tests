@@ -45,7 +45,8 @@ pub fn choose_vehicle(tab: BrowserTab, voice: Str, vehicle: Str) {
 }
 
 // A speaker whose clock keeps pace with the page's. It starts from 0 when the speaker is opened.
-pub data FakeSpeaker { latency: Int = 0, opened_at: Int? = none }
+// It has no latency until `slow_from`.
+pub data FakeSpeaker { latency: Int = 0, slow_from: Int = 0, opened_at: Int? = none }
 
 pub FakeSpeaker is Speaker {
   fn open(edit self) -> Speaker.open {
@@ -56,7 +57,8 @@ pub FakeSpeaker is Speaker {
   fn clock(edit self, page_time: Int) -> Reading? {
     start = @opened_at else page_time
     @opened_at = start
-    Reading { now: page_time - start, offset: -start - @latency }
+    now = page_time - start
+    Reading { now, offset: -start - (if now >= @slow_from { @latency } else { 0 }) }
   }
 
   fn play(self, _cues: [Cue], _at: Int) {}

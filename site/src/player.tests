@@ -28,6 +28,22 @@ test "a wheel is on the walnut as its crack is heard, even through slow headphon
   expect not shows_wheel(tab, 5, 110.0) and not shows_wheel(tab, 5, 130.0)
 }
 
+test "the picture falls back to match headphones that are put on partway through"
+    with Speaker = FakeSpeaker { latency: 375_000, slow_from: 1_900_000 } {
+  tab = open_street()
+  tab.click("Turn the light green")
+  wait(2s)
+  expect shows_wheel(tab, 5, 120.0) and not shows_wheel(tab, 5, 210.0)
+}
+
+test "a small change in the device's delay is caught up with too"
+    with Speaker = FakeSpeaker { latency: 75_000, slow_from: 200_000 } {
+  tab = open_street()
+  tab.click("Turn the light green")
+  wait(1600ms)
+  expect shows_wheel(tab, 5, 216.0) and not shows_wheel(tab, 5, 234.0)
+}
+
 test "edits are heard, and don't move the beat" {
   tab = open_street()
   tab.click("Turn the light green")
@@ -58,6 +74,22 @@ test "a hidden tab books far enough ahead for a slow timer" {
   tab.click("Turn the light green")
   tab.hide()
   expect times_of(:kick) == [625_000, 1_125_000, 1_625_000]
+}
+
+test "every tick is booked once and in order, while the timer, the hiding and the edits overlap" {
+  tab = open_street()
+  tab.set_frame_rate(1)
+  tab.click("Turn the light green")
+  for button in ["Kick, step 2", "Sweep up", "Undo", "Call red", "Redo"] {
+    wait(330ms)
+    tab.click(button)
+    tab.hide()
+    wait(130ms)
+    tab.show()
+  }
+
+  // That took 2.3 s, and a hidden tab books 2 s ahead.
+  expect Speaker.play.calls.map(call => call.args.at) == List.filled_by(68, i => (i + 1) * 62_500)
 }
 
 test "after a freeze, the missed notes are dropped and the rest are still on the beat" {

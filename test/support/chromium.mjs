@@ -1,13 +1,20 @@
 // Serves the built site on the loopback address, and drives Chromium over its debugging pipe.
 import { spawn, spawnSync } from "node:child_process"
 import { once } from "node:events"
+import { writeFileSync } from "node:fs"
 import { mkdtemp, readFile, rm } from "node:fs/promises"
 import { createServer } from "node:http"
 import { tmpdir } from "node:os"
 import { join } from "node:path"
 
-export const chromium = [process.env.CHROME, process.env.CHROME_PATH, "chromium", "google-chrome"]
+const chromium = [process.env.CHROME, process.env.CHROME_PATH, "chromium", "google-chrome"]
   .find(name => name && spawnSync(name, ["--version"]).status === 0)
+
+export function skipWithoutChromium() {
+  if (chromium) return
+  writeFileSync(process.env.SKIP_FILE, "There's no Chromium on this machine.")
+  process.exit(0)
+}
 
 function serve(folder) {
   return createServer(async (request, response) => {
@@ -39,9 +46,9 @@ function connect(browser) {
   }
 }
 
-// Opens the page, runs `visit` inside it as if a person had just pressed something, and returns
-// what that returns.
-export async function runInPage(address, visit) {
+// Opens the page, runs `visit(argument)` inside it as if a person had just pressed something, and
+// returns what that returns.
+export async function runInPage(address, visit, argument) {
   const server = serve(process.env.SITE)
   const profile = await mkdtemp(join(tmpdir(), "walnuts-"))
   const browser = spawn(
@@ -60,7 +67,7 @@ export async function runInPage(address, visit) {
     const options = { awaitPromise: true, returnByValue: true, userGesture: true }
     const run = expression => send("Runtime.evaluate", { expression, ...options }, sessionId)
     while (!(await run("document.querySelector('canvas') !== null")).result.value);
-    return (await run(`(${visit})()`)).result.value
+    return (await run(`(${visit})(${JSON.stringify(argument)})`)).result.value
   } finally {
     browser.kill()
     await exited
