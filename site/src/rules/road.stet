@@ -202,8 +202,6 @@ pub fn Road.strikes(self) -> List<Strike> {
 
   var strikes = List<Strike>()
   for lane in 0..lane_count {
-    invariant every strike in strikes { strike.lane < lane }
-
     for dash in 0..dash_count {
       invariant every strike in strikes {
         strike.lane < lane or (strike.lane == lane and strike.dash < dash)

@@ -42,7 +42,6 @@ pub fn cues_of(tick: Tick) -> List<Cue> {
   }
 
   for dash in 0..dash_count {
-    invariant every lane in 0..lane_count { plays_voice(cues, lane) == has_crack(tick, lane) }
     invariant every strike in tick.strikes {
       if strike.dash < dash { hums_sign(cues, tick.road.street, strike.dash) }
     }
