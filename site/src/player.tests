@@ -57,6 +57,34 @@ test "edits are heard, and don't move the beat" {
   expect times_of(:kick) == [625_000, 1_125_000, 1_625_000, 2_125_000, 2_625_000]
 }
 
+type Way = menu | undo | redo
+
+test "a bus still answers at its own loudness, whichever way it's changed to a cart" {
+  way = each(Way.menu, Way.undo, Way.redo)
+  lanes = "closed-0000.closed-0000.cart-0100.closed-0000.closed-0000.cart-1111"
+  tab = open_street(address: "/?street=120.midnight.held.2222222222222222.{lanes}")
+  tab.set_frame_rate(1)
+  choose_vehicle(tab, "Taiko", "Bus")
+  if way == :redo {
+    choose_vehicle(tab, "Taiko", "Noodle cart")
+    tab.click("Undo")
+  }
+
+  tab.click("Turn the light green")
+  wait(625ms + 750ms)
+  match way {
+    :menu => choose_vehicle(tab, "Taiko", "Noodle cart")
+    :undo => tab.click("Undo")
+    :redo => tab.click("Redo")
+  }
+
+  wait(9500ms)
+  expect times_of(:kick) == List.filled_by(11, i => 625_000 + i * second)
+  expect times_of(:taiko) == [2_625_000, 3_625_000, 6_625_000, 10_625_000]
+  taikos = Speaker.play.calls.flat_map(call => call.args.cues.filter(cue => cue.sound == :taiko))
+  expect taikos.map(cue => cue.force) == [1.0, 0.8, 1.0, 1.0]
+}
+
 test "stopping hushes the speaker, and a second start begins afresh" {
   tab = open_street()
   tab.click("Turn the light green")

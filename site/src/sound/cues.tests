@@ -1,12 +1,18 @@
-import ../rules/street { Lane, Street }
+import ../rules/street { GreenTime, Lane, Street }
 import ../rules/timeline { Timeline }
+import ../rules/vehicles { Vehicle }
 
-// Four bars of green and four of red, from the first downbeat.
-fn cycle_of(written: Street) -> List<Tick> {
-  street = Street { ..written, green_time: :brief }
-  var timeline = Timeline(Road.starting(street), 0)
-  for _ in 0..265 { timeline.extend(street, false) }
+// A tick for each street in turn, from the first downbeat.
+fn ticks_of(streets: [Street]) -> List<Tick> {
+  var timeline = Timeline(Road.starting(streets[0]), 0)
+  for _ in 0..9 { timeline.extend(streets[0], false) }
+  for street in streets { timeline.extend(street, false) }
   timeline.ticks[10..]
+}
+
+// Four bars of green and four of red.
+fn cycle_of(street: Street) -> List<Tick> {
+  ticks_of(List.filled(256, Street { ..street, green_time: :brief }))
 }
 
 fn heard(ticks: [Tick], sound: Sound) -> List<Cue> {
@@ -132,4 +138,49 @@ test "through green and red, any street plays its score and nothing else" (stree
     expect cues.filter(cue => cue.sound == :hum).map(cue => cue.semitones + 12.0) == tune
     expect cues.all(cue => 0.0 < cue.force <= 1.0)
   }
+}
+
+// A kick on every second, which is 16 ticks, and one walnut in the Taiko lane.
+fn taiko_street(vehicle: Vehicle, dash: Dash = 8, green_time: GreenTime = :held) -> Street {
+  var street = Street { lanes: [Lane { vehicle: :closed }; lane_count], green_time }
+  street.lanes[5] = Lane.of(:cart, "o...o...o...o...")
+  street.lanes[2].vehicle = vehicle
+  street.toggle_walnut(2, dash)
+  street
+}
+
+// Twelve seconds of that street, with its vehicle changed after 0.75 s.
+fn swapped(before: Vehicle, after: Vehicle) -> List<Tick> {
+  ticks_of(List.filled(12, taiko_street(before)) + List.filled(180, taiko_street(after)))
+}
+
+fn roll_from(start: Int) -> List<Int> {
+  [0, 4, 8, 12, 14, 16, 18, 20, 21, 22, 23, 24].map(lag => start + lag)
+}
+
+test "a changed vehicle plays out its rhythm, and the new one's begins on the next lap" {
+  expect times_heard(swapped(:bus, :cart), :taiko) == [32, 48, 96, 160]
+  expect times_heard(swapped(:truck, :closed), :taiko) == roll_from(32)
+  expect times_heard(swapped(:truck, :scooter), :taiko) == roll_from(32) + [96, 98, 160, 162]
+  expect times_heard(swapped(:scooter, :truck), :taiko) == [32, 34] + roll_from(96) + roll_from(160)
+}
+
+test "after any change, the old vehicle's lap and the new one's sound as they do when left alone" {
+  left_alone = Vehicle.all.map(vehicle => swapped(vehicle, vehicle).map(cues_of))
+  before = Vehicle.all[each(0..Vehicle.all.size)]
+  for after in Vehicle.all {
+    ticks = swapped(before, after)
+    expect times_heard(ticks, :kick) == List.filled_by(12, i => 16 * i)
+    for time, tick in ticks {
+      expect cues_of(tick) == left_alone[Int(if time < 64 { before } else { after })][time]
+    }
+  }
+}
+
+test "a truck that's changed on amber rolls on into the red as usual" {
+  truck = taiko_street(:truck, dash: 15, green_time: :brief)
+  cart = taiko_street(:cart, dash: 15, green_time: :brief)
+  ticks = ticks_of(List.filled(120, truck) + List.filled(240, cart))
+  expect times_heard(ticks, :taiko) == roll_from(60) + roll_from(124) + [316]
+  for time, usual in cycle_of(truck) { expect cues_of(ticks[time]) == cues_of(usual) }
 }

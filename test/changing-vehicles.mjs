@@ -1,0 +1,79 @@
+#!/usr/bin/env node
+// Plays the opening street for a minute, through green and red, while its vehicles are changed in
+// every way that the page offers. It uses real Web Audio, which throws at a number that it can't
+// play. The script moves the clocks, so a slow machine changes nothing.
+import assert from "node:assert/strict"
+import { runInPage, skipWithoutChromium } from "./support/chromium.mjs"
+
+skipWithoutChromium()
+
+// This runs inside the page.
+async function meddle(length) {
+  let seconds = 0, onClockRead = () => {}
+  const pressedAt = Math.ceil(performance.now())
+  performance.now = () => pressedAt + 1000 * seconds
+
+  // Frames are slow to draw without a GPU, so this asks for few of them.
+  window.requestAnimationFrame = draw => setTimeout(() => draw(performance.now()), 500)
+  window.cancelAnimationFrame = id => clearTimeout(id)
+  window.AudioContext = class extends OfflineAudioContext {
+    constructor({ sampleRate }) { super(1, sampleRate, sampleRate) }
+    async resume() {}
+    get state() { return "running" }
+    get baseLatency() { return 0 }
+    get currentTime() {
+      onClockRead()
+      return seconds
+    }
+  }
+
+  // The same edits are made on every run, and New street gets the same seeds.
+  let seed = 1
+  const draw = () => seed = seed * 48271 % 2147483647
+  const pick = choices => choices[draw() % choices.length]
+  crypto.getRandomValues = numbers => (numbers.set(numbers.map(draw)), numbers)
+
+  const all = selector => [...document.querySelectorAll(selector)]
+  const pause = milliseconds => new Promise(resolve => setTimeout(resolve, milliseconds))
+  const vehicles = () => all(".lane-sign small").map(name => name.textContent).join()
+  const isPlaying = () => document.querySelector(".go.stop") !== null
+
+  // Returns the name of the lane or the button that it pressed.
+  async function edit() {
+    const way = pick(["menu", "menu", "menu", "New street", "Undo", "Redo"])
+    if (way !== "menu") {
+      all(".toolbar button").find(button => button.textContent === way).click()
+      return way
+    }
+    const sign = pick(all(".lane-sign"))
+    sign.click()
+    await pause(0)
+    pick(all(".choice").filter(choice => choice.checkVisibility())).click()
+    return sign.querySelector("b").textContent
+  }
+
+  const changes = []
+  document.querySelector(".go").click()
+  do {
+    // A page that has stopped playing never reads the clock.
+    await Promise.race([new Promise(resolve => onClockRead = resolve), pause(5000)])
+    seconds += 3 / 16
+    const before = vehicles(), way = await edit()
+    await pause(0)
+    const light = document.querySelector(".caption").className.match(/light-(\w+)/)[1]
+    if (vehicles() !== before) changes.push({ way, light })
+  } while (seconds < length && isPlaying() && !document.body.innerText.includes("went wrong"))
+  return { seconds, changes, isPlaying: isPlaying(), words: document.body.innerText }
+}
+
+const { seconds, changes, isPlaying, words } = await runInPage("/", meddle, 60)
+assert(!words.includes("Something went wrong."), `something went wrong after ${seconds} s`)
+assert(isPlaying, `the music stopped after ${seconds} s`)
+
+for (const light of ["green", "red"]) {
+  for (const way of ["Hi-hat", "Clap", "Taiko", "Chord", "Bass", "Kick", "New street", "Undo", "Redo"]) {
+    const wasTried = changes.some(change => change.way === way && change.light === light)
+    assert(wasTried, `${way} changed no vehicle on ${light}`)
+  }
+}
+console.log(`The music played for ${seconds} s, through ${changes.length} changes of vehicle.`)
