@@ -22,6 +22,10 @@ pub fn cues_of(tick: Tick) -> List<Cue> {
   claim every lane in 0..lane_count { plays_voice(result, lane) == has_crack(tick, lane) }
   claim every strike in tick.strikes { hums_sign(result, tick.road.street, strike.dash) }
 
+  // Nothing is louder than a first axle's full force. Nor is a force ever infinite or NaN, which
+  // Web Audio would refuse.
+  claim every cue in result { 0.0 < cue.force <= 1.0 }
+
   var cues = breakdown(tick)
   for strike in tick.strikes {
     invariant every cue in cues { lane_of(cue.sound) is none }

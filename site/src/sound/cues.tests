@@ -1,5 +1,6 @@
 import ../rules/street { GreenTime, Lane, Street }
 import ../rules/timeline { Timeline }
+import ../rules/traffic { Place, wave_at }
 import ../rules/vehicles { Vehicle }
 
 // A tick for each street in turn, from the first downbeat.
@@ -183,4 +184,71 @@ test "a truck that's changed on amber rolls on into the red as usual" {
   ticks = ticks_of(List.filled(120, truck) + List.filled(240, cart))
   expect times_heard(ticks, :taiko) == roll_from(60) + roll_from(124) + [316]
   for time, usual in cycle_of(truck) { expect cues_of(ticks[time]) == cues_of(usual) }
+}
+
+// How loudly each axle plays each of its sounds in this lane, on a street that's left alone.
+fn usual_forces(lane: Int, vehicle: Vehicle) -> List<Map<Sound, F64>> {
+  var street = Street {}
+  street.lanes[lane] = Lane.of(vehicle, "o")
+  ticks = ticks_of(List.filled(vehicle.wheelbase() + 1, street))
+  vehicle.axles().map(lag => Map.of(cues_of(ticks[lag]), cue => (cue.sound, cue.force)))
+}
+
+// The dash and the usual forces of each axle that's on a walnut, going by where the traffic is.
+fn axles_on_walnuts(
+  road: Road,
+  usual: [List<List<Map<Sound, F64>>>],
+) -> List<(Dash, Map<Sound, F64>)> {
+  var found = List<(Dash, Map<Sound, F64>)>()
+  for place in Place.all {
+    wave = wave_at(place, road.phase) else continue
+    for lane in 0..lane_count {
+      vehicle = road.vehicle_in(place, lane)
+      for number, lag in vehicle.axles() {
+        dash = Dash.of(wave.axle(lag) / 60) else continue
+        if wave.axle(lag) == 60 * dash and road.spots[lane][dash].has_walnut() {
+          found.push((dash, usual[lane][Int(vehicle)][number]))
+        }
+      }
+    }
+  }
+
+  found
+}
+
+// Any edit may follow any other, as with New street, Undo and Redo.
+data Edit { street: Street, ticks_kept: u8 }
+type Edits = List<Edit> where it.size <= 6
+
+test "however a street is edited, each crack is as loud as the axle that's on it usually plays" (
+  first: Street,
+  edits: Edits,
+  last: Street,
+) {
+  usual = List.filled_by(lane_count, lane => Vehicle.all.map(it => usual_forces(lane, it)))
+  by_beak = heard(cycle_of(taiko_street(:closed))[128..], :hum)[0].force
+  edited = edits.flat_map(it => List.filled(it.ticks_kept, it.street))
+  for tick in ticks_of([first] + edited + List.filled(96, last)) {
+    cues = cues_of(tick)
+    axles = axles_on_walnuts(tick.road, usual)
+    expect cues.filter(cue => cue.sound == :shell).map(cue => cue.force).sorted()
+      == axles.filter_map(((_, forces)) => forces.get(:shell)).sorted()
+
+    // A voice or a sign is as loud as the hardest axle that plays it.
+    for voice in [Sound.hat, :clap, :taiko, :chord, :bass, :kick] {
+      expect cues.first_where(cue => cue.sound == voice)?.force
+        == axles.filter_map(((_, forces)) => forces.get(voice)).max()
+    }
+
+    for dash in 0..dash_count {
+      under_sign = axles.filter(axle => axle.0 == dash)
+      by_wheel = under_sign.filter_map(((_, forces)) => forces.get(:hum)).max() else continue
+      is_pecked = tick.strikes.any(strike => strike.dash == dash and not strike.is_crack())
+      expect cues.first_where(cue => cue.sound == :hum and cue.pan == pan_of(dash))?.force
+        == if is_pecked { max(by_wheel, by_beak) } else { by_wheel }
+    }
+
+    // Web Audio would refuse a pitch or a pan that wasn't finite.
+    expect cues.all(cue => cue.semitones.is_finite() and -1.0 <= cue.pan <= 1.0)
+  }
 }
