@@ -5,7 +5,7 @@ import ./spots { Spot, Touch }
 import ./street { Street }
 import ./traffic { Place, brings_new_wave, is_in_sight, road_start, stop_line, wave_at }
 import ./units { Dash, LaneNumber, dash_count, dash_position, lane_count, stride, ticks_per_bar }
-import ./vehicles { Vehicle, overhang }
+import ./vehicles { Axle, Vehicle, overhang }
 
 pub data Road {
   street: Street,
@@ -159,6 +159,9 @@ pub fn Road.touch_at(self, lane: LaneNumber, dash: Dash) -> Touch? {
   claim (result is some(:crack(_)))
     == (@spots[lane][dash].has_walnut() and @has_wheel_on(lane, dash))
 
+  // It's put down to the axle that's really there, whichever vehicle has been chosen since.
+  claim if result is some(:crack(axle)) { @has_axle_on(axle, lane, dash) }
+
   // Only a crow that's standing at its walnut pecks or lays.
   claim if result is some(:peck | :lay) {
     pose(@spots[lane][dash].last_errand, dash, @phase) == Pose { out: at_walnut, height: 0 }
@@ -168,9 +171,9 @@ pub fn Road.touch_at(self, lane: LaneNumber, dash: Dash) -> Touch? {
   if not spot.has_walnut() { return none }
   for place in Place.all {
     wave = wave_at(place, @phase) else continue
-    axles = @vehicle_in(place, lane).axles()
-    if axles.find_where(lag => wave.axle(lag) == dash_position(dash)) is some(axle) {
-      return :crack(axle)
+    vehicle = @vehicle_in(place, lane)
+    if vehicle.axles().find_where(lag => wave.axle(lag) == dash_position(dash)) is some(number) {
+      return :crack(Axle { vehicle, number })
     }
   }
 
@@ -184,6 +187,15 @@ spec fn Road.has_wheel_on(self, lane: LaneNumber, dash: Dash) -> Bool {
     wave_at(place, @phase) is some(wave) and any lag in @vehicle_in(place, lane).axles() {
       wave.from - lag * stride == dash_position(dash)
     }
+  }
+}
+
+spec fn Road.has_axle_on(self, axle: Axle, lane: LaneNumber, dash: Dash) -> Bool {
+  lag = axle.vehicle.axles()[axle.number]
+  any place: Place {
+    @vehicle_in(place, lane) == axle.vehicle
+      and wave_at(place, @phase) is some(wave)
+      and wave.from - lag * stride == dash_position(dash)
   }
 }
 

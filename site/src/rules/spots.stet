@@ -1,6 +1,7 @@
 // One dash of one lane: the walnut that's really there, and its crow. A tap only says what's
 // wanted, and the spot catches up with that a tick at a time.
 import ./crows { Errand, away, over_dash, settled }
+import ./vehicles { Axle }
 
 pub type Walnut = absent | falling | whole | cracked | eaten
 
@@ -42,7 +43,7 @@ pub fn Spot.advance(edit self, is_wanted: Bool, is_gap: Bool) {
 }
 
 // What can happen to a walnut that's on the road. A crack says which axle made it.
-pub type Touch = crack(axle: Size) | peck | lay
+pub type Touch = crack(axle: Axle) | peck | lay
 
 pub fn Spot.receive(edit self, touch: Touch) {
   claim @has_walnut() == (old self).has_walnut()

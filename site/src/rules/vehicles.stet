@@ -39,3 +39,6 @@ pub fn Vehicle.wheelbase(self) -> Int {
 
   @axles().last() else 0
 }
+
+// One of a vehicle's axles, counted from 0 at the front.
+pub data Axle { vehicle: Vehicle, number: Size } where number < vehicle.axles().size

@@ -30,9 +30,7 @@ pub fn cues_of(tick: Tick) -> List<Cue> {
   for strike in tick.strikes {
     invariant every cue in cues { lane_of(cue.sound) is none }
 
-    cues.push(
-      if strike.is_crack() { shell_cue(tick.road, strike) } else { peck_cue(tick.road, strike) }
-    )
+    cues.push(if strike.is_crack() { shell_cue(strike) } else { peck_cue(strike) })
   }
 
   for lane in 0..lane_count {
@@ -87,29 +85,33 @@ spec fn lane_of(sound: Sound) -> Int? {
 }
 
 fn hardest(tick: Tick, is_included: fn(Strike) -> Bool) -> Strike? {
-  tick.strikes.filter(is_included).max_by(strike => force_of(tick.road, strike))
+  tick.strikes.filter(is_included).max_by(force_of)
 }
 
 // The first axle is the heaviest. Those behind it start soft and swell, which shapes a roll.
-fn force_of(road: Road, strike: Strike) -> F64 {
-  axle_count = road.street.lanes[strike.lane].vehicle.axles().size
+fn force_of(strike: Strike) -> F64 {
+  claim 0.25 <= result <= 1.0
+
   match strike.touch {
-    :crack(0) => 1.0
-    :crack(axle) => 0.25 + 0.55 * F64(axle) / F64(axle_count - 1)
+    :crack(axle) if axle.number == 0 => 1.0
+    :crack(axle) => 0.25 + 0.55 * F64(axle.number) / F64(axle.vehicle.axles().size - 1)
     :peck | :lay => 0.55
   }
 }
 
 fn pan_of(dash: Dash) -> F64 { F64(dash) / F64(dash_count - 1) - 0.5 }
 
-fn shell_cue(road: Road, strike: Strike) -> Cue {
+fn shell_cue(strike: Strike) -> Cue {
   semitones = F64(3 - 2 * strike.lane)
-  Cue { sound: :shell, force: force_of(road, strike), semitones, pan: pan_of(strike.dash) }
+  Cue { sound: :shell, force: force_of(strike), semitones, pan: pan_of(strike.dash) }
 }
 
 fn sign_cue(road: Road, strike: Strike) -> Cue {
+  claim 0.0 < result.force <= 1.0
+
   semitones = F64(road.street.scale.note_of(road.street.signs[strike.dash]).semitones() - 12)
-  Cue { sound: :hum, force: force_of(road, strike).pow(1.5), semitones, pan: pan_of(strike.dash) }
+  force = force_of(strike)
+  Cue { sound: :hum, force: force * force.sqrt(), semitones, pan: pan_of(strike.dash) }
 }
 
 // A beak keeps the lanes apart by their pitch.
@@ -122,29 +124,28 @@ table peck_pitch(voice: Voice) -> F64 {
   :kick  => -24.0
 }
 
-fn peck_cue(road: Road, strike: Strike) -> Cue {
+fn peck_cue(strike: Strike) -> Cue {
   semitones = peck_pitch(voice_of(strike.lane))
-  Cue { sound: :peck, force: force_of(road, strike), semitones, pan: pan_of(strike.dash) }
+  Cue { sound: :peck, force: force_of(strike), semitones, pan: pan_of(strike.dash) }
 }
 
 fn voice_cues(road: Road, strike: Strike) -> List<Cue> {
   proved require strike.is_crack()
   claim result.size > 0 and every cue in result { lane_of(cue.sound) == strike.lane }
+  claim every cue in result { 0.0 < cue.force <= 1.0 }
 
-  (voice, force, pan) = (voice_of(strike.lane), force_of(road, strike), pan_of(strike.dash))
+  (voice, force, pan) = (voice_of(strike.lane), force_of(strike), pan_of(strike.dash))
   :crack(axle) = strike.touch else panic("only a wheel plays a lane's voice")
 
   // The chord changes with each lap, and the bass jumps an octave on every other axle.
-  (scale, lap) = (road.street.scale, road.bars_gone / 2)
+  (scale, lap, jump) = (road.street.scale, road.bars_gone / 2, axle.number % 2 * 12)
   match voice {
     :hat => [Cue { sound: :hat, force: force * force, pan }]
     :clap => [Cue { sound: :clap, force: force.sqrt() }]
     :taiko => [Cue { sound: :taiko, force, pan }]
     :chord => scale.chord(lap)
       .map(note => Cue { sound: :chord, force, semitones: F64(note.semitones()), pan })
-    :bass => [
-      Cue { sound: :bass, force, semitones: F64(scale.root(lap).semitones() + 24 + axle % 2 * 12) },
-    ]
+    :bass => [Cue { sound: :bass, force, semitones: F64(scale.root(lap).semitones() + 24 + jump) }]
     :kick => [Cue { sound: :kick, force: force.sqrt() }]
   }
 }
@@ -152,6 +153,7 @@ fn voice_cues(road: Road, strike: Strike) -> List<Cue> {
 // Red is all wipers and idling bass. The engines rev through its last bar, and then the crows go.
 fn breakdown(tick: Tick) -> List<Cue> {
   claim every cue in result { cue.sound is :wiper | :engine | :rev | :wings }
+  claim every cue in result { 0.0 < cue.force <= 1.0 }
   claim result.is_empty() or tick.road.phase.light() == :red
 
   var cues = List<Cue>()
