@@ -194,6 +194,21 @@ fn usual_forces(lane: Int, vehicle: Vehicle) -> List<Map<Sound, F64>> {
   vehicle.axles().map(lag => Map.of(cues_of(ticks[lag]), cue => (cue.sound, cue.force)))
 }
 
+test "a first axle plays its shell, its voice and its sign at full force, and no other does" {
+  (lane, vehicle) = (each(0..lane_count), Vehicle.all[each(0..Vehicle.all.size)])
+  for number, forces in usual_forces(lane, vehicle) {
+    expect forces.values().map(force => force == 1.0) == List.filled(3, number == 0)
+  }
+}
+
+test "a back axle has four fifths of that force, and a roll swells evenly up to it" {
+  shells = [Vehicle.scooter, :truck].map(vehicle => {
+    usual_forces(2, vehicle).filter_map(it => it.get(:shell)?.to_fixed(2)).join(" ")
+  })
+
+  expect shells == ["1.00 0.80", "1.00 0.30 0.35 0.40 0.45 0.50 0.55 0.60 0.65 0.70 0.75 0.80"]
+}
+
 // The dash and the usual forces of each axle that's on a walnut, going by where the traffic is.
 fn axles_on_walnuts(
   road: Road,
