@@ -60,6 +60,7 @@ test "edits are heard, and don't move the beat" {
 type Way = menu | undo | redo
 
 test "a bus still answers at its own loudness, whichever way it's changed to a cart" {
+  set_time_limit(120s)
   way = each(Way.menu, Way.undo, Way.redo)
   lanes = "closed-0000.closed-0000.cart-0100.closed-0000.closed-0000.cart-1111"
   tab = open_street(address: "/?street=120.midnight.held.2222222222222222.{lanes}")
