@@ -11,6 +11,12 @@ fn shared_address(tab: BrowserTab) -> Text {
   "/?{query}"
 }
 
+// The opening street, with a bit for each dash of the Kick lane.
+fn street_with(kicks: Int) -> Text {
+  "120.midnight.short.2535453225657643.scooter-aaaa.bus-0404.truck-0400.taxi-0909"
+    + ".bubble_car-4929.van-{kicks.hex(4)}"
+}
+
 test "edits outlast a reload, and so does an undo" {
   tab = open_street()
   tab.click("Kick, step 2")
@@ -43,6 +49,24 @@ test "a link to your own street goes on saving it" {
   tab.click("Kick, step 4")
   tab.visit("/")
   expect has_walnut(tab, "Kick, step 3") and has_walnut(tab, "Kick, step 4")
+}
+
+test "a friend's remix leaves your street alone, even after an edit makes the two alike" {
+  tab = open_street()
+  tab.click("Kick, step 2")
+  tab.visit("/?street={street_with(0x1117)}")
+  tab.click("Kick, step 3")
+  tab.click("Sweep up")
+  expect tab.stored(:local, "street") == street_with(0x1113)
+}
+
+test "a link to your own street goes on saving it, once there's room again" {
+  tab = open_street(address: "/?street={street_with(0x1111)}")
+  tab.set_storage_full(true)
+  tab.click("Kick, step 2")
+  tab.set_storage_full(false)
+  tab.click("Kick, step 3")
+  expect tab.stored(:local, "street") == street_with(0x1117)
 }
 
 test "a damaged link says so, and damaged storage gives the opening street" {
