@@ -1,3 +1,4 @@
+import random
 import test_tabs { BrowserTab, css }
 import ./helpers { open_street }
 
@@ -67,6 +68,29 @@ test "a link to your own street goes on saving it, once there's room again" {
   tab.set_storage_full(false)
   tab.click("Kick, step 3")
   expect tab.stored(:local, "street") == street_with(0x1117)
+}
+
+// There are only four streets here, so that yours and the link's are often alike. A page is too
+// slow to load for generated inputs, so the edits are drawn from a seed.
+test "whatever link is opened and however it's edited, only your own street's edits are saved" {
+  set_time_limit(120s)
+  tab = open_street()
+  var dice = random.new(1), saved = 0x1113
+  tab.click("Kick, step 2")
+  for visit in 0..8 {
+    var kicks = saved ^ (2 * (visit % 4))
+    is_own = kicks == saved
+    tab.visit("/?street={street_with(kicks)}")
+    for _ in 0..6 {
+      (dash, is_full) = (1 + dice.below(2), dice.below(4) == 0)
+      tab.set_storage_full(is_full)
+      tab.click("Kick, step {dash + 1}")
+      kicks ^= 1 << dash
+      if is_own and not is_full { saved = kicks }
+      expect tab.stored(:local, "street") == street_with(saved)
+      expect tab.address() == "/?street={street_with(kicks)}"
+    }
+  }
 }
 
 test "a damaged link says so, and damaged storage gives the opening street" {
