@@ -9,6 +9,9 @@ import ./rules/street { Street }
 
 const storage_key = "street"
 
+// A link to your own street, which Share may have left in the address, is still yours to save. This
+// is settled as the page opens, since an edit can make a friend's street just like yours.
+var is_own_street = load() == own_street()
 var has_warned = false
 
 fn linked_street() -> Street? { decode(try router.query("street")) }
@@ -18,13 +21,8 @@ fn own_street() -> Street { saved_street() else opening_street() }
 pub fn load() -> Street { linked_street() else own_street() }
 
 pub fn save(street: Street) {
-  if linked_street() is some(linked) {
-    router.replace("?street={encode(street)}")
-
-    // A link to your own street, which Share may have left in the address, is still yours to save.
-    if linked != own_street() { return }
-  }
-
+  if linked_street() is not none { router.replace("?street={encode(street)}") }
+  if not @is_own_street { return }
   is_saved = Storage.set(:local, storage_key, encode(street))
   if not is_saved and not @has_warned {
     toasts.show("This browser won't save your street. Share it to keep a link.", kind: :warning)
