@@ -109,3 +109,20 @@ test "full storage is mentioned once, and the edits still happen" {
   expect tab.count(css(".toast"), showing: "won't save your street") == 1
   expect has_walnut(tab, "Kick, step 3")
 }
+
+test "a tab that was left open doesn't wipe out what's been made in another" {
+  set_time_limit(120s)
+  (left_open, tab) = (open_street(), open_street())
+  tab.click("Kick, step 2")
+  tab.click("Kick, step 3")
+  left_open.click("Kick, step 4")
+  expect tab.stored(:local, "street") == street_with(0x111f)
+}
+
+test "nor does a tab that was frozen meanwhile, with an Undo of something else" {
+  tab = open_street()
+  tab.click("Kick, step 2")
+  tab.store(:local, "street", street_with(0x111f), is_heard: false)
+  tab.click("Undo")
+  expect tab.stored(:local, "street") == street_with(0x111f) and has_walnut(tab, "Kick, step 4")
+}
