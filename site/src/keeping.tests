@@ -1,6 +1,7 @@
 import random
 import test_tabs { BrowserTab, css }
-import ./helpers { open_street }
+import ./helpers { choose_vehicle, open_street }
+import ./rules/seeds { seeded_street }
 
 with test_tabs
 
@@ -125,4 +126,56 @@ test "nor does a tab that was frozen meanwhile, with an Undo of something else" 
   tab.store(:local, "street", street_with(0x111f), is_heard: false)
   tab.click("Undo")
   expect tab.stored(:local, "street") == street_with(0x111f) and has_walnut(tab, "Kick, step 4")
+}
+
+type Edit = walnut | vehicle | sign | scale | green_time | tempo | sweep
+
+test "every kind of edit changes just its own part of the newest street, heard of or not" {
+  set_time_limit(120s)
+  is_heard = each(true, false)
+  tab = open_street()
+  for seed, kind in Edit.all {
+    var street = seeded_street(seed)
+    tab.store(:local, "street", encode(street), is_heard: is_heard)
+    if is_heard {
+      expect tab.texts(css(".lane-sign small")) == street.lanes.map(it => "{it.vehicle.label}")
+    }
+
+    edit_both(tab, edit street, kind)
+    expect tab.stored(:local, "street") == encode(street)
+  }
+}
+
+fn edit_both(tab: BrowserTab, edit street: Street, kind: Edit) {
+  match kind {
+    :walnut => {
+      tab.click("Kick, step 1")
+      street.lanes[5].walnuts[0] = false
+    }
+    :vehicle => {
+      choose_vehicle(tab, "Kick", "Long truck")
+      street.lanes[5].vehicle = :truck
+    }
+    :sign => {
+      tab.click(css(".shop[aria-label^='Sign 2:']"))
+      tab.click(css(".choice", showing: "Moon"))
+      street.signs[1] = :moon
+    }
+    :scale => {
+      tab.type("Scale", "Cloudy kumoi")
+      street.scale = :kumoi
+    }
+    :green_time => {
+      tab.type("Green lasts", "16 bars")
+      street.green_time = :long
+    }
+    :tempo => {
+      tab.type("Tempo", "99")
+      street.tempo = 99
+    }
+    :sweep => {
+      tab.click("Sweep up")
+      street.sweep()
+    }
+  }
 }
