@@ -13,7 +13,24 @@ pub var history = History<Street>.new()
 // One slide of the tempo is one step to undo, however many values it passes through.
 var is_sliding = false
 
+task follow_other_tabs {
+  loop {
+    await Window.wait_for(["storage", "visibilitychange"])
+    _ = catch_up()
+  }
+}
+
+// Takes in another tab's change as a step to undo, and returns whether there was one. A frozen tab
+// doesn't hear of those, so each edit looks for one too.
+fn catch_up() -> Bool {
+  newer = keeping.load_newer() else return false
+  @history.record(@street)
+  @street = newer
+  true
+}
+
 fn change(make_change: fn(edit Street)) {
+  _ = catch_up()
   var changed = @street
   @history.change(edit changed, make_change)
   @street = changed
@@ -42,17 +59,21 @@ pub fn reseed() {
 }
 
 pub fn slide_tempo(tempo: Tempo) {
+  _ = catch_up()
   if not @is_sliding { @history.record(@street) }
   @is_sliding = true
   @street.tempo = tempo
 }
 
+// Nobody means to undo a change that they haven't yet seen.
 pub fn step_back() {
+  if catch_up() { return }
   @history.undo(edit @street)
   finish_edit()
 }
 
 pub fn step_forward() {
+  if catch_up() { return }
   @history.redo(edit @street)
   finish_edit()
 }

@@ -12,6 +12,9 @@ const storage_key = "street"
 // A link to your own street, which Share may have left in the address, is still yours to save. This
 // is settled as the page opens, since an edit can make a friend's street just like yours.
 var is_own_street = load() == own_street()
+
+// What this tab last saved, or found saved.
+var last_saved = saved_street()
 var has_warned = false
 
 fn linked_street() -> Street? { decode(try router.query("street")) }
@@ -20,10 +23,24 @@ fn own_street() -> Street { saved_street() else opening_street() }
 
 pub fn load() -> Street { linked_street() else own_street() }
 
-pub fn save(street: Street) {
+// Your own street, if another tab has changed it since this one last looked.
+pub fn load_newer() -> Street? {
+  street = try saved_street()
+  if not @is_own_street or street == @last_saved { return none }
+  @last_saved = street
+  update_link(street)
+  street
+}
+
+fn update_link(street: Street) {
   if linked_street() is not none { router.replace("?street={encode(street)}") }
+}
+
+pub fn save(street: Street) {
+  update_link(street)
   if not @is_own_street { return }
   is_saved = Storage.set(:local, storage_key, encode(street))
+  if is_saved { @last_saved = street }
   if not is_saved and not @has_warned {
     toasts.show("This browser won't save your street. Share it to keep a link.", kind: :warning)
   }

@@ -128,6 +128,20 @@ test "nor does a tab that was frozen meanwhile, with an Undo of something else" 
   expect tab.stored(:local, "street") == street_with(0x111f) and has_walnut(tab, "Kick, step 4")
 }
 
+test "Undo takes back the latest change in either tab, and a friend's street stays out of it" {
+  set_time_limit(120s)
+  (first, second) = (open_street(address: "/?street={street_with(0x1111)}"), open_street())
+  friends = open_street(address: "/?street={street_with(0)}")
+  first.click("Kick, step 2")
+  second.click("Kick, step 3")
+  expect first.address() == "/?street={street_with(0x1117)}"
+  first.click("Undo")
+  expect has_walnut(second, "Kick, step 2") and not has_walnut(second, "Kick, step 3")
+  first.click("Redo")
+  expect has_walnut(second, "Kick, step 3")
+  expect not has_walnut(friends, "Kick, step 2") and friends.is_disabled("Undo")
+}
+
 type Edit = walnut | vehicle | sign | scale | green_time | tempo | sweep
 
 test "every kind of edit changes just its own part of the newest street, heard of or not" {
