@@ -44,3 +44,13 @@ test "each slide of the tempo is one step to undo" {
   tab.click("Undo")
   expect tab.value("Tempo") == "120" and tab.is_disabled("Undo")
 }
+
+test "a slide of the tempo that's interrupted is still saved" {
+  tab = open_street()
+  tab.finger_down("Tempo", 85.0, 8.0)
+  tab.finger_move("Tempo", 400.0, 8.0)
+  tab.cancel_touch()
+  expect tab.is_visible("160 bpm")
+  tab.reload()
+  expect tab.is_visible("160 bpm")
+}
