@@ -54,3 +54,36 @@ test "a slide of the tempo that's interrupted is still saved" {
   tab.reload()
   expect tab.is_visible("160 bpm")
 }
+
+type Ending = button_up | finger_up | interrupted
+
+fn slide(tab: BrowserTab, stops: [F64], ending: Ending) {
+  if ending == :button_up {
+    tab.point_at("Tempo", 6.0, 8.0)
+    tab.pointer_down()
+    for x in stops { tab.point_at("Tempo", x, 8.0) }
+    tab.pointer_up()
+  } else {
+    tab.finger_down("Tempo", 6.0, 8.0)
+    for x in stops { tab.finger_move("Tempo", x, 8.0) }
+    if ending == :finger_up { tab.finger_up() } else { tab.cancel_touch() }
+  }
+}
+
+test "however a slide ends, it's saved, and it's a step to undo just if it changed the tempo" {
+  set_time_limit(120s)
+  tab = open_street()
+  tab.type("Tempo", "70")
+  for ending in Ending.all {
+    slide(tab, [100.0, 400.0], ending)
+    expect tab.stored(:local, "street")?.starts_with("160.") == true
+    tab.click("Undo")
+    expect tab.is_visible("70 bpm")
+
+    slide(tab, [100.0, -50.0], ending)
+    expect tab.is_visible("70 bpm") and tab.is_enabled("Redo")
+  }
+
+  tab.click("Undo")
+  expect tab.is_visible("120 bpm") and tab.is_disabled("Undo")
+}
