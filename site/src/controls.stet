@@ -40,7 +40,10 @@ view Settings() {
         max={fastest_tempo}
         value={editor.street.tempo}
         on.input={editor.slide_tempo(value)}
-        on.change={editor.finish_edit()}
+        on.change={editor.finish_slide()}
+        // There's no change event for a slide that's interrupted, or that ends where it began.
+        on.pointerup={editor.finish_slide()}
+        on.pointercancel={editor.finish_slide()}
       />
     </label>
     <label>

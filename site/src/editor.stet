@@ -11,7 +11,7 @@ pub var street = keeping.load()
 pub var history = History<Street>.new()
 
 // One slide of the tempo is one step to undo, however many values it passes through.
-var is_sliding = false
+var before_slide: Street? = none
 
 task follow_other_tabs {
   loop {
@@ -20,9 +20,10 @@ task follow_other_tabs {
   }
 }
 
-// Takes in another tab's change as a step to undo, and returns whether there was one. A frozen tab
-// doesn't hear of those, so each edit looks for one too.
+// Brings the history up to date with any slide that's under way, and with another tab's change. It
+// returns whether there was such a change. A frozen tab doesn't hear of those, so each edit asks.
 fn catch_up() -> Bool {
+  finish_slide()
   newer = keeping.load_newer() else return false
   @history.record(@street)
   @street = newer
@@ -34,11 +35,6 @@ fn change(make_change: fn(edit Street)) {
   var changed = @street
   @history.change(edit changed, make_change)
   @street = changed
-  finish_edit()
-}
-
-pub fn finish_edit() {
-  @is_sliding = false
   keeping.save(@street)
 }
 
@@ -59,21 +55,30 @@ pub fn reseed() {
 }
 
 pub fn slide_tempo(tempo: Tempo) {
-  _ = catch_up()
-  if not @is_sliding { @history.record(@street) }
-  @is_sliding = true
+  if @before_slide is none {
+    _ = catch_up()
+    @before_slide = @street
+  }
+
   @street.tempo = tempo
+}
+
+pub fn finish_slide() {
+  before = @before_slide.take() else return
+  if before == @street { return }
+  @history.record(before)
+  keeping.save(@street)
 }
 
 // Nobody means to undo a change that they haven't yet seen.
 pub fn step_back() {
   if catch_up() { return }
   @history.undo(edit @street)
-  finish_edit()
+  keeping.save(@street)
 }
 
 pub fn step_forward() {
   if catch_up() { return }
   @history.redo(edit @street)
-  finish_edit()
+  keeping.save(@street)
 }
