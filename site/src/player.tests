@@ -129,6 +129,20 @@ test "after a freeze, the missed notes are dropped and the rest are still on the
   expect times_of(:kick) == [2_125_000]
 }
 
+// Lets the page's timer come round once, with the speaker's clock at this time.
+fn take_turn(now: Int) {
+  Speaker.clock.answer_next(Reading { now, offset: 0 })
+  wait(40ms)
+}
+
+test "a page that takes 0.4 s over every frame still plays every kick" {
+  tab = open_street()
+  tab.click("Turn the light green")
+  for turn in 1..=8 { take_turn(turn * 400_000) }
+  expect times_of(:kick).filter(time => time < 3_200_000)
+    == List.filled_by(6, i => 625_000 + i * 500_000)
+}
+
 test "the page says so if the sound is refused, or is taken away" {
   tab = open_street()
   is_refused = each(true, false)
