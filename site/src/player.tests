@@ -1,5 +1,6 @@
 // The opening street is at 120 beats a minute, so a tick is 62.5 ms and the traffic covers 240
 // units a second. The first downbeat comes 625 ms after the press.
+import random
 import test_tabs { wait }
 import ./helpers { FakeSpeaker, choose_vehicle, open_street, shows_crow, shows_wheel, times_of }
 
@@ -129,18 +130,39 @@ test "after a freeze, the missed notes are dropped and the rest are still on the
   expect times_of(:kick) == [2_125_000]
 }
 
-// Lets the page's timer come round once, with the speaker's clock at this time.
-fn take_turn(now: Int) {
-  Speaker.clock.answer_next(Reading { now, offset: 0 })
-  wait(40ms)
+// Lets the page's timer come round, with the speaker's clock at each of these times in turn.
+fn take_turns(times: [Int]) {
+  for now in times { Speaker.clock.answer_next(Reading { now, offset: 0 }) }
+  wait(40ms * times.size)
 }
 
 test "a page that takes 0.4 s over every frame still plays every kick" {
   tab = open_street()
   tab.click("Turn the light green")
-  for turn in 1..=8 { take_turn(turn * 400_000) }
+  take_turns(List.filled_by(8, i => (i + 1) * 400_000))
   expect times_of(:kick).filter(time => time < 3_200_000)
     == List.filled_by(6, i => 625_000 + i * 500_000)
+}
+
+test "no tick is lost as the page slows down and speeds up, and then edits are prompt again" {
+  set_time_limit(120s)
+  tab = open_street()
+  tab.set_frame_rate(1)
+  tab.click("Turn the light green")
+
+  // A turn takes up to 0.2 s, or up to twice as long as the last, but never as much as a second.
+  var dice = random.new(1), now = 0, length = 0, times = List<Int>()
+  for _ in 0..100 {
+    longest = (2 * length).clamp(200_000, 950_000)
+    length = if dice.below(2) == 0 { longest } else { dice.below(longest) }
+    now += length
+    times.push(now)
+  }
+
+  // After four seconds of quick turns, it's back to booking a quarter of a second ahead.
+  take_turns(times + List.filled_by(100, i => now + (i + 1) * 40_000))
+  expect Speaker.play.calls.map(call => call.args.at)
+    == List.filled_by((now + 4_250_000) / 62_500, i => (i + 1) * 62_500)
 }
 
 test "the page says so if the sound is refused, or is taken away" {
