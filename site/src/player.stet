@@ -4,16 +4,20 @@ import widgets/toasts
 import ./editor
 import ./picture/frame { Frame, afterglow }
 import ./rules/caption { caption_of }
+import ./rules/lead { Lead, lead_after, shortest_lead }
 import ./rules/road { Road }
 import ./rules/signal { Light }
 import ./rules/timeline { Timeline, second }
 import ./sound/cues { cues_of }
 import ./sound/speaker { Reading, Speaker }
 
-// How far ahead the sound is booked. The page can freeze for nearly this long without missing a
-// note. A browser may wake a hidden page only once a second, so that needs more.
-const lead = second / 4
+// A browser may wake a hidden page only once a second.
 const lead_while_hidden = 2 * second
+
+var lead: Lead = shortest_lead
+
+// The speaker's time when sound was last booked.
+var last_turn = 0
 
 var timeline = Timeline(Road.waiting(editor.street), 0)
 
@@ -57,6 +61,8 @@ action play() {
   if is_open and Speaker.clock(page_clock()) is some(start) {
     @timeline = Timeline(Road.starting(editor.street), start.now)
     @clock_offset = start.offset
+    @lead = shortest_lead
+    @last_turn = start.now
     Speaker.set_volume(@volume)
     while keep_ahead() { await sleep(40ms) }
   }
@@ -79,7 +85,9 @@ task book_ahead_on_hiding {
 fn keep_ahead() -> Bool {
   reading = Speaker.clock(page_clock()) else return false
   follow(reading)
-  horizon = reading.now + (if Window.is_visible() { lead } else { lead_while_hidden })
+  @lead = lead_after(@lead, reading.now - @last_turn)
+  @last_turn = reading.now
+  horizon = reading.now + (if Window.is_visible() { @lead } else { lead_while_hidden })
   while @timeline.newest().end <= horizon {
     @timeline.extend(editor.street, @is_red_called)
     @timeline.forget_before(page_clock() + @clock_offset - afterglow)

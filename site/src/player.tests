@@ -127,7 +127,7 @@ test "after a freeze, the missed notes are dropped and the rest are still on the
   tab.click("Turn the light green")
   Speaker.clock.answer_next(Reading { now: 2_000_000, offset: 1_760_000 })
   wait(50ms)
-  expect times_of(:kick) == [2_125_000]
+  expect times_of(:kick) == [2_125_000, 2_625_000]
 }
 
 // Lets the page's timer come round, with the speaker's clock at each of these times in turn.
