@@ -27,6 +27,13 @@ async function meddle(length) {
     }
   }
 
+  const mixingNodes = new Set()
+  const { connect } = AudioNode.prototype
+  AudioNode.prototype.connect = function (to) {
+    mixingNodes.add(to)
+    return connect.call(this, to)
+  }
+
   // The same edits are made on every run, and New street gets the same seeds.
   let seed = 1
   const draw = () => seed = seed * 48271 % 2147483647
@@ -63,12 +70,17 @@ async function meddle(length) {
     const light = document.querySelector(".caption").className.match(/light-(\w+)/)[1]
     if (vehicles() !== before) changes.push({ way, light })
   } while (seconds < length && isPlaying() && !document.body.innerText.includes("went wrong"))
-  return { seconds, changes, isPlaying: isPlaying(), words: document.body.innerText }
+  const words = document.body.innerText
+  return { seconds, changes, isPlaying: isPlaying(), words, mixerSize: mixingNodes.size }
 }
 
-const { seconds, changes, isPlaying, words } = await runInPage("/", meddle, 60)
+const { seconds, changes, isPlaying, words, mixerSize } = await runInPage("/", meddle, 60)
 assert(!words.includes("Something went wrong."), `something went wrong after ${seconds} s`)
 assert(isPlaying, `the music stopped after ${seconds} s`)
+
+// The browser works on every node that's connected, and drags if there are too many. This leaves
+// room for each sound at each of 16 dashes and 13 forces, however many notes are played.
+assert(mixerSize < 1300, `the notes were mixed through ${mixerSize} nodes`)
 
 for (const light of ["green", "red"]) {
   for (const way of ["Hi-hat", "Clap", "Taiko", "Chord", "Bass", "Kick", "New street", "Undo", "Redo"]) {
