@@ -15,7 +15,15 @@ pub type Desk {
 }
 
 // Each run of the music has a channel of its own. Closing it silences whatever was booked ahead.
-data Channel { dry: GainNode, wet: GainNode, rain: AudioBufferSourceNode }
+data Channel {
+  dry: GainNode,
+  wet: GainNode,
+  rain: AudioBufferSourceNode,
+  // Cues that are alike share these. The browser works on every node that's connected, even if its
+  // sound is yet to come, and with too many it falls behind.
+  faders: Map<Text, GainNode> = Map(),
+  panners: Map<Text, StereoPannerNode> = Map(),
+}
 
 // Noise sounds wide if each ear has its own.
 const ear_seeds = [1_234_567, 7_654_321]
@@ -91,17 +99,32 @@ fn Desk.glide(self, fader: GainNode, gain: F64) {
   fader.gain.set_target_at_time(gain, @context.current_time, 0.02)
 }
 
-pub fn Desk.play(self, cue: Cue, seconds: F64) {
-  channel = @channel else return
+pub fn Desk.play(edit self, cue: Cue, seconds: F64) {
+  edit channel = @channel else return
   source = AudioBufferSourceNode(
     @context,
     buffer: @recordings[Int(cue.sound)],
     playback_rate: (cue.semitones / 12.0).exp2(),
   )
-  placed = source
-    .connect(GainNode(@context, gain: cue.sound.level * cue.force))
-    .connect(StereoPannerNode(@context, pan: cue.pan))
-  placed.connect(channel.dry)
-  placed.connect(GainNode(@context, gain: cue.sound.wetness)).connect(channel.wet)
+  source.connect(channel.fader_for(cue))
   source.start(seconds)
+}
+
+fn Channel.fader_for(edit self, cue: Cue) -> GainNode {
+  key = "{cue.sound.name} {cue.pan} {cue.force}"
+  if @faders.get(key) is some(found) { return found }
+  fader = GainNode(@dry.context, gain: cue.sound.level * cue.force)
+  fader.connect(@panner_for(cue))
+  @faders[key] = fader
+  fader
+}
+
+fn Channel.panner_for(edit self, cue: Cue) -> StereoPannerNode {
+  key = "{cue.sound.name} {cue.pan}"
+  if @panners.get(key) is some(found) { return found }
+  panner = StereoPannerNode(@dry.context, pan: cue.pan)
+  panner.connect(@dry)
+  panner.connect(GainNode(@dry.context, gain: cue.sound.wetness)).connect(@wet)
+  @panners[key] = panner
+  panner
 }

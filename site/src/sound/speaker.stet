@@ -41,7 +41,7 @@ pub WebSpeaker is Speaker {
   }
 
   fn play(self, cues: [Cue], at: Int) {
-    if speaker.desk is some(desk) {
+    if edit speaker.desk is some(desk) {
       for cue in cues { desk.play(cue, F64(at) / F64(second)) }
     }
   }
