@@ -39,7 +39,9 @@ pub fn Desk.new() -> Desk {
     attack: 0.003,
     release: 0.12,
   )
-  volume = GainNode(context)
+
+  // It's silent until it has been told how loud to be.
+  volume = GainNode(context, gain: 0)
   echo
     .connect(mix)
     .connect(GainNode(context, gain: 0.4))
