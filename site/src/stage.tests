@@ -29,6 +29,14 @@ test "on a phone the street runs down the screen, with each button still over it
   expect tab.is_focused("Taiko, step 5")
 }
 
+test "in a narrow window, the dash that the arrows reach isn't hidden behind the buttons" {
+  tab = open_street()
+  tab.resize(390, 800)
+  tab.press_in("Kick, step 14", "down")
+  expect tab.is_focused("Kick, step 15")
+  expect not tab.bounding_box("Kick, step 15").overlaps(tab.bounding_box(css(".transport")))
+}
+
 test "the wipers move, unless less motion has been asked for" {
   tab = open_street()
   is_reduced = each(true, false)
