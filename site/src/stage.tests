@@ -37,6 +37,22 @@ test "in a narrow window, the dash that the arrows reach isn't hidden behind the
   expect not tab.bounding_box("Kick, step 15").overlaps(tab.bounding_box(css(".transport")))
 }
 
+test "wherever Tab and the arrows lead, the focus can be seen" {
+  set_time_limit(5m)
+  (width, height) = each((390, 800), (640, 400))
+  tab = open_street()
+  tab.resize(width, height)
+  tab.focus("Kick, step 1")
+  for key in List.filled(16, "down") + List.filled(21, "tab") {
+    tab.press(key)
+    if tab.count(css(".transport :focus")) == 1 { continue }
+    focus = tab.bounding_box(css(":focus"))
+    expect 0.0 <= focus.y and focus.y + focus.height <= tab.bounding_box(css(".transport")).y
+  }
+
+  expect tab.is_focused("Green lasts")
+}
+
 test "the wipers move, unless less motion has been asked for" {
   tab = open_street()
   is_reduced = each(true, false)
