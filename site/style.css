@@ -62,5 +62,8 @@ h1 {
 
 @media (max-width: 700px) {
   h1 { font-size: 1.35rem; }
+
+  /* The focus and the toasts keep clear of the two buttons that are fixed to the bottom. */
+  html { scroll-padding-bottom: 76px; }
   .toasts { --toasts-inset: auto 12px 76px auto; }
 }
