@@ -1,5 +1,5 @@
 // The whole scene during one tick, and what strikes a walnut as that tick begins.
-import ./crows { Pose, at_walnut, lay_time, peck_time, pose }
+import ./crows { Pose, at_walnut, lay_time, peck_time, pose, settled }
 import ./signal { Phase, last_beat }
 import ./spots { Spot, Touch }
 import ./street { Street }
@@ -25,10 +25,12 @@ pub fn Strike.is_crack(self) -> Bool { @touch is :crack(_) }
 
 // The street with its walnuts laid, and the traffic waiting at the line.
 pub fn Road.waiting(street: Street) -> Road {
+  claim is_laid_out(result, street)
+
   var spots = [[Spot.bare(); dash_count]; lane_count]
   for lane in 0..lane_count {
     for dash in 0..dash_count {
-      if street.has_walnut(lane, dash) { spots[lane][dash] = Spot.laid() }
+      spots[lane][dash] = if street.has_walnut(lane, dash) { Spot.laid() } else { Spot.bare() }
     }
   }
 
@@ -44,7 +46,17 @@ pub fn Road.waiting(street: Street) -> Road {
 
 // The same, just before the crows hop clear and the light turns green.
 pub fn Road.starting(street: Street) -> Road {
+  claim is_laid_out(result, street)
+
   Road { ..Road.waiting(street), phase: Phase { bar: :revving, tick: last_beat - 2 } }
+}
+
+spec fn is_laid_out(road: Road, street: Street) -> Bool {
+  road.street == street and every lane in 0..lane_count {
+    road.vehicle_in(:near, lane) == street.lanes[lane].vehicle and every dash in 0..dash_count {
+      road.spots[lane][dash].has_walnut() == street.lanes[lane].walnuts[dash]
+    }
+  }
 }
 
 // The scene one tick later, when the street has been edited to `street`.
@@ -165,6 +177,12 @@ pub fn Road.touch_at(self, lane: LaneNumber, dash: Dash) -> Touch? {
   // Only a crow that's standing at its walnut pecks or lays.
   claim if result is some(:peck | :lay) {
     pose(@spots[lane][dash].last_errand, dash, @phase) == Pose { out: at_walnut, height: 0 }
+  }
+
+  // And one that has settled never misses its turn.
+  claim if @spots[lane][dash].has_walnut() and @spots[lane][dash].last_errand == settled {
+    (result is some(:peck)) == (@phase.red_clock() == peck_time(dash))
+      and (result is some(:lay)) == (@phase.red_clock() == lay_time(dash))
   }
 
   spot = @spots[lane][dash]

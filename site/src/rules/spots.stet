@@ -30,6 +30,11 @@ pub fn Spot.advance(edit self, is_wanted: Bool, is_gap: Bool) {
   claim is_wanted or not @has_walnut()
   claim if is_wanted and (old self).has_walnut() { @has_walnut() }
 
+  // A tap is answered. Each tick with a gap brings the walnut nearer, and no tick sets it back.
+  claim if is_wanted and not @has_walnut() {
+    0 < @ticks_to_land() <= (old self).ticks_to_land() - (if is_gap { 1 } else { 0 })
+  }
+
   @walnut = match @walnut {
     _ if not is_wanted => :absent
     :absent if @errand == over_dash and is_gap => :falling
@@ -40,6 +45,11 @@ pub fn Spot.advance(edit self, is_wanted: Bool, is_gap: Bool) {
   goal = if not is_wanted { away } else if @has_walnut() { settled } else { over_dash }
   @last_errand = @errand
   @errand += (goal - @errand).clamp(-1, 1)
+}
+
+// The crow has to reach the dash and let go, and then the walnut falls for a tick.
+spec fn Spot.ticks_to_land(self) -> Int {
+  if @walnut == :falling { 1 } else { (@errand - over_dash).abs() + 2 }
 }
 
 // What can happen to a walnut that's on the road. A crack says which axle made it.

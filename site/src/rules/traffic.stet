@@ -78,6 +78,13 @@ pub fn Wave.axle(self, lag: Int) -> Int { @from - lag * stride }
 
 // Whether any part of a vehicle with this wheelbase is between two points, at any time in the tick.
 pub fn Wave.covers(self, wheelbase: Int, low: Int, high: Int) -> Bool {
+  // `no_crow_is_hit` says nothing where this is false, so it mustn't miss any part at any moment.
+  claim every front in @from..=@to {
+    every part in front - wheelbase * stride - overhang..=front + overhang {
+      if low <= part <= high { result }
+    }
+  }
+
   @axle(wheelbase) - overhang <= high and low <= @to + overhang
 }
 

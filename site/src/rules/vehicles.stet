@@ -37,6 +37,9 @@ pub fn Vehicle.axles(self) -> List<Int> {
 pub fn Vehicle.wheelbase(self) -> Int {
   claim 0 <= result <= longest_wheelbase
 
+  // The claims about crows and about sight measure a vehicle by this, so no axle is left out of it.
+  claim every lag in @axles() { lag <= result }
+
   @axles().last() else 0
 }
 

@@ -22,6 +22,13 @@ pub fn cues_of(tick: Tick) -> List<Cue> {
   claim every lane in 0..lane_count { plays_voice(result, lane) == has_crack(tick, lane) }
   claim every strike in tick.strikes { hums_sign(result, tick.road.street, strike.dash) }
 
+  // No sign hums by itself, and green is silent between its cracks.
+  claim every cue in result {
+    if cue.sound == :hum { is_struck_note(tick, cue) }
+  }
+
+  claim if tick.strikes.is_empty() and tick.road.phase.light() != :red { result.is_empty() }
+
   // Nothing is louder than a first axle's full force. Nor is a force ever infinite or NaN, which
   // Web Audio would refuse.
   claim every cue in result { 0.0 < cue.force <= 1.0 }
@@ -69,6 +76,13 @@ spec fn hums_sign(cues: [Cue], street: Street, dash: Dash) -> Bool {
   note = street.scale.note_of(street.signs[dash])
   any cue in cues {
     cue.sound == :hum and cue.semitones == F64(note.semitones() - 12)
+  }
+}
+
+spec fn is_struck_note(tick: Tick, cue: Cue) -> Bool {
+  street = tick.road.street
+  any strike in tick.strikes {
+    cue.semitones == F64(street.scale.note_of(street.signs[strike.dash]).semitones() - 12)
   }
 }
 
