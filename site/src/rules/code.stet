@@ -22,6 +22,8 @@ fn encode_lane(lane: Lane) -> Text {
 }
 
 pub fn decode(code: Str) -> Street? {
+  claim never panics
+
   parts = code.split('.').list()
   [tempo, scale, green_time, signs, ..] = parts else return none
   lanes = parts[4..]
