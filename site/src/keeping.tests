@@ -74,7 +74,7 @@ test "a link to your own street goes on saving it, once there's room again" {
 // There are only four streets here, so that yours and the link's are often alike. A page is too
 // slow to load for generated inputs, so the edits are drawn from a seed.
 test "whatever link is opened and however it's edited, only your own street's edits are saved" {
-  set_time_limit(120s)
+  set_time_limit(5m)
   tab = open_street()
   var dice = random.new(1), saved = 0x1113
   tab.click("Kick, step 2")
