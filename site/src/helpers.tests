@@ -1,5 +1,6 @@
 // What the page tests share.
 import test_tabs { BrowserTab, TestColor, css, open_tab, wait }
+import ./rules/street { Street }
 import ./sound/cues { Cue }
 import ./sound/instruments { Sound }
 import ./sound/speaker { Reading, Speaker }
@@ -38,6 +39,25 @@ pub fn shows_wheel(tab: BrowserTab, lane: Int, x: F64) -> Bool {
 
 // Nothing else on the ground is as black as a crow.
 pub fn shows_crow(tab: BrowserTab, x: F64, y: F64) -> Bool { color_at(tab, x, y).b < 25 }
+
+// Whether the page's controls show this street, in every part.
+pub fn shows_street(tab: BrowserTab, street: Street) -> Bool {
+  var walnuts = List<Text>()
+  for number, lane in street.lanes {
+    for dash, has_walnut in lane.walnuts {
+      if has_walnut { walnuts.push("#dash-{number}-{dash}") }
+    }
+  }
+
+  pressed = ".dashes [aria-pressed=true]"
+  tab.count(css(pressed)) == walnuts.size
+    and (walnuts.is_empty() or tab.count(css("{pressed}:is({walnuts.join(", ")})")) == walnuts.size)
+    and tab.texts(css(".lane-sign small")) == street.lanes.map(lane => "{lane.vehicle.label}")
+    and tab.texts(css(".shop")) == street.signs.map(sign => street.scale.note_of(sign).name())
+    and tab.value("Tempo") == "{street.tempo}"
+    and tab.value("Scale") == street.scale.name
+    and tab.value("Green lasts") == street.green_time.name
+}
 
 pub fn choose_vehicle(tab: BrowserTab, voice: Str, vehicle: Str) {
   tab.click(css(".lane-sign", showing: voice))

@@ -1,6 +1,6 @@
 import random
 import test_tabs { BrowserTab, css }
-import ./helpers { choose_vehicle, open_street }
+import ./helpers { choose_vehicle, open_street, shows_street }
 import ./rules/seeds { seeded_street }
 
 with test_tabs
@@ -17,6 +17,14 @@ fn shared_address(tab: BrowserTab) -> Text {
 fn street_with(kicks: Int) -> Text {
   "120.midnight.short.2535453225657643.scooter-aaaa.bus-0404.truck-0400.taxi-0909"
     + ".bubble_car-4929.van-{kicks.hex(4)}"
+}
+
+fn shows_kicks(tab: BrowserTab, kicks: Int) -> Bool {
+  shows_street(tab, decode(street_with(kicks)) else panic("that's a street"))
+}
+
+fn stored_street(tab: BrowserTab) -> Street {
+  decode(tab.stored(:local, "street") else "") else panic("no street is saved")
 }
 
 test "edits outlast a reload, and so does an undo" {
@@ -192,4 +200,59 @@ fn edit_both(tab: BrowserTab, edit street: Street, kind: Edit) {
       street.sweep()
     }
   }
+}
+
+test "Undo brings my street back after N and a reload, and Redo outlasts a reload too" {
+  set_time_limit(120s)
+  tab = open_street()
+  tab.click("Kick, step 2")
+  tab.press("n")
+  new_street = stored_street(tab)
+  tab.reload()
+  expect shows_street(tab, new_street) and not shows_kicks(tab, 0x1113) and tab.is_enabled("Undo")
+  tab.click("Undo")
+  expect shows_kicks(tab, 0x1113)
+  tab.click("Undo")
+  expect shows_kicks(tab, 0x1111) and tab.is_disabled("Undo")
+  tab.reload()
+  tab.click("Redo")
+  tab.click("Redo")
+  expect shows_street(tab, new_street) and tab.is_disabled("Redo")
+}
+
+test "two tabs undo one history, and a third redoes it once they're closed" {
+  set_time_limit(120s)
+  (first, second) = (open_street(), open_street())
+  first.click("Kick, step 2")
+  second.click("Kick, step 3")
+  first.click("Undo")
+  second.click("Undo")
+  expect shows_kicks(first, 0x1111) and shows_kicks(second, 0x1111)
+  first.close()
+  second.close()
+  third = open_street()
+  third.click("Redo")
+  expect shows_kicks(third, 0x1113)
+  third.click("Redo")
+  expect shows_kicks(third, 0x1117)
+}
+
+test "a street whose history is missing or damaged opens with nothing to undo, and starts a new one" {
+  set_time_limit(120s)
+  is_damaged = each(false, true)
+  tab = open_street()
+  if is_damaged {
+    tab.click("Kick, step 2")
+    tab.store(:local, "history", "walnuts")
+  } else {
+    tab.store(:local, "street", street_with(0x1113))
+  }
+
+  tab.reload()
+  expect shows_kicks(tab, 0x1113) and tab.is_disabled("Undo") and tab.is_disabled("Redo")
+  tab.click("Kick, step 3")
+  tab.reload()
+  expect tab.is_enabled("Undo")
+  tab.click("Undo")
+  expect shows_kicks(tab, 0x1113) and tab.is_disabled("Undo")
 }
