@@ -256,3 +256,68 @@ test "a street whose history is missing or damaged opens with nothing to undo, a
   tab.click("Undo")
   expect shows_kicks(tab, 0x1113) and tab.is_disabled("Undo")
 }
+
+type Step = change | new_street | undo | redo | reload | reopen
+
+// The model is a list of every street so far, and a place in it.
+test "whichever tab is used and whatever is reloaded, Undo and Redo walk one list of streets" {
+  set_time_limit(5m)
+  var tabs = [open_street(), open_street()], dice = random.new(each(1, 2))
+  var streets: List<Street> = [opening_street()], at = 0
+  var steps: List<Step> = [:new_street, :reopen]
+    + List.filled(7, Step.change)
+    + List.filled(8, Step.undo)
+    + List.filled(5, Step.redo)
+    + List.filled(3, Step.reload)
+  dice.shuffle(edit steps)
+  for step in steps {
+    number = dice.below(2)
+    tab = tabs[number]
+    var street = streets[at]
+    match step {
+      :change => {
+        kind = Edit.all[dice.below(Edit.all.size)]
+        if kind != :sweep or not street.is_bare() { edit_both(tab, edit street, kind) }
+      }
+      :new_street => {
+        tab.click("New street")
+        street = stored_street(tab)
+      }
+      :undo => tab.press("ctrl+z")
+      :redo => tab.press("ctrl+shift+z")
+      :reload => tab.reload()
+      :reopen => {
+        for open in tabs { open.close() }
+        tabs = [open_street(), open_street()]
+      }
+    }
+
+    if street != streets[at] {
+      streets = streets[..at + 1] + [street]
+      at += 1
+    }
+
+    if step == :undo and at > 0 { at -= 1 }
+    if step == :redo and at < streets.size - 1 { at += 1 }
+    for open in tabs {
+      expect shows_street(open, streets[at])
+      expect open.is_enabled("Undo") == (at > 0)
+      expect open.is_enabled("Redo") == (at < streets.size - 1)
+    }
+  }
+}
+
+test "a slide of the tempo in one tab and a tap in another, at the same time, are both kept" {
+  set_time_limit(120s)
+  (sliding, tapping) = (open_street(), open_street())
+  sliding.point_at("Tempo", 40.0, 8.0)
+  sliding.pointer_down()
+  sliding.point_at("Tempo", 400.0, 8.0)
+  tapping.click("Kick, step 2")
+  sliding.pointer_up()
+  expect tapping.is_visible("160 bpm") and has_walnut(tapping, "Kick, step 2")
+  tapping.click("Undo")
+  expect shows_kicks(sliding, 0x1113)
+  sliding.click("Undo")
+  expect shows_kicks(tapping, 0x1111) and tapping.is_disabled("Undo")
+}
