@@ -1,5 +1,4 @@
 // The street as it's written, and each way to change it.
-import extra/undo { History }
 import ./keeping
 import ./rules/music { Scale, Sign }
 import ./rules/seeds { seeded_street }
@@ -7,35 +6,38 @@ import ./rules/street { GreenTime, Street, Tempo }
 import ./rules/units { Dash, LaneNumber }
 import ./rules/vehicles { Vehicle }
 
-pub var street = keeping.load()
-pub var history = History<Street>.new()
+pub var history = keeping.load()
 
-// One slide of the tempo is one step to undo, however many values it passes through.
-var before_slide: Street? = none
+// One slide of the tempo is one step to undo, however many values it passes through. So it stays
+// out of the history until it ends.
+var sliding_tempo: Tempo? = none
+
+pub live street = Street { ..@history.street(), tempo: @sliding_tempo else @history.street().tempo }
 
 task follow_other_tabs {
   loop {
     await Window.wait_for(["storage", "visibilitychange"])
     _ = catch_up()
+    if not Window.is_visible() { finish_slide() }
   }
 }
 
-// Brings the history up to date with any slide that's under way, and with another tab's change. It
-// returns whether there was such a change. A frozen tab doesn't hear of those, so each edit asks.
+// Takes in another tab's changes, and returns whether they changed the street. A frozen tab doesn't
+// hear of those, so each edit asks.
 fn catch_up() -> Bool {
-  finish_slide()
-  newer = keeping.load_newer() else return false
-  @history.record(@street)
-  @street = newer
-  true
+  newer = keeping.load_newer(@history) else return false
+  is_changed = newer.street() != @history.street()
+  @history = newer
+  is_changed
 }
 
 fn change(make_change: fn(edit Street)) {
+  finish_slide()
   _ = catch_up()
-  var changed = @street
-  @history.change(edit changed, make_change)
-  @street = changed
-  keeping.save(@street)
+  var changed = copy @history.street()
+  make_change(edit changed)
+  @history.step_to(changed)
+  keeping.save(@history)
 }
 
 pub fn toggle_walnut(lane: LaneNumber, dash: Dash) { change(it => it.toggle_walnut(lane, dash)) }
@@ -54,31 +56,24 @@ pub fn reseed() {
   change(it => it = seeded)
 }
 
-pub fn slide_tempo(tempo: Tempo) {
-  if @before_slide is none {
-    _ = catch_up()
-    @before_slide = @street
-  }
-
-  @street.tempo = tempo
-}
+pub fn slide_tempo(tempo: Tempo) { @sliding_tempo = tempo }
 
 pub fn finish_slide() {
-  before = @before_slide.take() else return
-  if before == @street { return }
-  @history.record(before)
-  keeping.save(@street)
+  tempo = @sliding_tempo.take() else return
+  change(it => it.tempo = tempo)
 }
 
 // Nobody means to undo a change that they haven't yet seen.
 pub fn step_back() {
+  finish_slide()
   if catch_up() { return }
-  @history.undo(edit @street)
-  keeping.save(@street)
+  @history.undo()
+  keeping.save(@history)
 }
 
 pub fn step_forward() {
+  finish_slide()
   if catch_up() { return }
-  @history.redo(edit @street)
-  keeping.save(@street)
+  @history.redo()
+  keeping.save(@history)
 }

@@ -1,51 +1,87 @@
-// Where the street is kept between visits. Your own is in the browser's storage. One that came by a
-// link stays in the address as you edit it, so that a friend's street never replaces yours.
+// Where the street is kept between visits. Your own is in the browser's storage, with its history.
+// One that came by a link stays in the address as you edit it, so that a friend's street never
+// replaces yours.
 import browser
 import router
 import widgets/toasts
 import ./rules/code { decode, encode }
+import ./rules/history { History }
 import ./rules/seeds { opening_street }
 import ./rules/street { Street }
 
-const storage_key = "street"
+// The street has a key to itself, so that nothing that befalls its history can lose it.
+const street_key = "street"
+const history_key = "history"
 
 // A link to your own street, which Share may have left in the address, is still yours to save. This
 // is settled as the page opens, since an edit can make a friend's street just like yours.
-var is_own_street = load() == own_street()
+var is_own_street = (linked_street() else own_street()) == own_street()
 
 // What this tab last saved, or found saved.
-var last_saved = saved_street()
+var last_stored = stored()
 var has_warned = false
 
+fn stored() -> (Text?, Text?) {
+  (Storage.get(:local, street_key), Storage.get(:local, history_key))
+}
+
 fn linked_street() -> Street? { decode(try router.query("street")) }
-fn saved_street() -> Street? { decode(try Storage.get(:local, storage_key)) }
+fn saved_street() -> Street? { decode(try Storage.get(:local, street_key)) }
 fn own_street() -> Street { saved_street() else opening_street() }
 
-pub fn load() -> Street { linked_street() else own_street() }
+// A history that doesn't lead to this street is as good as damaged.
+fn saved_history(street: Street) -> History? {
+  history = try History.from_text(try Storage.get(:local, history_key))
+  if history.street() == street { history } else { none }
+}
 
-// Your own street, if another tab has changed it since this one last looked.
-pub fn load_newer() -> Street? {
+fn own_history() -> History { saved_history(own_street()) else History(own_street()) }
+
+pub fn load() -> History {
+  if linked_street() is some(street) and street != own_street() { return History(street) }
+  own_history()
+}
+
+// Your own history, if another tab has changed it since this one last looked.
+pub fn load_newer(known: History) -> History? {
+  if not @is_own_street or stored() == @last_stored { return none }
   street = try saved_street()
-  if not @is_own_street or street == @last_saved { return none }
-  @last_saved = street
+  @last_stored = stored()
   update_link(street)
-  street
+  if saved_history(street) is some(saved) { return saved }
+
+  // Its history may be a moment behind it, or have found no room.
+  var history = known
+  history.step_to(street)
+  history
 }
 
 fn update_link(street: Street) {
   if linked_street() is not none { router.replace("?street={encode(street)}") }
 }
 
-pub fn save(street: Street) {
-  update_link(street)
+pub fn save(history: History) {
+  update_link(history.street())
   if not @is_own_street { return }
-  is_saved = Storage.set(:local, storage_key, encode(street))
-  if is_saved { @last_saved = street }
+  is_saved = store(history)
+  @last_stored = stored()
   if not is_saved and not @has_warned {
     toasts.show("This browser won't save your street. Share it to keep a link.", kind: :warning)
   }
 
   @has_warned = not is_saved
+}
+
+// Returns whether the street was saved. If there's no room for both, the history gives way.
+fn store(history: History) -> Bool {
+  code = encode(history.street())
+  if Storage.set(:local, street_key, code) and Storage.set(:local, history_key, history.text()) {
+    return true
+  }
+
+  // It's emptied and not removed, so that a browser that takes no writes at all leaves it alone.
+  _ = Storage.set(:local, history_key, "")
+  Storage.set(:local, street_key, code)
 }
 
 task explain_broken_link {

@@ -321,3 +321,42 @@ test "a slide of the tempo in one tab and a tap in another, at the same time, ar
   sliding.click("Undo")
   expect shows_kicks(tapping, 0x1111) and tapping.is_disabled("Undo")
 }
+
+test "a browser that takes no writes keeps the history that it has, and gets the rest later" {
+  set_time_limit(120s)
+  tab = open_street()
+  tab.click("Kick, step 2")
+  history = tab.stored(:local, "history")
+  tab.set_storage_full(true)
+  tab.click("Kick, step 3")
+  expect tab.stored(:local, "history") == history
+  tab.set_storage_full(false)
+  tab.click("Kick, step 4")
+  tab.reload()
+  for kicks in [0x1117, 0x1113, 0x1111] {
+    tab.click("Undo")
+    expect shows_kicks(tab, kicks)
+  }
+}
+
+test "a history that belongs to another street isn't offered" {
+  tab = open_street()
+  tab.click("Kick, step 2")
+  tab.store(:local, "street", street_with(0x111f))
+  tab.reload()
+  expect shows_kicks(tab, 0x111f) and tab.is_disabled("Undo")
+}
+
+test "a tab that was frozen adds its edit to the history that it missed" {
+  set_time_limit(120s)
+  tab = open_street()
+  var missed = History(opening_street())
+  missed.step_to(seeded_street(1))
+  missed.step_to(opening_street())
+  tab.store(:local, "street", encode(missed.street()), is_heard: false)
+  tab.store(:local, "history", missed.text(), is_heard: false)
+  tab.click("Kick, step 2")
+  tab.click("Undo")
+  tab.click("Undo")
+  expect shows_street(tab, seeded_street(1))
+}

@@ -3,6 +3,9 @@
 import random
 import test_tabs { wait }
 import ./helpers { FakeSpeaker, choose_vehicle, open_street, shows_crow, shows_wheel, times_of }
+import ./rules/code { encode }
+import ./rules/history { History }
+import ./rules/seeds { opening_street, seeded_street }
 
 with test_tabs, Speaker = FakeSpeaker {}
 
@@ -56,6 +59,25 @@ test "edits are heard, and don't move the beat" {
   wait(1200ms)
   expect times_of(:clap) == [1_125_000, 2_375_000]
   expect times_of(:kick) == [625_000, 1_125_000, 1_625_000, 2_125_000, 2_625_000]
+}
+
+test "with a full history, no edit in this tab or another moves a tick" {
+  set_time_limit(120s)
+  (tab, other) = (open_street(), open_street())
+  var history = History(opening_street())
+  for seed in 0..1000 { history.step_to(seeded_street(seed)) }
+  history.step_to(opening_street())
+  tab.store(:local, "street", encode(history.street()))
+  tab.store(:local, "history", history.text())
+  tab.click("Turn the light green")
+  for button in ["Kick, step 2", "Undo", "Redo", "Kick, step 3"] {
+    for either in [tab, other] {
+      either.click(button)
+      wait(125ms)
+    }
+  }
+
+  expect Speaker.play.calls.map(call => call.args.at) == List.filled_by(20, i => (i + 1) * 62_500)
 }
 
 type Way = menu | undo | redo

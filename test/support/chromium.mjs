@@ -48,7 +48,12 @@ function connect(browser) {
 
 // Opens the page, runs `visit(argument)` inside it as if a person had just pressed something, and
 // returns what that returns.
-export async function runInPage(address, visit, argument) {
+export function runInPage(address, visit, argument) {
+  return inBrowser(run => run(address, visit, argument))
+}
+
+// Gives `session` a function like runInPage, whose pages all share one browser's storage.
+export async function inBrowser(session) {
   const server = serve(process.env.SITE)
   const profile = await mkdtemp(join(tmpdir(), "walnuts-"))
   const browser = spawn(
@@ -59,7 +64,8 @@ export async function runInPage(address, visit, argument) {
   )
   const exited = once(browser, "exit").then(() => server.close())
   const send = connect(browser)
-  try {
+
+  async function openAndRun(address, visit, argument) {
     const { targetId } = await send("Target.createTarget", { url: "about:blank" })
     const { sessionId } = await send("Target.attachToTarget", { targetId, flatten: true })
     const url = `http://127.0.0.1:${server.address().port}${address}`
@@ -67,7 +73,13 @@ export async function runInPage(address, visit, argument) {
     const options = { awaitPromise: true, returnByValue: true, userGesture: true }
     const run = expression => send("Runtime.evaluate", { expression, ...options }, sessionId)
     while (!(await run("document.querySelector('canvas') !== null")).result.value);
-    return (await run(`(${visit})(${JSON.stringify(argument)})`)).result.value
+    const { result } = await run(`(${visit})(${JSON.stringify(argument)})`)
+    await send("Target.closeTarget", { targetId })
+    return result.value
+  }
+
+  try {
+    return await session(openAndRun)
   } finally {
     browser.kill()
     await exited

@@ -1,0 +1,51 @@
+#!/usr/bin/env node
+// Fills the history, and then the browser's real storage. Each step below is a new visit.
+import assert from "node:assert/strict"
+import { inBrowser, skipWithoutChromium } from "./support/chromium.mjs"
+
+skipWithoutChromium()
+
+// This runs inside the page. It presses a button until it's greyed out or has been pressed `most`
+// times, and returns the street that's saved after each press.
+async function press({ label, most }) {
+  window.requestAnimationFrame = () => 0
+  const button = [...document.querySelectorAll("button")]
+    .find(it => it.textContent === label || it.ariaLabel === label)
+  const streets = []
+  while (streets.length < most && !button.disabled) {
+    button.click()
+    await null
+    streets.push(localStorage.street)
+  }
+  return streets
+}
+
+// So does this, which leaves no room for one more character.
+function fillStorage() {
+  localStorage.filler = ""
+  for (let size = 2 ** 23; size >= 1; size /= 2) {
+    try { localStorage.filler += "x".repeat(size) } catch {}
+  }
+}
+
+await inBrowser(async run => {
+  const made = await run("/", press, { label: "New street", most: 1005 })
+  const kept = made.filter((street, i) => street !== made[i - 1]).slice(-1001)
+  const undone = await run("/", press, { label: "Undo", most: 2000 })
+  assert.deepEqual(undone, kept.slice(0, 1000).reverse())
+  assert.deepEqual(await run("/", press, { label: "Redo", most: 2000 }), kept.slice(1))
+})
+
+// One street is shorter than any new one and the other longer, so either write may be refused.
+for (const vehicle of ["bus", "bubble_car"]) {
+  await inBrowser(async run => {
+    const street = "120.midnight.short.2535453225657643" + `.${vehicle}-0101`.repeat(6)
+    await run("/", street => { localStorage.street = street }, street)
+    const [tapped] = await run("/", press, { label: "Kick, step 2", most: 1 })
+    await run("/", fillStorage)
+    const [replaced] = await run("/", press, { label: "New street", most: 1 })
+    assert.notEqual(replaced, tapped, "with no room for its history, the street wasn't saved")
+    assert.deepEqual(await run("/", press, { label: "Undo", most: 1 }), [])
+  })
+}
+console.log("1,000 steps outlasted the page, and the street was saved when they had no room.")
