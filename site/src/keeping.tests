@@ -1,7 +1,8 @@
 import random
-import test_tabs { BrowserTab, css }
-import ./helpers { choose_vehicle, open_street, shows_street }
+import test_tabs { BrowserTab, css, wait }
+import ./helpers { FakeSpeaker, choose_vehicle, open_street, shows_street }
 import ./rules/seeds { seeded_street }
+import ./sound/speaker { Speaker }
 
 with test_tabs
 
@@ -359,4 +360,51 @@ test "a tab that was frozen adds its edit to the history that it missed" {
   tab.click("Undo")
   tab.click("Undo")
   expect shows_street(tab, seeded_street(1))
+}
+
+const notice = "This street came from a link, and isn't saved here."
+const buses = "120.midnight.short.2535453225657643" + ".bus-0101".repeat(6)
+
+test "a linked street says that it isn't saved, and Make this mine saves it as one step"
+    with Speaker = FakeSpeaker {} {
+  set_time_limit(120s)
+  tab = open_street()
+  tab.click("Kick, step 2")
+  tab.visit("/?street={buses}")
+  expect tab.is_visible(notice) and tab.is_disabled("Undo")
+  tab.click("Turn the light green")
+  tab.click("Clap, step 2")
+  wait(500ms)
+  tab.click("Make this mine")
+  wait(500ms)
+  expect Speaker.play.calls.map(call => call.args.at) == List.filled_by(20, i => (i + 1) * 62_500)
+  expect Speaker.hush.calls.is_empty()
+  expect not tab.is_visible(notice) and tab.address() == "/"
+
+  tab.reload()
+  var street = decode(buses) else panic("that's a street")
+  street.toggle_walnut(1, 1)
+  expect shows_street(tab, street)
+  tab.click("Undo")
+  expect shows_kicks(tab, 0x1113)
+  tab.click("Undo")
+  expect shows_kicks(tab, 0x1111) and tab.is_disabled("Undo")
+}
+
+test "if storage is full, Make this mine says so and changes nothing, and can be tried again" {
+  set_time_limit(120s)
+  tab = open_street()
+  tab.click("Kick, step 2")
+  history = tab.stored(:local, "history")
+  tab.visit("/?street={buses}")
+  expect tab.is_visible(notice)
+  tab.set_storage_full(true)
+  tab.click("Make this mine")
+  expect tab.count(css(".toast"), showing: "couldn't save") == 1
+  expect tab.is_visible(notice) and tab.address() == "/?street={buses}"
+  expect tab.stored(:local, "street") == street_with(0x1113)
+  expect tab.stored(:local, "history") == history and tab.is_disabled("Undo")
+  tab.set_storage_full(false)
+  tab.click("Make this mine")
+  expect tab.stored(:local, "street") == buses
 }
