@@ -408,3 +408,29 @@ test "if storage is full, Make this mine says so and changes nothing, and can be
   tab.click("Make this mine")
   expect tab.stored(:local, "street") == buses
 }
+
+test "however a street is reached, either its edits are saved, or a notice shows and nothing is" {
+  set_time_limit(5m)
+  tab = open_street()
+  tab.click("Kick, step 2")
+  query = each(
+    "",
+    "?street=120.midnight",
+    "?street={street_with(0x1113)}",
+    "?street={buses}",
+    "?street={street_with(0x1111)}",
+  )
+  tab.visit("/{query}")
+  before = (tab.stored(:local, "street"), tab.stored(:local, "history"))
+  var street = decode(query.strip_prefix("?street=") else "") else stored_street(tab)
+  for kind in Edit.all {
+    edit_both(tab, edit street, kind)
+    tab.click("Undo")
+    tab.click("Redo")
+    if tab.is_visible(notice) {
+      expect (tab.stored(:local, "street"), tab.stored(:local, "history")) == before
+    } else {
+      expect stored_street(tab) == street
+    }
+  }
+}
