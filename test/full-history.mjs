@@ -20,13 +20,16 @@ async function press({ label, most }) {
   return streets
 }
 
-// So does this, which leaves no room for one more character.
-function fillStorage() {
+// So does this, which leaves room for just `spare` more characters.
+function fillStorage(spare = 0) {
   localStorage.filler = ""
   for (let size = 2 ** 23; size >= 1; size /= 2) {
     try { localStorage.filler += "x".repeat(size) } catch {}
   }
+  localStorage.filler = localStorage.filler.slice(spare)
 }
+
+const sixOf = vehicle => "120.midnight.short.2535453225657643" + `.${vehicle}-0101`.repeat(6)
 
 await inBrowser(async run => {
   const made = await run("/", press, { label: "New street", most: 1005 })
@@ -39,8 +42,7 @@ await inBrowser(async run => {
 // One street is shorter than any new one and the other longer, so either write may be refused.
 for (const vehicle of ["bus", "bubble_car"]) {
   await inBrowser(async run => {
-    const street = "120.midnight.short.2535453225657643" + `.${vehicle}-0101`.repeat(6)
-    await run("/", street => { localStorage.street = street }, street)
+    await run("/", street => { localStorage.street = street }, sixOf(vehicle))
     const [tapped] = await run("/", press, { label: "Kick, step 2", most: 1 })
     await run("/", fillStorage)
     const [replaced] = await run("/", press, { label: "New street", most: 1 })
@@ -48,4 +50,19 @@ for (const vehicle of ["bus", "bubble_car"]) {
     assert.deepEqual(await run("/", press, { label: "Undo", most: 1 }), [])
   })
 }
+
+// Make this mine needs 132 characters for the history, and then 42 for the street.
+await inBrowser(async run => {
+  const saved = () => [localStorage.street, localStorage.history]
+  await run("/", street => { localStorage.street = street }, sixOf("bus"))
+  await run("/", press, { label: "Kick, step 2", most: 1 })
+  const before = await run("/", saved)
+  for (const spare of [0, 150, 200]) {
+    await run("/", fillStorage, spare)
+    await run(`/?street=${sixOf("bubble_car")}`, press, { label: "Make this mine", most: 1 })
+    if (spare < 174) assert.deepEqual(await run("/", saved), before)
+  }
+  assert.equal((await run("/", saved))[0], sixOf("bubble_car"))
+  assert.deepEqual(await run("/", press, { label: "Undo", most: 1 }), [before[0]])
+})
 console.log("1,000 steps outlasted the page, and the street was saved when they had no room.")

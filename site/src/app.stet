@@ -1,11 +1,16 @@
 import widgets/toasts
 import ./controls { Controls }
 import ./help { Help }
+import ./keeping
+import ./link_notice { LinkNotice }
 import ./sound/speaker { Speaker, WebSpeaker }
 import ./stage { Stage }
 import ./toolbar { Toolbar }
 
 with Speaker = WebSpeaker {}
+
+// Nothing else can write over your street or its history.
+claim never uses Storage.set except [keeping.save, keeping.adopt]
 
 view Page() {
   <main class="dark" on.keydown={help.press(event)}>
@@ -13,6 +18,7 @@ view Page() {
       <h1>"Walnuts " <small>"at the"</small> <span>" Green Light"</span></h1>
       <Toolbar/>
     </header>
+    <LinkNotice/>
     <Stage/>
     <Controls/>
     <Help/>

@@ -63,6 +63,11 @@ pub fn finish_slide() {
   change(it => it.tempo = tempo)
 }
 
+pub fn make_mine() {
+  finish_slide()
+  if keeping.adopt(@street) is some(history) { @history = history }
+}
+
 // Nobody means to undo a change that they haven't yet seen.
 pub fn step_back() {
   finish_slide()

@@ -1,6 +1,6 @@
 // Where the street is kept between visits. Your own is in the browser's storage, with its history.
 // One that came by a link stays in the address as you edit it, so that a friend's street never
-// replaces yours.
+// replaces yours unless you make it your own.
 import browser
 import router
 import widgets/toasts
@@ -15,7 +15,7 @@ const history_key = "history"
 
 // A link to your own street, which Share may have left in the address, is still yours to save. This
 // is settled as the page opens, since an edit can make a friend's street just like yours.
-var is_own_street = (linked_street() else own_street()) == own_street()
+pub var is_own_street = (linked_street() else own_street()) == own_street()
 
 // What this tab last saved, or found saved.
 var last_stored = stored()
@@ -61,8 +61,13 @@ fn update_link(street: Street) {
 }
 
 pub fn save(history: History) {
+  claim if not old @is_own_street { Storage.set never called }
+
+  if @is_own_street { save_own(history) }
   update_link(history.street())
-  if not @is_own_street { return }
+}
+
+fn save_own(history: History) {
   is_saved = store(history)
   @last_stored = stored()
   if not is_saved and not @has_warned {
@@ -82,6 +87,26 @@ fn store(history: History) -> Bool {
   // It's emptied and not removed, so that a browser that takes no writes at all leaves it alone.
   _ = Storage.set(:local, history_key, "")
   Storage.set(:local, street_key, code)
+}
+
+// Saves a linked street as the next step of your own history, and returns that history. It saves
+// both or neither, since without that step the street that it replaces would be lost.
+pub fn adopt(street: Street) -> History? {
+  var history = own_history()
+  history.step_to(street)
+  earlier = Storage.get(:local, history_key)
+  is_saved = Storage.set(:local, history_key, history.text())
+    and Storage.set(:local, street_key, encode(street))
+  if not is_saved {
+    _ = Storage.set(:local, history_key, earlier)
+    toasts.show("This browser couldn't save the street, so it's still only a link.", kind: :warning)
+    return none
+  }
+
+  @is_own_street = true
+  @last_stored = stored()
+  router.replace("/")
+  history
 }
 
 task explain_broken_link {

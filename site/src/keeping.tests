@@ -381,6 +381,8 @@ test "a linked street says that it isn't saved, and Make this mine saves it as o
   expect Speaker.hush.calls.is_empty()
   expect not tab.is_visible(notice) and tab.address() == "/"
 
+  // A page that's unloading books sound as it's hidden, and by then it can't reach a fake speaker.
+  tab.click("Stop the traffic")
   tab.reload()
   var street = decode(buses) else panic("that's a street")
   street.toggle_walnut(1, 1)
@@ -433,4 +435,19 @@ test "however a street is reached, either its edits are saved, or a notice shows
       expect stored_street(tab) == street
     }
   }
+}
+
+test "Make this mine follows what another tab has done meanwhile, and then both tabs are in step" {
+  set_time_limit(120s)
+  (linked, own) = (open_street(address: "/?street={street_with(0)}"), open_street())
+  linked.click("Kick, step 1")
+  linked.click("Kick, step 2")
+  linked.click("Undo")
+  own.click("Kick, step 2")
+  linked.click("Make this mine")
+  expect shows_kicks(own, 0x0001) and linked.is_disabled("Redo")
+  own.click("Undo")
+  expect shows_kicks(linked, 0x1113)
+  linked.click("Undo")
+  expect shows_kicks(own, 0x1111) and linked.address() == "/"
 }
