@@ -1,5 +1,5 @@
-import test_tabs { wait }
-import ./helpers { FakeSpeaker, open_street }
+import test_tabs { BrowserTab, css, wait }
+import ./helpers { FakeSpeaker, choose_vehicle, open_street }
 import ./sound/speaker { Speaker }
 
 with test_tabs, Speaker = FakeSpeaker {}
@@ -40,4 +40,34 @@ test "help opens and closes" {
   expect tab.is_visible("Back to the street")
   tab.press("escape")
   expect not tab.is_visible("Back to the street")
+}
+
+fn on_green() -> BrowserTab {
+  tab = open_street()
+  tab.click("Turn the light green")
+  wait(800ms)
+  tab
+}
+
+fn has_open_menu(tab: BrowserTab) -> Bool { tab.count(css("[aria-expanded=true]")) > 0 }
+
+test "R calls red just after a vehicle is chosen, and opens no menu" {
+  tab = on_green()
+  choose_vehicle(tab, "Kick", "Bus")
+  tab.press("r")
+  expect tab.is_visible("Red is coming") and not has_open_menu(tab)
+}
+
+test "R calls red with the focus on Scale, and leaves the scale alone" {
+  tab = on_green()
+  tab.press_in("Scale", "r")
+  expect tab.value("Scale") == "midnight" and tab.is_visible("Red is coming")
+}
+
+test "G stops the traffic just after a sign is chosen" {
+  tab = on_green()
+  tab.click("Sign 1: Lantern, A4")
+  tab.click(css(".choice", showing: "Umbrella"))
+  tab.press("g")
+  expect tab.is_visible("Turn the light green") and not has_open_menu(tab)
 }
