@@ -1,5 +1,7 @@
 import test_tabs { BrowserTab, css, wait }
-import ./helpers { FakeSpeaker, choose_vehicle, open_street }
+import ./helpers { FakeSpeaker, choose_vehicle, open_street, shows_street }
+import ./rules/code { decode, encode }
+import ./rules/seeds { seeded_street }
 import ./sound/speaker { Speaker }
 
 with test_tabs, Speaker = FakeSpeaker {}
@@ -70,4 +72,73 @@ test "G stops the traffic just after a sign is chosen" {
   tab.click(css(".choice", showing: "Umbrella"))
   tab.press("g")
   expect tab.is_visible("Turn the light green") and not has_open_menu(tab)
+}
+
+// A linked street is spelled out in the address, so any change to it shows there.
+test "with the focus on any kind of control, each key does what Help says and nothing else" {
+  set_time_limit(5m)
+  street = seeded_street(1)
+  link = "/?street={encode(street)}"
+  tab = open_street(address: link)
+  tab.set_frame_rate(1)
+  menus = [css("[aria-label^='Kick lane']"), css("[aria-label^='Sign 1:']"), "Scale", "Green lasts"]
+  for control in menus[..] + ["Kick, step 1", "Tempo", "Share", "Make this mine"] {
+    tab.press_in(control, "g")
+    wait(800ms)
+    tab.press("r")
+    expect tab.is_visible("Red is coming")
+    tab.press("g")
+    expect tab.is_visible("Turn the light green") and tab.address() == link
+
+    tab.press("n")
+    new_link = tab.address()
+    expect new_link != link and shows_street(tab, decode(new_link.cut('=').1 else "") else street)
+    tab.press("ctrl+z")
+    tab.press("ctrl+shift+z")
+    expect tab.address() == new_link
+    tab.press("ctrl+z")
+    expect shows_street(tab, street) and tab.is_disabled("Undo")
+
+    tab.press("?")
+    expect tab.is_visible("Back to the street")
+    tab.press("escape")
+    expect tab.is_focused(control) and not has_open_menu(tab) and tab.address() == link
+  }
+}
+
+test "while any menu or the dialog is open, G, R and N are left to it" {
+  set_time_limit(120s)
+  tab = on_green()
+  for opener in ["Kick lane: Van", "Sign 1: Lantern, A4", "Green lasts", "Help"] {
+    tab.click(opener)
+    for key in ["r", "n", "g", "escape"] { tab.press(key) }
+    expect tab.is_visible("Stop the traffic") and tab.is_enabled("Call red")
+    expect tab.is_disabled("Undo")
+  }
+}
+
+test "Undo's keys work in an open menu, but not in the dialog" {
+  tab = open_street()
+  tab.press("n")
+  tab.click("Help")
+  for key in ["ctrl+z", "escape"] { tab.press(key) }
+  expect tab.is_enabled("Undo")
+  tab.click(css(".lane-sign", showing: "Kick"))
+  tab.press("ctrl+z")
+  expect tab.is_disabled("Undo")
+}
+
+test "a closed menu keeps its arrows, Enter and Space" {
+  set_time_limit(120s)
+  tab = open_street()
+  for menu in ["Kick lane: Van", "Sign 1: Lantern, A4"] {
+    for key in ["down", "up", "enter", "space"] {
+      tab.press_in(menu, key)
+      expect has_open_menu(tab)
+      tab.press("escape")
+    }
+  }
+
+  tab.press_in("Scale", "down")
+  expect tab.value("Scale") == "festival"
 }
