@@ -13,7 +13,7 @@ with Speaker = WebSpeaker {}
 claim never uses Storage.set except [keeping.save, keeping.adopt]
 
 view Page() {
-  <main class="dark" on.keydown={help.press(event)}>
+  <main class="dark" on.mount={help.listen_for_keys()}>
     <header>
       <h1>"Walnuts " <small>"at the"</small> <span>" Green Light"</span></h1>
       <Toolbar/>

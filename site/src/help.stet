@@ -1,4 +1,5 @@
 // The keyboard shortcuts, and the sheet that explains the page.
+import browser
 import widgets/dialog
 import widgets/shortcuts { Command }
 import ./editor
@@ -20,8 +21,27 @@ var is_open = false
 
 pub fn open() { @is_open = true }
 
-pub fn press(event: KeyEvent) {
-  chosen = @listener.press(event, commands) else return
+// A closed menu would take a letter for itself, so this hears each key before any control does.
+pub fn listen_for_keys() { window.on_keydown(event => press(event), capture: true) }
+
+fn press(event: KeyboardEvent) {
+  // A browser that doesn't know :open skips it inside :is.
+  is_in_menu = document.query_selector("[aria-expanded=true], select:is(:open)") is not none
+  if @is_open or (is_in_menu and not event.ctrl_key and not event.meta_key) { return }
+
+  // The page has no text fields. This leaves out `in_text_field`, which a closed select would set.
+  key = KeyEvent {
+    key: event.key,
+    code: event.code,
+    shift: event.shift_key,
+    ctrl: event.ctrl_key,
+    alt: event.alt_key,
+    meta: event.meta_key,
+  }
+
+  chosen = @listener.press(key, commands) else return
+  event.prevent_default()
+  event.stop_propagation()
   if event.repeat and chosen is not (:undo | :redo) { return }
   match chosen {
     :start_or_stop => player.start_or_stop()
