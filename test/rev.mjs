@@ -1,0 +1,56 @@
+#!/usr/bin/env node
+// Changes the tempo during red's last bar, and measures where the engines' rev ends.
+import assert from "node:assert/strict"
+import { inBrowser, skipWithoutChromium } from "./support/chromium.mjs"
+import { inStudio } from "./support/studio.mjs"
+
+skipWithoutChromium()
+
+// This runs inside the page. Each change is a time since the rev began, and a tempo.
+async function listen(play, { length, changes }) {
+  let revStart
+  const kicks = []
+
+  // A sound is known by its length. Only the rev is let through, and it goes straight to the left.
+  const { connect } = AudioNode.prototype, { start } = AudioBufferSourceNode.prototype
+  AudioBufferSourceNode.prototype.connect = to => to
+  AudioBufferSourceNode.prototype.start = function (time) {
+    start.call(this, time)
+    if (this.buffer.duration.toFixed(2) === "0.34") kicks.push(time)
+    if (this.buffer.duration !== 1) return
+    revStart = time
+    const ears = new ChannelMergerNode(this.context, { numberOfInputs: 2 })
+    connect.call(this, ears, 0, 0)
+    ears.connect(this.context.destination)
+  }
+
+  const slider = document.querySelector("[aria-label=Tempo]")
+  const { left, rate } = await play(length, seconds => {
+    while (seconds - revStart >= changes[0]?.[0]) {
+      slider.value = changes.shift()[1]
+      slider.dispatchEvent(new Event("input", { bubbles: true }))
+    }
+  })
+
+  const revEnd = left.findLastIndex(sample => sample !== 0) / rate
+  return { revStart, revEnd, downbeat: kicks.find(time => time > revStart) }
+}
+
+const cases = [
+  { name: "from 70 to 160", tempo: 70, changes: [[0, 160]] },
+  { name: "from 160 to 70", tempo: 160, changes: [[0, 70]] },
+  { name: "sliding up from 120", tempo: 120, changes: Array.from({ length: 21 }, (_, i) => [i * 0.09, 120 + i]) },
+]
+
+await inBrowser(async run => {
+  for (const { name, tempo, changes } of cases) {
+    const street = `${tempo}.midnight.brief.2535453225657643${".closed-0000".repeat(5)}.cart-1111`
+
+    // That's time to pull away, play seven bars, and rev at the slowest tempo.
+    const length = Math.ceil(30 * 60 / tempo + 4)
+    const { revEnd, downbeat } = await run(`/?street=${street}`, inStudio(listen), { length, changes })
+    const late = revEnd - downbeat
+    assert(Math.abs(late) < 0.03, `${name}, the rev ended ${late.toFixed(3)} s after the downbeat`)
+  }
+})
+console.log(`The rev ended on the downbeat in all ${cases.length} cases.`)
