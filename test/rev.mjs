@@ -7,11 +7,12 @@ import { inStudio } from "./support/studio.mjs"
 skipWithoutChromium()
 
 // This runs inside the page. Each change is a time since the rev began, and a tempo.
-async function listen(play, { length, changes }) {
+async function listen(play, { length, tempo, changes }) {
   let revStart
   const kicks = []
 
   // A sound is known by its length. Only the rev is let through, and it goes straight to the left.
+  // On the right is its recording, stretched evenly over a bar at the first tempo.
   const { connect } = AudioNode.prototype, { start } = AudioBufferSourceNode.prototype
   AudioBufferSourceNode.prototype.connect = to => to
   AudioBufferSourceNode.prototype.start = function (time) {
@@ -20,12 +21,15 @@ async function listen(play, { length, changes }) {
     if (this.buffer.duration !== 1) return
     revStart = time
     const ears = new ChannelMergerNode(this.context, { numberOfInputs: 2 })
+    const even = new AudioBufferSourceNode(this.context, { buffer: this.buffer, playbackRate: tempo / 240 })
     connect.call(this, ears, 0, 0)
+    connect.call(even, ears, 0, 1)
+    start.call(even, time)
     ears.connect(this.context.destination)
   }
 
   const slider = document.querySelector("[aria-label=Tempo]")
-  const { left, rate } = await play(length, seconds => {
+  const { left, right, rate } = await play(length, seconds => {
     while (seconds - revStart >= changes[0]?.[0]) {
       slider.value = changes.shift()[1]
       slider.dispatchEvent(new Event("input", { bubbles: true }))
@@ -33,14 +37,28 @@ async function listen(play, { length, changes }) {
   })
 
   const revEnd = left.findLastIndex(sample => sample !== 0) / rate
-  return { revStart, revEnd, downbeat: kicks.find(time => time > revStart) }
+  const isEven = left.every((sample, i) => Math.abs(sample - right[i]) < 0.0001)
+  return { revEnd, isEven, downbeat: kicks.find(time => time > revStart) }
 }
 
 const cases = [
   { name: "from 70 to 160", tempo: 70, changes: [[0, 160]] },
   { name: "from 160 to 70", tempo: 160, changes: [[0, 70]] },
   { name: "sliding up from 120", tempo: 120, changes: Array.from({ length: 21 }, (_, i) => [i * 0.09, 120 + i]) },
+  { name: "at a steady 120", tempo: 120, changes: [] },
+  { name: "at a steady 160", tempo: 160, changes: [] },
+
+  // An edit is heard a quarter of a second on, so this reaches only the ticks where the light is green.
+  { name: "in the last half beat", tempo: 160, changes: [[1.05, 70]] },
 ]
+
+// Then the tempo leaps about all through the bar, from once a second to every turn.
+let seed = 1
+const draw = count => (seed = seed * 48271 % 2147483647) % count
+for (const gap of [1, 1 / 2, 1 / 4, 1 / 8, 1 / 16]) {
+  const changes = Array.from({ length: 4 / gap }, (_, i) => [i * gap, [70, 160, 70 + draw(91)][draw(3)]])
+  cases.push({ name: `with a leap every ${gap} s`, tempo: 160, changes })
+}
 
 await inBrowser(async run => {
   for (const { name, tempo, changes } of cases) {
@@ -48,9 +66,11 @@ await inBrowser(async run => {
 
     // That's time to pull away, play seven bars, and rev at the slowest tempo.
     const length = Math.ceil(30 * 60 / tempo + 4)
-    const { revEnd, downbeat } = await run(`/?street=${street}`, inStudio(listen), { length, changes })
+    const { revEnd, isEven, downbeat } =
+      await run(`/?street=${street}`, inStudio(listen), { length, tempo, changes })
     const late = revEnd - downbeat
     assert(Math.abs(late) < 0.03, `${name}, the rev ended ${late.toFixed(3)} s after the downbeat`)
+    assert(isEven || changes.length > 0, `${name}, the rev wasn't stretched evenly over its bar`)
   }
 })
 console.log(`The rev ended on the downbeat in all ${cases.length} cases.`)
