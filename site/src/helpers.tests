@@ -82,6 +82,7 @@ pub FakeSpeaker is Speaker {
   }
 
   fn play(self, _cues: [Cue], _at: Int) {}
+  fn bend_rev(self, _semitones: F64, _at: Int) {}
   fn set_volume(self, _percent: Int) {}
   fn hush(self) {}
 }

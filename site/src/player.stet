@@ -8,7 +8,7 @@ import ./rules/lead { Lead, lead_after, shortest_lead }
 import ./rules/road { Road }
 import ./rules/signal { Light }
 import ./rules/timeline { Timeline, second }
-import ./sound/cues { cues_of }
+import ./sound/cues { cues_of, rev_pitch }
 import ./sound/speaker { Reading, Speaker }
 
 // A browser may wake a hidden page only once a second.
@@ -94,7 +94,9 @@ fn keep_ahead() -> Bool {
     tick = @timeline.newest()
 
     // After a long freeze, the notes that were missed are left out. The rest keep to the beat.
-    if tick.start >= reading.now { Speaker.play(cues_of(tick), tick.start) }
+    if tick.start < reading.now { continue }
+    Speaker.play(cues_of(tick), tick.start)
+    if rev_pitch(tick) is some(semitones) { Speaker.bend_rev(semitones, tick.start) }
   }
 
   report()

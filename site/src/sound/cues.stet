@@ -185,10 +185,17 @@ fn breakdown(tick: Tick) -> List<Cue> {
     cues.push(Cue { sound: :engine, force, semitones: F64(root.semitones() + 24) })
   }
 
-  if tick.road.phase.bar == :revving and tick.road.phase.tick == 0 {
-    bar_seconds = F64((tick.end - tick.start) * ticks_per_bar) / F64(second)
-    cues.push(Cue { sound: :rev, semitones: -12.0 * bar_seconds.log2() })
+  if tick.road.phase.tick == 0 and rev_pitch(tick) is some(semitones) {
+    cues.push(Cue { sound: :rev, semitones })
   }
 
   cues
+}
+
+// The rev's pitch during this tick, if it's in red's last bar. At that pitch the tick plays just
+// its own share of the recording, so the rev ends with the bar however the tempo changes.
+pub fn rev_pitch(tick: Tick) -> F64? {
+  if tick.road.phase.bar != :revving { return none }
+  bar_seconds = F64((tick.end - tick.start) * ticks_per_bar) / F64(second)
+  -12.0 * bar_seconds.log2()
 }

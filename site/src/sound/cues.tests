@@ -1,4 +1,4 @@
-import ../rules/street { GreenTime, Lane, Street }
+import ../rules/street { GreenTime, Lane, Street, Tempo }
 import ../rules/timeline { Timeline }
 import ../rules/traffic { Place, wave_at }
 import ../rules/vehicles { Vehicle }
@@ -62,6 +62,20 @@ test "red has wipers, idling bass and soft pecks, and no drums" {
   expect counts == [15, 30, 6, 1, 1, 0, 0]
   expect heard(red, :hum).all(cue => cue.force < 0.5)
   expect cues_of(red[120]) == [Cue { sound: :wings }]
+}
+
+test "whatever each tick's tempo, red's last bar plays just the rev's one second" (
+  tempos: [Tempo; ticks_per_bar],
+) {
+  streets =
+    List.filled_by(288, i => Street { tempo: tempos[i % ticks_per_bar], green_time: :brief })
+  var played = 0.0
+  for tick in ticks_of(streets) {
+    semitones = rev_pitch(tick) else continue
+    played += F64(tick.end - tick.start) * (semitones / 12.0).exp2()
+  }
+
+  expect played.is_near(F64(second), 1.0)
 }
 
 test "two wheels that land together in a lane crack two shells, but beat the drum once" {

@@ -19,6 +19,7 @@ data Channel {
   dry: GainNode,
   wet: GainNode,
   rain: AudioBufferSourceNode,
+  latest_rev: AudioBufferSourceNode? = none,
   // Cues that are alike share these. The browser works on every node that's connected, even if its
   // sound is yet to come, and with too many it falls behind.
   faders: Map<Text, GainNode> = Map(),
@@ -106,11 +107,19 @@ pub fn Desk.play(edit self, cue: Cue, seconds: F64) {
   source = AudioBufferSourceNode(
     @context,
     buffer: @recordings[Int(cue.sound)],
-    playback_rate: (cue.semitones / 12.0).exp2(),
+    playback_rate: speed_for(cue.semitones),
   )
   source.connect(channel.fader_for(cue))
   source.start(seconds)
+  if cue.sound == :rev { channel.latest_rev = source }
 }
+
+pub fn Desk.bend_rev(self, semitones: F64, seconds: F64) {
+  rev = @channel?.latest_rev else return
+  rev.playback_rate.set_value_at_time(speed_for(semitones), seconds)
+}
+
+fn speed_for(semitones: F64) -> F64 { (semitones / 12.0).exp2() }
 
 fn Channel.fader_for(edit self, cue: Cue) -> GainNode {
   key = "{cue.sound.name} {cue.pan} {cue.force}"

@@ -14,6 +14,9 @@ pub port Speaker {
   // It's none if the sound has been taken away, as by a phone call.
   clock(page_time: Int) -> Reading?
   play(cues: [Cue], at: Int)
+
+  // Changes the pitch, and so the speed, of a rev that has begun.
+  bend_rev(semitones: F64, at: Int)
   set_volume(percent: Int)
   hush()
 }
@@ -44,6 +47,10 @@ pub WebSpeaker is Speaker {
     if edit speaker.desk is some(desk) {
       for cue in cues { desk.play(cue, F64(at) / F64(second)) }
     }
+  }
+
+  fn bend_rev(self, semitones: F64, at: Int) {
+    if speaker.desk is some(desk) { desk.bend_rev(semitones, F64(at) / F64(second)) }
   }
 
   fn set_volume(self, percent: Int) {
