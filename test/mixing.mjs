@@ -40,3 +40,16 @@ assert.equal(
   "1 0.3 0.35 0.4 0.45 0.5 0.55 0.6 0.65 0.7 0.75 0.8",
 )
 console.log("Each beat of a roll reached the mix as loud as its axle plays it.")
+
+// This runs inside the page too, with nothing changed. It returns how many times louder the left is
+// than the right, over the tenth of a second from each of these times.
+async function measureSides(play, times) {
+  const { left, right, rate } = await play(5)
+  const level = (ear, time) => Math.hypot(...ear.subarray(time * rate, (time + 0.1) * rate))
+  return times.map(time => level(left, time) / level(right, time))
+}
+
+const [first, last] = await runInPage(withTaikoLane("cart-8001"), inStudio(measureSides), [0.625, 4.375])
+assert(first > 1.5, `step 1's crack was ${first.toFixed(2)} times as loud on the left`)
+assert(1 / last > 1.5, `step 16's crack was ${(1 / last).toFixed(2)} times as loud on the right`)
+console.log("Each crack came out on its walnut's side of the street.")
