@@ -38,7 +38,7 @@ fn saved_history(street: Street) -> History? {
 fn own_history() -> History { saved_history(own_street()) else History(own_street()) }
 
 pub fn load() -> History {
-  if linked_street() is some(street) and street != own_street() { return History(street) }
+  if not @is_own_street and linked_street() is some(street) { return History(street) }
   own_history()
 }
 
