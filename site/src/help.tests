@@ -142,3 +142,21 @@ test "a closed menu keeps its arrows, Enter and Space" {
   tab.press_in("Scale", "down")
   expect tab.value("Scale") == "festival"
 }
+
+// Once a menu has been used, Stet sends such a key again, to where the button was.
+test "a key acts just once after the button that had the focus is greyed out or has gone" {
+  set_time_limit(120s)
+  tab = open_street(address: "/?street={encode(seeded_street(1))}")
+  choose_vehicle(tab, "Kick", "Lane closed")
+  for button in ["Sweep up", "Make this mine"] {
+    tab.click(button)
+    wait(400ms)
+    tab.press("g")
+    wait(800ms)
+    expect tab.is_visible("Stop the traffic")
+    tab.click("Call red")
+    wait(400ms)
+    tab.press("g")
+    expect tab.is_visible("Turn the light green")
+  }
+}
