@@ -41,7 +41,9 @@ fn press(event: KeyboardEvent) {
 
   chosen = @listener.press(key, commands) else return
   event.prevent_default()
-  event.stop_propagation()
+
+  // If the focus has just been lost, a listener of Stet's on the window would send the key again.
+  event.stop_immediate_propagation()
   if event.repeat and chosen is not (:undo | :redo) { return }
   match chosen {
     :start_or_stop => player.start_or_stop()
