@@ -1,7 +1,7 @@
 #!/usr/bin/env node
 // Changes the tempo during red's last bar, and measures where the engines' rev ends.
 import assert from "node:assert/strict"
-import { inBrowser, skipWithoutChromium } from "./support/chromium.mjs"
+import { runInPage, skipWithoutChromium } from "./support/chromium.mjs"
 import { inStudio } from "./support/studio.mjs"
 
 skipWithoutChromium()
@@ -60,17 +60,15 @@ for (const gap of [1, 1 / 2, 1 / 4, 1 / 8, 1 / 16]) {
   cases.push({ name: `with a leap every ${gap} s`, tempo: 160, changes })
 }
 
-await inBrowser(async run => {
-  for (const { name, tempo, changes } of cases) {
-    const street = `${tempo}.midnight.brief.2535453225657643${".closed-0000".repeat(5)}.cart-1111`
+for (const { name, tempo, changes } of cases) {
+  const street = `${tempo}.midnight.brief.2535453225657643${".closed-0000".repeat(5)}.cart-1111`
 
-    // That's time to pull away, play seven bars, and rev at the slowest tempo.
-    const length = Math.ceil(30 * 60 / tempo + 4)
-    const { revEnd, isEven, downbeat } =
-      await run(`/?street=${street}`, inStudio(listen), { length, tempo, changes })
-    const late = revEnd - downbeat
-    assert(Math.abs(late) < 0.03, `${name}, the rev ended ${late.toFixed(3)} s after the downbeat`)
-    assert(isEven || changes.length > 0, `${name}, the rev wasn't stretched evenly over its bar`)
-  }
-})
+  // That's time to pull away, play seven bars, and rev at the slowest tempo.
+  const length = Math.ceil(30 * 60 / tempo + 4)
+  const { revEnd, isEven, downbeat } =
+    await runInPage(`/?street=${street}`, inStudio(listen), { length, tempo, changes })
+  const late = revEnd - downbeat
+  assert(Math.abs(late) < 0.03, `${name}, the rev ended ${late.toFixed(3)} s after the downbeat`)
+  assert(isEven || changes.length > 0, `${name}, the rev wasn't stretched evenly over its bar`)
+}
 console.log(`The rev ended on the downbeat in all ${cases.length} cases.`)
