@@ -1,4 +1,4 @@
-// A street is the piece of music that someone has written: all that's saved, shared and undone.
+// A street is what one leg of the route plays.
 import ./music { Scale, Sign, Voice }
 import ./units { Dash, LaneNumber, dash_count, lane_count }
 import ./vehicles { Vehicle }
