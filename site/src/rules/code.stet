@@ -1,11 +1,42 @@
-// A street as a line of text, for saving and for links. Its parts are the tempo, the scale, the
-// length of green, a digit for each sign, and then the lanes, as in
-// "120.midnight.short.2535453225657643.scooter-aaaa.…". A lane's number has a bit for each dash.
+// Routes and streets as lines of text, for saving and for links.
 import ./music { Scale, Sign }
+import ./route { Leg, LegNumber, Letter, Route, most_streets }
 import ./street { GreenTime, Lane, Street, Tempo }
 import ./units { dash_count, lane_count }
 import ./vehicles { Vehicle }
 
+// The legs, and then their streets from A to F, as in "A0B0A1~120.midnight.…~120.festival.…". The
+// legs come first, so that a line that's cut short can't pass for a shorter route. A route of just
+// its first leg is written as that street alone, as it was before there were routes.
+pub fn encode_route(route: Route) -> Text {
+  streets = route.streets.filter_map(street => street.map(encode)).join("~")
+  if route.legs == [Leg { letter: :a }] { return streets }
+  legs = route.legs.map(leg => "{leg.letter.label}{leg.number.hex(1)}").join("")
+  "{legs}~{streets}"
+}
+
+pub fn decode_route(code: Str) -> Route? {
+  claim never panics
+
+  (row, some(rest)) = code.cut('~') else return Route(try decode(code))
+  var legs = List<Leg>()
+  for pair in row.bytes.chunks(2) {
+    [initial, digit] = pair else return none
+    letter = try Letter.all.first_where(it => it.label.bytes == [initial])
+    legs.push(Leg { letter, number: try LegNumber.of(try digit.to_digit(16)) })
+  }
+
+  letters = Letter.all.filter(letter => legs.any(leg => leg.letter == letter))
+  codes = rest.split('~').list()
+  if codes.size != letters.size { return none }
+  var streets: [Street?; most_streets] = [none; most_streets]
+  for i, letter in letters { streets[Int(letter)] = try decode(codes[i]) }
+  tempo = try streets[Int(try letters.first())]?.tempo
+  Route.of(legs, tempo, streets)
+}
+
+// The tempo, the scale, the length of green, a digit for each sign, and then the lanes, as in
+// "120.midnight.short.2535453225657643.scooter-aaaa.…". A lane's number has a bit for each dash.
 pub fn encode(street: Street) -> Text {
   signs = street.signs.map(sign => "{Int(sign)}").join("")
   lanes = street.lanes.map(encode_lane).join(".")

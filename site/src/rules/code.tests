@@ -1,3 +1,4 @@
+import ./sample_routes { Change, route_after, route_of, spelling }
 import ./seeds { opening_street }
 
 // People keep links, so this has to go on being read as it is.
@@ -24,4 +25,38 @@ test "a code with a part that's out of range is refused" {
     ("van-1111", "van-1111.van-1111"),
   )
   expect decode(opening.replace(good, bad)) is none
+}
+
+const song = "B0A1Bf~{opening}~{opening.replace("midnight", "kumoi")}"
+
+test "a street's code is a route of A alone, and a route's has its legs and then its streets" {
+  expect decode_route(opening) == Route(opening_street())
+  expect encode_route(Route(opening_street())) == opening
+  route = decode_route(song) else panic("it wasn't read")
+  expect spelling(route) == "BAB" and encode_route(route) == song
+  expect route.street(:a) == opening_street() and route.street(:b)?.scale == :kumoi
+}
+
+test "any route is read back as it was" (changes: List<Change>) {
+  route = route_after(changes)
+  expect decode_route(encode_route(route)) == route
+}
+
+test "a route's code that's cut short anywhere is refused" {
+  code = encode_route(route_of(each("AA", "AB", "ABCDEFABCDEFABCD")))
+  for size in 0..code.size { expect decode_route(code.first_bytes(size)) is none }
+}
+
+test "a code whose parts don't make a route is refused" {
+  (good, bad) = each(
+    ("B0A1Bf", ""),
+    ("B0A1Bf", "B0A1B"),
+    ("B0A1Bf", "B0A1B0"),
+    ("B0A1Bf", "B0A1C0"),
+    ("B0A1Bf", "B0G0"),
+    ("B0A1Bf", "B0B1"),
+    ("B0A1Bf", "B0A0A1A2A3A4A5A6A7A8A9AaAbAcAdAeAf"),
+    ("120.kumoi", "121.kumoi"),
+  )
+  expect decode_route(song.replace(good, bad)) is none
 }

@@ -1,7 +1,7 @@
 // Routes for the tests.
 import ./route { Letter, Route }
 import ./seeds { seeded_street }
-import ./street { Street }
+import ./street { Street, Tempo }
 
 // The route with these legs, such as "ABAC", in which each letter first comes in its turn.
 pub fn route_through(legs: Str, streets: [Street]) -> Route {
@@ -22,3 +22,30 @@ pub fn route_of(legs: Str) -> Route {
 }
 
 pub fn spelling(route: Route) -> Text { route.legs.map(leg => leg.letter.label).join("") }
+
+// A leg is given by its place, which wraps round.
+pub type Change =
+  | add_leg(of: u8)
+  | add_copy(of: u8)
+  | move(from: u8, to: u8)
+  | remove(at: u8)
+  | reseed(at: u8, seed: u8)
+  | tempo(Tempo)
+
+pub fn apply(edit route: Route, change: Change) {
+  legs = copy route.legs
+  match change {
+    :add_leg(of) => _ = route.add_leg(legs[of % legs.size].letter)
+    :add_copy(of) => _ = route.add_copy(legs[of % legs.size].letter)
+    :move(from, to) => route.move_leg(legs[from % legs.size], to % legs.size)
+    :remove(at) => route.remove_leg(legs[at % legs.size])
+    :reseed(at, seed) => route.set_street(legs[at % legs.size].letter, seeded_street(seed))
+    :tempo(tempo) => route.set_tempo(tempo)
+  }
+}
+
+pub fn route_after(changes: [Change]) -> Route {
+  var route = route_of("A")
+  for change in changes { apply(edit route, change) }
+  route
+}
