@@ -9,7 +9,7 @@ import ./toolbar { Toolbar }
 
 with Speaker = WebSpeaker {}
 
-// Nothing else can write over your street or its history.
+// Nothing else can write over your route or its history.
 claim never uses Storage.set except [keeping.save, keeping.adopt]
 
 view Page() {

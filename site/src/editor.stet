@@ -1,6 +1,7 @@
-// The street as it's written, and each way to change it.
+// The route as it's written, and each way to change it.
 import ./keeping
 import ./rules/music { Scale, Sign }
+import ./rules/route { Route }
 import ./rules/seeds { seeded_street }
 import ./rules/street { GreenTime, Street, Tempo }
 import ./rules/units { Dash, LaneNumber }
@@ -12,7 +13,13 @@ pub var history = keeping.load()
 // out of the history until it ends.
 var sliding_tempo: Tempo? = none
 
-pub live street = Street { ..@history.street(), tempo: @sliding_tempo else @history.street().tempo }
+pub live route = at_tempo(@history.route(), @sliding_tempo)
+pub live street = @route.street(@route.legs[0].letter) else panic("every leg has its street")
+
+fn at_tempo(take slid: Route, tempo: Tempo?) -> Route {
+  if tempo is some(value) { slid.set_tempo(value) }
+  slid
+}
 
 task follow_other_tabs {
   loop {
@@ -22,22 +29,32 @@ task follow_other_tabs {
   }
 }
 
-// Takes in another tab's changes, and returns whether they changed the street. A frozen tab doesn't
+// Takes in another tab's changes, and returns whether they changed the route. A frozen tab doesn't
 // hear of those, so each edit asks.
 fn catch_up() -> Bool {
   newer = keeping.load_newer(@history) else return false
-  is_changed = newer.street() != @history.street()
+  is_changed = newer.route() != @history.route()
   @history = newer
   is_changed
 }
 
-fn change(make_change: fn(edit Street)) {
+fn change_route(make_change: fn(edit Route)) {
   finish_slide()
   _ = catch_up()
-  var changed = copy @history.street()
+  var changed = copy @history.route()
   make_change(edit changed)
   @history.step_to(changed)
   keeping.save(@history)
+}
+
+// Changes the street on show, unless it turns out that another tab has deleted it.
+fn change(make_change: fn(edit Street)) {
+  letter = @route.legs[0].letter
+  change_route(it => {
+    var changed = copy it.street(letter) else return
+    make_change(edit changed)
+    it.set_street(letter, changed)
+  })
 }
 
 pub fn toggle_walnut(lane: LaneNumber, dash: Dash) { change(it => it.toggle_walnut(lane, dash)) }
@@ -60,12 +77,12 @@ pub fn slide_tempo(tempo: Tempo) { @sliding_tempo = tempo }
 
 pub fn finish_slide() {
   tempo = @sliding_tempo.take() else return
-  change(it => it.tempo = tempo)
+  change_route(it => it.set_tempo(tempo))
 }
 
 pub fn make_mine() {
   finish_slide()
-  if keeping.adopt(@street) is some(history) { @history = history }
+  if keeping.adopt(@route) is some(history) { @history = history }
 }
 
 // Nobody means to undo a change that they haven't yet seen.

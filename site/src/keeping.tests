@@ -1,7 +1,10 @@
 import random
 import test_tabs { BrowserTab, css, wait }
 import ./helpers { FakeSpeaker, choose_vehicle, open_street, shows_street }
+import ./rules/code { decode, encode }
+import ./rules/sample_routes { route_of }
 import ./rules/seeds { seeded_street }
+import ./rules/street { Street }
 import ./sound/speaker { Speaker }
 
 with test_tabs
@@ -351,10 +354,10 @@ test "a history that belongs to another street isn't offered" {
 test "a tab that was frozen adds its edit to the history that it missed" {
   set_time_limit(120s)
   tab = open_street()
-  var missed = History(opening_street())
-  missed.step_to(seeded_street(1))
-  missed.step_to(opening_street())
-  tab.store(:local, "street", encode(missed.street()), is_heard: false)
+  var missed = History(Route(opening_street()))
+  missed.step_to(Route(seeded_street(1)))
+  missed.step_to(Route(opening_street()))
+  tab.store(:local, "street", encode_route(missed.route()), is_heard: false)
   tab.store(:local, "history", missed.text(), is_heard: false)
   tab.click("Kick, step 2")
   tab.click("Undo")
@@ -450,4 +453,31 @@ test "Make this mine follows what another tab has done meanwhile, and then both 
   expect shows_kicks(linked, 0x1113)
   linked.click("Undo")
   expect shows_kicks(own, 0x1111) and linked.address() == "/"
+}
+
+const damaged = "That link is damaged, so this is your own street."
+
+test "a route's link that's cut short says that it's damaged, even with nothing left of the route" {
+  set_time_limit(120s)
+  code = encode_route(route_of("ABCDEFABCDEFABCD"))
+  tab = open_street(address: "/?street={code}")
+  expect not tab.is_visible(damaged)
+  for size in [code.size - 1, code.bytes.find_last('~') else 0, 33, 32, 2, 0] {
+    tab.visit("/?street={code.first_bytes(size)}")
+    expect tab.is_visible(damaged) and shows_kicks(tab, 0x1111)
+  }
+}
+
+test "a street and a history from before there were routes open with every Undo and Redo" {
+  set_time_limit(120s)
+  tab = open_street()
+  tab.store(:local, "street", street_with(2), is_heard: false)
+  lines = [1, 2, 3].map(street_with).join("\n")
+  tab.store(:local, "history", "1 of 3\n{lines}", is_heard: false)
+  tab.reload()
+  expect shows_kicks(tab, 2)
+  tab.click("Undo")
+  expect shows_kicks(tab, 1) and tab.is_disabled("Undo")
+  for _ in 0..2 { tab.click("Redo") }
+  expect shows_kicks(tab, 3) and tab.is_disabled("Redo")
 }

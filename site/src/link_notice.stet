@@ -1,11 +1,11 @@
-// The notice that stands above a street that isn't yours.
+// The notice that stands above a route that isn't yours.
 import ./editor
 import ./keeping
 
 pub view LinkNotice() {
-  if not keeping.is_own_street {
+  if not keeping.is_own_route {
     <div class="alert warning link-notice">
-      <p>"This street came from a link, and isn't saved here."</p>
+      <p>"This {editor.route.noun()} came from a link, and isn't saved here."</p>
       <button on.click={editor.make_mine()}>"Make this mine"</button>
     </div>
   }

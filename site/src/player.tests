@@ -3,8 +3,9 @@
 import random
 import test_tabs { wait }
 import ./helpers { FakeSpeaker, choose_vehicle, open_street, shows_crow, shows_wheel, times_of }
-import ./rules/code { encode }
+import ./rules/code { encode_route }
 import ./rules/history { History }
+import ./rules/route { Route }
 import ./rules/seeds { opening_street, seeded_street }
 
 with test_tabs, Speaker = FakeSpeaker {}
@@ -64,10 +65,10 @@ test "edits are heard, and don't move the beat" {
 test "with a full history, no edit in this tab or another moves a tick" {
   set_time_limit(120s)
   (tab, other) = (open_street(), open_street())
-  var history = History(opening_street())
-  for seed in 0..1000 { history.step_to(seeded_street(seed)) }
-  history.step_to(opening_street())
-  tab.store(:local, "street", encode(history.street()))
+  var history = History(Route(opening_street()))
+  for seed in 0..1000 { history.step_to(Route(seeded_street(seed))) }
+  history.step_to(Route(opening_street()))
+  tab.store(:local, "street", encode_route(history.route()))
   tab.store(:local, "history", history.text())
   tab.click("Turn the light green")
   for button in ["Kick, step 2", "Undo", "Redo", "Kick, step 3"] {

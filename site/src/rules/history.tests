@@ -1,4 +1,6 @@
+import ./sample_routes { Change, apply, route_after }
 import ./seeds { opening_street }
+import ./street { Street }
 
 // Browsers keep this text, so it has to go on being read as it is.
 const opening = "120.midnight.short.2535453225657643.scooter-aaaa.bus-0404.truck-0400"
@@ -8,13 +10,24 @@ const saved = "1 of 3\n99{opening[3..]}\n{opening}\n160{opening[3..]}"
 
 test "a saved history has its streets in order, and its place among them" {
   history = History.from_text(saved) else panic("it wasn't read")
-  expect history.streets.map(street => street.tempo) == [99, 120, 160]
-  expect history.street() == opening_street() and history.text() == saved
+  expect history.routes.map(route => route.tempo) == [99, 120, 160]
+  expect history.route() == Route(opening_street()) and history.text() == saved
 }
 
 test "any history is read back as it was" (first: Street, later: List<Street>, undos: u8) {
-  var history = History(first)
-  for street in later { history.step_to(street) }
+  var history = History(Route(first))
+  for street in later { history.step_to(Route(street)) }
+  for _ in 0..undos { history.undo() }
+  expect History.from_text(history.text()) == history
+}
+
+test "and so is one of longer routes" (first: List<Change>, later: List<Change>, undos: u8) {
+  var route = route_after(first), history = History(route)
+  for change in later {
+    apply(edit route, change)
+    history.step_to(route)
+  }
+
   for _ in 0..undos { history.undo() }
   expect History.from_text(history.text()) == history
 }

@@ -76,6 +76,11 @@ pub fn Route.letters(self) -> List<Letter> { Letter.all.filter(it => @street(it)
 pub fn Route.free_letter(self) -> Letter? { Letter.all.first_where(it => @street(it) is none) }
 pub fn Route.has_room(self) -> Bool { @legs.size < most_legs }
 
+// What the page calls it.
+pub fn Route.noun(self) -> Str {
+  if @legs.size == 1 { "street" } else { "route" }
+}
+
 pub fn Route.set_tempo(edit self, tempo: Tempo) {
   claim @tempo == tempo and @legs == old @legs
   claim every letter: Letter { not is_changed(old self, self, letter) }
