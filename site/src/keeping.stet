@@ -22,6 +22,10 @@ pub var is_own_route = (linked_route() else own_route()) == own_route()
 var last_stored = stored()
 var has_warned = false
 
+// This is read even under a link, so that Make this mine has little left to read as the music
+// plays.
+var history_at_opening = own_history(none)
+
 fn stored() -> (Text?, Text?) {
   (Storage.get(:local, route_key), Storage.get(:local, history_key))
 }
@@ -31,16 +35,18 @@ fn saved_route() -> Route? { decode_route(try Storage.get(:local, route_key)) }
 fn own_route() -> Route { saved_route() else Route(opening_street()) }
 
 // A history that doesn't lead to this route is as good as damaged.
-fn saved_history(route: Route) -> History? {
-  history = try History.from_text(try Storage.get(:local, history_key))
+fn saved_history(route: Route, known: read History?) -> History? {
+  history = try History.from_text(try Storage.get(:local, history_key), known: known)
   if history.route() == route { history } else { none }
 }
 
-fn own_history() -> History { saved_history(own_route()) else History(own_route()) }
+fn own_history(known: read History?) -> History {
+  saved_history(own_route(), known) else History(own_route())
+}
 
 pub fn load() -> History {
   if not @is_own_route and linked_route() is some(route) { return History(route) }
-  own_history()
+  @history_at_opening
 }
 
 // Your own history, if another tab has changed it since this one last looked.
@@ -49,7 +55,7 @@ pub fn load_newer(known: History) -> History? {
   route = try saved_route()
   @last_stored = stored()
   update_link(route)
-  if saved_history(route) is some(saved) { return saved }
+  if saved_history(route, known) is some(saved) { return saved }
 
   // Its history may be a moment behind it, or have found no room.
   var history = known
@@ -93,7 +99,7 @@ fn store(history: History) -> Bool {
 // Saves a linked route as the next step of your own history, and returns that history. It saves
 // both or neither, since without that step the route that it replaces would be lost.
 pub fn adopt(route: Route) -> History? {
-  var history = own_history()
+  var history = own_history(@history_at_opening)
   history.step_to(route)
   earlier = Storage.get(:local, history_key)
   is_saved = Storage.set(:local, history_key, history.text())

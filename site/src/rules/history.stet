@@ -4,19 +4,24 @@ import ./route { Route }
 
 const most_steps = 1000
 
-// The routes are in the order that they were made, and `at` is the place of the present one.
-pub type History { routes: List<Route>, at: Size }
-  claim @at < @routes.size <= most_steps + 1
+// A route keeps its line of text, since the music can't wait while a thousand are written or read.
+data Step { route: Route, line: Text }
+
+fn Step.new(route: Route) -> Step { Step { route, line: encode_route(route) } }
+
+// The steps are in the order that they were made, and `at` is the place of the present one.
+pub type History { steps: List<Step>, at: Size }
+  claim @at < @steps.size <= most_steps + 1
 
 pub fn History.new(route: Route) -> History {
   claim result.route() == route and not result.can_undo() and not result.can_redo()
 
-  History { routes: [route], at: 0 }
+  History { steps: [Step(route)], at: 0 }
 }
 
-pub fn History.route(self) -> read Route { @routes[@at] }
+pub fn History.route(self) -> read Route { @steps[@at].route }
 pub fn History.can_undo(self) -> Bool { @at > 0 }
-pub fn History.can_redo(self) -> Bool { @at + 1 < @routes.size }
+pub fn History.can_redo(self) -> Bool { @at + 1 < @steps.size }
 
 pub fn History.step_to(edit self, route: Route) {
   spec before = old self
@@ -27,24 +32,24 @@ pub fn History.step_to(edit self, route: Route) {
   claim if route != before.route() {
     not @can_redo()
       and @at == min(before.at + 1, 1000)
-      and every back in 0..@at { @routes[@at - 1 - back] == before.routes[before.at - back] }
+      and every back in 0..@at { @steps[@at - 1 - back] == before.steps[before.at - back] }
   }
 
   if route == @route() { return }
-  @routes.truncate(@at + 1)
-  if @at == most_steps { _ = @routes.remove(0) }
-  @routes.push(route)
-  @at = @routes.size - 1
+  @steps.truncate(@at + 1)
+  if @at == most_steps { _ = @steps.remove(0) }
+  @steps.push(Step(route))
+  @at = @steps.size - 1
 }
 
 pub fn History.undo(edit self) {
-  claim identical(@routes, old @routes) and @at == max(old @at - 1, 0)
+  claim identical(@steps, old @steps) and @at == max(old @at - 1, 0)
 
   if @can_undo() { @at -= 1 }
 }
 
 pub fn History.redo(edit self) {
-  claim identical(@routes, old @routes) and @at == min(old @at + 1, @routes.size - 1)
+  claim identical(@steps, old @steps) and @at == min(old @at + 1, @steps.size - 1)
 
   if @can_redo() { @at += 1 }
 }
@@ -64,17 +69,25 @@ spec fn undone_after(history: History, route: Route) -> Route {
 
 // A line such as "2 of 5", which gives the place and the count, and then a line for each route.
 pub fn History.text(self) -> Text {
-  "{@at} of {@routes.size}\n{@routes.map(encode_route).join("\n")}"
+  "{@at} of {@steps.size}\n{@steps.map(step => step.line).join("\n")}"
 }
 
-pub fn History.from_text(text: Str) -> History? {
+// The lines that are also in `known` don't have to be read again.
+pub fn History.from_text(text: Str, known: read History? = none) -> History? {
   claim never panics
 
   lines = text.lines()
   (place, some(count)) = (try lines.first()).cut_text(" of ") else return none
   at = try Size.of(try place.to_int())
-  var routes = List<Route>()
-  for line in lines[1..] { routes.push(try decode_route(line)) }
-  if count.to_int() != routes.size or not (at < routes.size <= most_steps + 1) { return none }
-  History { routes, at }
+  var known_steps = Map<Text, Step>(), steps = List<Step>()
+  if known is some(history) {
+    known_steps = Map.of(history.steps, step => (step.line, step))
+  }
+
+  for line in lines[1..] {
+    steps.push(known_steps.get(line) else Step { route: try decode_route(line), line })
+  }
+
+  if count.to_int() != steps.size or not (at < steps.size <= most_steps + 1) { return none }
+  History { steps, at }
 }

@@ -10,7 +10,7 @@ const saved = "1 of 3\n99{opening[3..]}\n{opening}\n160{opening[3..]}"
 
 test "a saved history has its streets in order, and its place among them" {
   history = History.from_text(saved) else panic("it wasn't read")
-  expect history.routes.map(route => route.tempo) == [99, 120, 160]
+  expect history.steps.map(step => step.route.tempo) == [99, 120, 160]
   expect history.route() == Route(opening_street()) and history.text() == saved
 }
 
@@ -24,8 +24,10 @@ test "any history is read back as it was" (first: Street, later: List<Street>, u
 test "and so is one of longer routes" (first: List<Change>, later: List<Change>, undos: u8) {
   var route = route_after(first), history = History(route)
   for change in later {
+    earlier = history
     apply(edit route, change)
     history.step_to(route)
+    expect History.from_text(history.text(), known: earlier) == history
   }
 
   for _ in 0..undos { history.undo() }
@@ -39,6 +41,7 @@ test "a history that's cut short is refused" {
 test "a history with a part that's damaged is refused" {
   (good, bad) = each(("1 of", "3 of"), ("1 of", "-1 of"), ("of 3", "of 2"), ("160", "161"))
   expect History.from_text(saved.replace(good, bad)) is none
+  expect History.from_text(saved.replace(good, bad), known: History.from_text(saved)) is none
 }
 
 test "a history of 1,000 steps is read, and a longer one is refused" {
