@@ -19,7 +19,8 @@ fn is_hit(crow: Bounds, truck: Bounds, frame: Frame) -> Bool {
 }
 
 // Measures one crow through a change of the lights, in each frame where it isn't above the traffic.
-fn watch_crow(lane: LaneNumber, dash: Dash, tap_times: [Int]) {
+// If there's a turn, it's to a street with this one dash changed.
+fn watch_crow(lane: LaneNumber, dash: Dash, tap_times: [Int], has_turn: Bool = false) {
   truck = solid_bounds(pen => draw_vehicle(pen, :truck, 0.0))
   var street = Street { lanes: [Lane { vehicle: :truck }; lane_count], green_time: :brief }
   street.toggle_walnut(lane, dash)
@@ -39,7 +40,12 @@ fn watch_crow(lane: LaneNumber, dash: Dash, tap_times: [Int]) {
     }
 
     if tap_times.has(time) { street.toggle_walnut(lane, dash) }
-    road = road.next(street, false)
+    var other = street
+    other.toggle_walnut(lane, dash)
+    bar = road.next_phase().bar
+    if has_turn and road.phase.bar == :pecking_far and bar == :laying { street = other }
+    coming = if has_turn and bar == :pecking_far { some(other) } else { none }
+    road = road.next(street, false, coming: coming)
   }
 }
 
@@ -49,6 +55,14 @@ test "as it's drawn, no truck touches a crow, whenever its dash is tapped" (
   tap_times: List<u8>,
 ) {
   watch_crow(lane, dash, tap_times.map(time => Int(time) + 10))
+}
+
+test "nor one that comes or goes with the turn" (
+  lane: LaneNumber,
+  dash: Dash,
+  tap_times: List<u8>,
+) {
+  watch_crow(lane, dash, tap_times.map(time => Int(time) + 10), has_turn: true)
 }
 
 test "a crow keeps clear as it lands and takes off, at any moment of the lights" {

@@ -1,7 +1,7 @@
 // Where the crows are. Every walnut has a crow, which only ever moves across the street, in line
 // with its own dash. So whether it's safe depends on how far out it is and how high, and not on
 // its lane.
-import ./signal { Phase, last_beat }
+import ./signal { Phase, last_beat, turn_time }
 import ./traffic { Place, wave_at }
 import ./units { Dash, dash_position, ticks_per_bar, ticks_per_beat, ticks_per_dash }
 import ./vehicles { Vehicle }
@@ -54,8 +54,11 @@ fn ramp(now: Int, start: Int, end: Int) -> Int {
 
 // These are by the red clock. The crows peck at the traffic's pace, and lay at twice that.
 pub fn peck_time(dash: Dash) -> Int { dash * ticks_per_dash }
-pub fn lay_time(dash: Dash) -> Int { 2 * ticks_per_bar + dash * ticks_per_dash / 2 }
+pub fn lay_time(dash: Dash) -> Int { turn_time + dash * ticks_per_dash / 2 }
 pub const hop_time = 3 * ticks_per_bar + last_beat
+
+// The last moment to send for a new street's crows, if they're to be settled by the turn.
+pub const muster_time = turn_time - settled
 
 // No crow is ever hit. From the start of any tick to its end, a crow stays on the curb, or stays
 // above the traffic, or else no vehicle of any kind is level with it.

@@ -1,7 +1,7 @@
 // The whole scene during one tick, and what strikes a walnut as that tick begins.
 import ./crows { Pose, at_walnut, lay_time, peck_time, pose, settled }
-import ./signal { Phase, last_beat }
-import ./spots { Spot, Touch }
+import ./signal { Phase, last_beat, turn_time }
+import ./spots { Order, Spot, Touch }
 import ./street { Street }
 import ./traffic { Place, brings_new_wave, is_in_sight, road_start, stop_line, wave_at }
 import ./units { Dash, LaneNumber, dash_count, dash_position, lane_count, stride, ticks_per_bar }
@@ -9,6 +9,8 @@ import ./vehicles { Axle, Vehicle, overhang }
 
 pub data Road {
   street: Street,
+  // The other street that the turn is about to bring, whose crows are on their way.
+  coming: Street? = none,
   phase: Phase,
   spots: [[Spot; dash_count]; lane_count],
   // What's really driving in each wave. The street only says what's wanted.
@@ -59,11 +61,11 @@ spec fn is_laid_out(road: Road, street: Street) -> Bool {
   }
 }
 
-// The scene one tick later, when the street has been edited to `street`.
-pub fn Road.next(self, street: Street, calls_red: Bool) -> Road {
+// The scene one tick later, when an edit or the turn has made the street `street`.
+pub fn Road.next(self, street: Street, calls_red: Bool, coming: Street? = none) -> Road {
   // No edit adds a tick to the bar or takes one away.
   claim result.phase.tick == (@phase.tick + 1) % ticks_per_bar
-  claim result.street == street and result.phase == @next_phase()
+  claim result.street == street and result.coming == coming and result.phase == @next_phase()
 
   // No axle jumps. A vehicle that's in sight as one tick ends carries on as the next begins, and
   // none comes from nowhere.
@@ -91,18 +93,23 @@ pub fn Road.next(self, street: Street, calls_red: Bool) -> Road {
 
   claim every lane in 0..lane_count {
     every dash in 0..dash_count {
-      follows(@spots[lane][dash], result.spots[lane][dash], street.has_walnut(lane, dash))
+      follows(
+        @spots[lane][dash],
+        result.spots[lane][dash],
+        street.has_walnut(lane, dash),
+        @is_turning(),
+      )
     }
   }
 
-  var road = Road { ..self, street, phase: @next_phase() }
+  var road = Road { ..self, street, coming, phase: @next_phase() }
   road.is_red_called = (@is_red_called or calls_red) and road.phase.light() == :green
   if road.phase.tick == 0 {
     road.bars_gone = if road.phase.bar == :pulling_away { 0 } else { @bars_gone + 1 }
   }
 
   road.advance_vehicles()
-  for lane in 0..lane_count { road.advance_spots(lane) }
+  for lane in 0..lane_count { road.advance_spots(lane, @is_turning()) }
   road
 }
 
@@ -116,11 +123,15 @@ spec fn carries_on(road: Road, earlier: Place, next: Road, later: Place, lane: L
 }
 
 // A crow takes up where it left off, so that the ticks of `no_crow_is_hit` join into one flight. A
-// walnut that's on the road stays there for just as long as it's wanted.
-spec fn follows(before: Spot, after: Spot, is_wanted: Bool) -> Bool {
+// walnut that's on the road stays there for just as long as it's wanted, or until the turn.
+spec fn follows(before: Spot, after: Spot, is_wanted: Bool, is_turn: Bool) -> Bool {
   after.last_errand == before.errand
-    and (if before.has_walnut() or not is_wanted { after.has_walnut() == is_wanted } else { true })
+    and (if not is_wanted { not after.has_walnut() })
+    and (if is_wanted and before.has_walnut() and not is_turn { after.has_walnut() })
 }
+
+// Whether the next tick is the first of another street.
+fn Road.is_turning(self) -> Bool { @coming is not none and @phase.red_clock() == turn_time - 1 }
 
 pub fn Road.next_phase(self) -> Phase { @phase.next(@is_red_due()) }
 
@@ -142,18 +153,30 @@ fn Road.advance_vehicles(edit self) {
   }
 }
 
-fn Road.advance_spots(edit self, lane: LaneNumber) {
+fn Road.advance_spots(edit self, lane: LaneNumber, is_turn: Bool) {
   spec before = old @spots
   claim every other in 0..lane_count { other == lane or identical(@spots[other], before[other]) }
   claim every dash in 0..dash_count {
-    follows(before[lane][dash], @spots[lane][dash], @street.has_walnut(lane, dash))
+    follows(before[lane][dash], @spots[lane][dash], @street.has_walnut(lane, dash), is_turn)
   }
 
   for dash in 0..dash_count {
-    is_gap = @is_gap_at(lane, dash)
-    @spots[lane][dash].advance(@street.has_walnut(lane, dash), is_gap)
+    (order, is_gap) = (@order_at(lane, dash, is_turn), @is_gap_at(lane, dash))
+    @spots[lane][dash].advance(order, is_gap)
     if @touch_at(lane, dash) is some(touch) { @spots[lane][dash].receive(touch) }
   }
+}
+
+// A new street's crows come a bar early, and stand by. The turn clears the road, and then each lays
+// its walnut at the usual time. One that's too late for that drops it from the air.
+fn Road.order_at(self, lane: LaneNumber, dash: Dash, is_turn: Bool) -> Order {
+  (spot, is_wanted) = (@spots[lane][dash], @street.has_walnut(lane, dash))
+  if is_wanted and spot.has_walnut() and not is_turn { return :supply }
+  if @coming is some(street) and street.has_walnut(lane, dash) { return :stand_by }
+  if not is_wanted { return :clear }
+  clock = @phase.red_clock() else return :supply
+  if spot.errand != settled or not (turn_time <= clock <= lay_time(dash)) { return :supply }
+  if clock == lay_time(dash) { :put_down } else { :stand_by }
 }
 
 fn Road.is_gap_at(self, lane: LaneNumber, dash: Dash) -> Bool {

@@ -144,3 +144,47 @@ test "a crow waits for the last truck in a lane that has just been closed" {
   roads = run_edited(street_of(:truck, ""), street_of(:closed, ".o"), 1, 64)
   expect roads.find_where(road => road.spots[2][1].has_walnut()) == 32
 }
+
+// The scene at each tick of a red that turns from one street to another, by the red clock. The
+// crows hear of it at `told_at`.
+fn turn(from: Street, to: Street, told_at: Int) -> List<Road> {
+  var roads: List<Road> = run(Street { ..from, green_time: :brief }, 129)[128..]
+  for clock in 1..128 {
+    coming = if told_at <= clock < 64 { some(to) } else { none }
+    roads.push(roads[clock - 1].next(if clock < 64 { from } else { to }, false, coming: coming))
+  }
+
+  roads
+}
+
+test "the crows peck out the old street, and lay the new one" {
+  roads = turn(street_of(:cart, "o..o...........o"), street_of(:bus, ".o.o"), 36)
+  expect times_of(roads, touch => touch == :peck) == [0, 12, 60]
+  expect times_of(roads, touch => touch == :lay) == [66, 70]
+  expect [63, 64, 69, 70].map(clock => roads[clock].spots[2][3].walnut)
+    == [:eaten, :absent, :absent, :whole]
+  expect [63, 64].map(clock => roads[clock].vehicle_in(:near, 2)) == [:cart, :bus]
+}
+
+test "from the turn on, the road has just the new street's walnuts whose time has come" (
+  from: Street,
+  to: Street,
+  delay: u8,
+) {
+  for clock, road in turn(from, to, 32 + delay % 21) {
+    for lane in 0..lane_count {
+      for dash in 0..dash_count {
+        (is_old, is_new) = (from.has_walnut(lane, dash), to.has_walnut(lane, dash))
+        expect (road.spots[lane][dash].walnut != :absent)
+          == if clock < 64 { is_old } else { is_new and clock >= 64 + 2 * dash }
+        expect (road.touch_at(lane, dash) == :peck) == (is_old and clock == 4 * dash)
+        expect (road.touch_at(lane, dash) == :lay) == (is_new and clock == 64 + 2 * dash)
+      }
+    }
+  }
+}
+
+test "crows that hear of the turn too late still have every walnut down before the green" {
+  roads = turn(street_of(:cart, "oo"), street_of(:cart, "o.o............o"), each(53..=64))
+  expect roads[96].spots[2].map(spot => spot.has_walnut()) == roads[96].street.lanes[2].walnuts[..]
+}

@@ -24,6 +24,11 @@ pub const last_beat = ticks_per_bar - ticks_per_beat
 // The stop line is one dash before the first, so green comes that long before the downbeat.
 pub const go_tick = ticks_per_bar - ticks_per_dash
 
+// By the red clock, the next leg is settled as the second bar begins, and the turn into its street
+// comes as the third does.
+pub const settle_time = ticks_per_bar
+pub const turn_time = 2 * ticks_per_bar
+
 pub fn Phase.light(self) -> Light {
   match @bar {
     :pulling_away | :entering | :crossing => :green

@@ -5,6 +5,13 @@ import ./vehicles { Axle }
 
 pub type Walnut = absent | falling | whole | cracked | eaten
 
+// What a spot's crow is told to do.
+pub type Order =
+  | clear    // Leave, with the dash bare.
+  | supply   // Drop a walnut from the air, unless there's one already.
+  | stand_by // Settle beside the bare dash, ready to lay a new street's walnut.
+  | put_down // Lay it.
+
 // `last_errand` is where the crow is as the tick begins, and `errand` is where it is as it ends.
 pub type Spot {
   pub readonly walnut: Walnut,
@@ -25,24 +32,30 @@ pub fn Spot.has_crow(self) -> Bool { @last_errand != away or @errand != away }
 pub fn Spot.is_tended(self) -> Bool { @has_walnut() and @last_errand == settled }
 
 // Moves on to the next tick. A crow hovers until there's a gap, so that it misses the roofs.
-pub fn Spot.advance(edit self, is_wanted: Bool, is_gap: Bool) {
+pub fn Spot.advance(edit self, order: Order, is_gap: Bool) {
   claim @last_errand == old @errand
-  claim is_wanted or not @has_walnut()
-  claim if is_wanted and (old self).has_walnut() { @has_walnut() }
+  claim if order is :clear | :stand_by { not @has_walnut() }
+  claim if order == :put_down or (order == :supply and (old self).has_walnut()) { @has_walnut() }
 
   // A tap is answered. Each tick with a gap brings the walnut nearer, and no tick sets it back.
-  claim if is_wanted and not @has_walnut() {
+  claim if order == :supply and not @has_walnut() {
     0 < @ticks_to_land() <= (old self).ticks_to_land() - (if is_gap { 1 } else { 0 })
   }
 
   @walnut = match @walnut {
-    _ if not is_wanted => :absent
+    _ if order is :clear | :stand_by => :absent
+    _ if order == :put_down => :whole
     :absent if @errand == over_dash and is_gap => :falling
     :falling => :whole
     else => @walnut
   }
 
-  goal = if not is_wanted { away } else if @has_walnut() { settled } else { over_dash }
+  goal = match order {
+    :clear => away
+    :supply if not @has_walnut() => over_dash
+    else => settled
+  }
+
   @last_errand = @errand
   @errand += (goal - @errand).clamp(-1, 1)
 }

@@ -50,12 +50,12 @@ pub fn Timeline.new(take road: Road, start: Int) -> Timeline {
 pub fn Timeline.newest(self) -> read Tick { @ticks[@ticks.size - 1] }
 
 // Decides one more tick, from the street as it's now written.
-pub fn Timeline.extend(edit self, street: Street, calls_red: Bool) {
+pub fn Timeline.extend(edit self, street: Street, calls_red: Bool, coming: Street? = none) {
   // What has been booked is never changed.
   claim identical(@ticks[..@ticks.size - 1], (old @ticks)[..])
-  claim @ticks[@ticks.size - 1].road == @ticks[@ticks.size - 2].road.next(street, calls_red)
+  claim @ticks[@ticks.size - 1].road == @ticks[@ticks.size - 2].road.next(street, calls_red, coming: coming)
 
-  tick = Tick.of(@newest().road.next(street, calls_red), @newest().end)
+  tick = Tick.of(@newest().road.next(street, calls_red, coming: coming), @newest().end)
   @ticks.push(tick)
 }
 
