@@ -72,6 +72,18 @@ pub fn Route.of(
 
 pub fn Route.street(self, letter: Letter) -> read Street? { @streets[Int(letter)] }
 
+pub fn Route.street_of(self, leg: Leg) -> Street {
+  require @legs.has(leg)
+
+  @street(leg.letter) else panic("every leg has its street")
+}
+
+pub fn Route.place_of(self, leg: Leg) -> Size {
+  require @legs.has(leg)
+
+  @legs.find(leg) else panic("the leg is in the route")
+}
+
 pub fn Route.letters(self) -> List<Letter> { Letter.all.filter(it => @street(it) is not none) }
 pub fn Route.free_letter(self) -> Letter? { Letter.all.first_where(it => @street(it) is none) }
 pub fn Route.has_room(self) -> Bool { @legs.size < most_legs }

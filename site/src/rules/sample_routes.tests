@@ -1,7 +1,28 @@
 // Routes for the tests.
 import ./route { Letter, Route }
 import ./seeds { seeded_street }
-import ./street { Street, Tempo }
+import ./street { Lane, Street, Tempo }
+
+// Three streets that are easy to tell apart by ear. Each has one open lane, and hums one note.
+pub fn case_a() -> Street {
+  var street =
+    Street { lanes: [Lane { vehicle: :closed }; 6], signs: [:noodles; 16], green_time: :brief }
+  street.lanes[5] = Lane.of(:cart, "o.......o")
+  street
+}
+
+pub fn case_b() -> Street {
+  var street = Street { ..case_a(), signs: [:lantern; 16], scale: :festival }
+  street.lanes[5] = Lane { vehicle: :closed }
+  street.lanes[1] = Lane.of(:scooter, "....o")
+  street
+}
+
+pub fn case_c() -> Street {
+  var street = case_a()
+  street.lanes[5] = Lane.of(:cart, "..o.......o")
+  street
+}
 
 // The route with these legs, such as "ABAC", in which each letter first comes in its turn.
 pub fn route_through(legs: Str, streets: [Street]) -> Route {

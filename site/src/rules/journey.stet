@@ -1,0 +1,169 @@
+// Where one tab is on the route, and where it goes next.
+//
+// Ticks are decided before they're heard, and a turn has to suit both. Choices and edits go by what
+// is being heard, so `hear` settles the next leg and puts it on show. The road has to know sooner,
+// and `plan` tells it.
+import ./crows { muster_time }
+import ./route { Leg, Route }
+import ./signal { Phase, settle_time, turn_time }
+import ./street { Street }
+
+// How far the next turn has got. Times are the timeline's.
+type Turn = open | settling(at: Int) | settled(leg: Leg) | booked(leg: Leg, at: Int)
+
+pub type Journey {
+  pub readonly route: Route,
+  // The leg on show.
+  pub readonly leg: Leg,
+  // The leg that was last tapped, until a red is settled to lead there.
+  pub readonly tapped: Leg? = none,
+  pub readonly is_staying: Bool = false,
+  turn: Turn = :open,
+}
+  claim @route.legs.has(@leg)
+  claim if @tapped is some(leg) { @route.legs.has(leg) }
+  claim if @turn is :settled(leg) | :booked(leg, _) { @route.legs.has(leg) }
+
+pub fn Journey.new(take route: Route) -> Journey {
+  claim result.route == old route and result.leg == (old route).legs[0]
+
+  Journey { leg: route.legs[0], route }
+}
+
+pub fn Journey.street(self) -> Street { @route.street_of(@leg) }
+
+fn Journey.settled_leg(self) -> Leg? {
+  if @turn is :settled(leg) | :booked(leg, _) { leg } else { none }
+}
+
+// Where the next turn leads, as things stand.
+pub fn Journey.next_leg(self) -> Leg {
+  claim @route.legs.has(result)
+  claim if @settled_leg() is some(leg) { result == leg }
+  claim if @settled_leg() is none {
+    every i, leg in @route.legs {
+      follower = @route.legs[(i + 1) % @route.legs.size]
+      if leg == @leg {
+        result == (@tapped else if @is_staying { leg } else { follower })
+      }
+    }
+  }
+
+  if (@settled_leg() else @tapped) is some(leg) { return leg }
+  if @is_staying { return @leg }
+  @route.legs[(@route.place_of(@leg) + 1) % @route.legs.size]
+}
+
+// A choice never changes a leg that's settled, and so counts for the red after.
+pub fn Journey.make_next(edit self, leg: Leg) {
+  claim identical(
+    self,
+    if @route.legs.has(leg) { Journey { ..old self, tapped: leg } } else { old self },
+  )
+
+  if @route.legs.has(leg) { @tapped = leg }
+}
+
+pub fn Journey.set_staying(edit self, is_staying: Bool) {
+  claim identical(self, Journey { ..old self, is_staying })
+
+  @is_staying = is_staying
+}
+
+// Stands at this leg with the traffic stopped.
+pub fn Journey.stop_at(edit self, leg: Leg) {
+  claim @leg == if @route.legs.has(leg) { leg } else { old @leg }
+  claim @route == old @route and @is_staying == old @is_staying
+
+  if @route.legs.has(leg) { @leg = leg }
+  @tapped = none
+  @turn = :open
+}
+
+// Takes in any change to the route.
+pub fn Journey.reroute(edit self, take route: Route) {
+  spec before = old self
+  claim @route == old route and @is_staying == before.is_staying
+  claim @leg == heir_of(before.leg, before.route, @route)
+  claim @settled_leg() == before.settled_leg().map(leg => heir_of(leg, before.route, @route))
+
+  @leg = heir_of(@leg, @route, route)
+  @turn = match @turn {
+    :settled(leg) => :settled(heir_of(leg, @route, route))
+    :booked(leg, at) => :booked(heir_of(leg, @route, route), at)
+    :open | :settling(_) => @turn
+  }
+
+  if @tapped is some(leg) and not route.legs.has(leg) { @tapped = none }
+  @route = route
+}
+
+// The leg itself if it's still there, or else the nearest of its followers that is.
+fn heir_of(leg: Leg, before: Route, after: Route) -> Leg {
+  require before.legs.has(leg)
+  claim after.legs.has(result)
+  claim if after.legs.has(leg) { result == leg }
+  claim every i, it in before.legs {
+    follower = before.legs[(i + 1) % before.legs.size]
+    if it == leg and not after.legs.has(leg) and after.legs.has(follower) { result == follower }
+  }
+
+  place = before.place_of(leg)
+  for ahead in 0..before.legs.size {
+    heir = before.legs[(place + ahead) % before.legs.size]
+    if after.legs.has(heir) { return heir }
+  }
+
+  after.legs[0]
+}
+
+// Catches up with the time that's being heard.
+pub fn Journey.hear(edit self, time: Int) {
+  spec before = old self
+  claim @route == before.route
+  claim @leg == if before.turn is :booked(leg, at) and at <= time { leg } else { before.leg }
+  claim @leg != before.leg or @next_leg() == before.next_leg() or before.turn is :booked(_, _)
+
+  match @turn {
+    :settling(at) if at <= time => @settle()
+    :booked(_, at) if at <= time => @arrive()
+    else => {}
+  }
+}
+
+fn Journey.settle(edit self) {
+  if @turn is not :settling(_) { return }
+  @turn = :settled(@next_leg())
+  @tapped = none
+}
+
+fn Journey.arrive(edit self) {
+  :booked(leg, _) = @turn else return
+  @leg = leg
+  @turn = :open
+}
+
+// What `Road.next` needs to know of the route.
+pub data Plan { street: Street, coming: Street? = none }
+
+// Plans the tick that has this phase and this start. It's asked about each tick in its turn.
+pub fn Journey.plan(edit self, phase: Phase, start: Int) -> Plan {
+  clock = phase.red_clock()
+  if clock == settle_time {
+    // After a freeze, the last turn may have gone by unheard.
+    @arrive()
+    @turn = :settling(start)
+  }
+
+  // Where ticks are decided a long way ahead, the crows can't wait for the bar to be heard.
+  if clock == muster_time { @settle() }
+  if clock == turn_time and @turn is :settled(leg) { @turn = :booked(leg, start) }
+  match @turn {
+    :booked(leg, _) => Plan { street: @route.street_of(leg) }
+    :settled(leg) if leg.letter != @leg.letter => Plan {
+      street: @street(),
+      coming: @route.street_of(leg),
+    }
+    else => Plan { street: @street() }
+  }
+}

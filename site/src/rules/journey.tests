@@ -1,0 +1,233 @@
+import ../sound/cues { Cue, cues_of }
+import ../sound/instruments { Sound }
+import ./road { Road }
+import ./sample_routes { Change, apply, case_a, case_b, case_c, route_of, route_through }
+import ./street { GreenTime, Lane }
+import ./timeline { Tick, Timeline }
+
+// Plays a route as the page does. Times are in milliseconds from the first downbeat at 120 beats a
+// minute, and ticks are decided `lead` before they're heard.
+data Drive { journey: Journey, timeline: Timeline, lead: Int, now: Int = -625 }
+
+fn Drive.new(route: Route, lead: Int = 250) -> Drive {
+  journey = Journey(route)
+  Drive { timeline: Timeline(Road.starting(journey.street()), -625_000), journey, lead }
+}
+
+fn Drive.until(edit self, time: Int) {
+  while @now < time { @skip_to(min(@now + 40, time)) }
+}
+
+fn Drive.skip_to(edit self, time: Int) {
+  @now = time
+  while @timeline.newest().end <= 1000 * (time + @lead) {
+    plan = @journey.plan(@timeline.newest().road.next_phase(), @timeline.newest().end)
+    @timeline.extend(plan.street, false, coming: plan.coming)
+  }
+
+  @journey.hear(1000 * time)
+}
+
+fn Drive.tap(edit self, time: Int, place: Int) {
+  @until(time)
+  leg = @journey.route.legs[place]
+  @journey.make_next(leg)
+}
+
+fn Drive.change(edit self, time: Int, change: Change) {
+  @until(time)
+  var route = @journey.route
+  apply(edit route, change)
+  @journey.reroute(route)
+}
+
+// When a sound is played, in seconds, with the note of the sign that hums with it.
+fn Drive.heard(self, sound: Sound) -> Text {
+  @timeline.ticks
+    .filter_map(tick => {
+      cues = cues_of(tick)
+      if not cues.any(cue => cue.sound == sound) { return none }
+      hums = cues.filter(cue => cue.sound == :hum).map(note_of)
+      some("{F64(tick.start) / 1e6}{hums.join("")}")
+    })
+    .join(" ")
+}
+
+fn note_of(hum: Cue) -> Text {
+  if hum.semitones == -8.0 { "E" } else if hum.semitones == -5.0 { "G" } else { "?" }
+}
+
+// Which street is on the road for each green, if those last four bars.
+fn Drive.greens(edit self, count: Int) -> Text {
+  @until(16_000 * (count - 1))
+  List
+    .filled_by(count, i => {
+      street = @timeline.at(16_000_000 * i).road.street
+      ["A", "B", "C"][[case_a(), case_b(), case_c()].find(street) else panic("it's none of them")]
+    })
+    .join("")
+}
+
+fn through(legs: Str) -> Route { route_through(legs, [case_a(), case_b(), case_c()]) }
+
+test "A is pecked out, B is laid and played, and then A is back" {
+  var drive = Drive(through("AB"), lead: each(250, 1000, 2000))
+  drive.until(11_999)
+  expect drive.journey.street() == case_a()
+  drive.until(12_000)
+  expect drive.journey.street() == case_b()
+  drive.until(32_100 - drive.lead)
+  expect drive.heard(:kick) == "0E 2E 4E 6E 32E"
+  expect drive.heard(:peck) == "8E 10E 12.5G 25G 28E 29E"
+  expect drive.heard(:clap) == "17G 17.125G 21G 21.125G"
+}
+
+test "a roll that runs into the red is the old street's, and the same dash is laid as the new's" {
+  var a = case_a(), b = case_b()
+  a.lanes[2] = Lane.of(:truck, "...............o")
+  b.lanes[2] = Lane.of(:cart, "...............o")
+  var drive = Drive(route_through("AB", [a, b]))
+  drive.until(24_000)
+  expect drive.heard(:taiko).split(' ').list()[12..].join(" ")
+    == "7.75E 8EE 8.25E 8.5E 8.625E 8.75E 8.875E 9E 9.0625E 9.125E 9.1875E 9.25E 19.75G 23.75G"
+  expect drive.heard(:peck) == "8EE 10E 11.75E 12.5G 13.875G"
+}
+
+test "left alone, the legs come in their order and go round" {
+  var drive = Drive(through("ABAC"))
+  expect drive.greens(5) == "ABACA"
+}
+
+test "a tap counts for this red until its second bar is heard, and then for the red after" {
+  (time, greens) =
+    each((9000, "ACAB"), (9999, "ACAB"), (10_000, "ABCA"), (11_000, "ABCA"), (11_900, "ABCA"))
+  var drive = Drive(through("ABAC"), lead: each(250, 1000))
+  drive.tap(time, 3)
+  expect drive.greens(4) == greens
+}
+
+test "Stay here repeats a leg until it's switched off" {
+  (on, off, greens) = each((17_000, 33_000, "ABBA"), (11_000, 43_000, "ABBBA"), (1000, 9900, "AB"))
+  var drive = Drive(through("ABAC"))
+  drive.until(on)
+  drive.journey.set_staying(true)
+  drive.until(off)
+  drive.journey.set_staying(false)
+  expect drive.greens(greens.size) == greens
+}
+
+test "a tap gets past Stay here, which then repeats that leg" {
+  var drive = Drive(through("ABAC"))
+  drive.journey.set_staying(true)
+  drive.tap(17_000, 3)
+  expect drive.greens(4) == "AACC"
+}
+
+test "removing an earlier leg, and bringing it back, leaves the music alone" {
+  var drive = Drive(through("ABC"))
+  drive.change(17_000, :remove(0))
+  drive.until(19_000)
+  drive.journey.reroute(through("ABC"))
+  drive.until(32_500)
+  expect drive.heard(:clap) == "17G 17.125G 21G 21.125G"
+  expect drive.heard(:kick).ends_with("6E 32.5E")
+}
+
+test "if the leg on show goes, its follower takes over the same green" {
+  var drive = Drive(through("ABC"))
+  drive.change(18_000, :remove(1))
+  expect drive.journey.street() == case_c() and drive.greens(3) == "ABA"
+  expect [23_999_999, 24_000_000].map(time => drive.timeline.at(time).road.phase.light())
+    == [:amber, :red]
+  expect drive.heard(:kick).ends_with("6E 20.5E 22.5E 32E")
+}
+
+test "if the settled leg goes, its follower is played in full, however late that is" {
+  var drive = Drive(through("ABC"))
+  drive.change(each(10_000, 11_000, 11_700, 11_990), :remove(1))
+  expect drive.greens(3) == "ACA"
+  expect drive.heard(:kick).ends_with("6E 16.5E 18.5E 20.5E 22.5E 32E")
+}
+
+test "moving or adding a leg counts for this red only until it's settled" {
+  (time, greens) = each((9900, "ACB"), (10_100, "ABA"))
+  var drive = Drive(through("ABC"))
+  drive.change(time, :move(2, 1))
+  expect drive.greens(3) == greens
+}
+
+test "the second leg of a street stays the second when the first is removed or moved" {
+  var drive = Drive(through("ABAC"))
+  drive.change(33_000, each(Change.remove(0), Change.move(0, 3)))
+  expect drive.greens(4) == "ABAC"
+}
+
+test "a tap is forgotten if its leg goes, or the music stops" {
+  var drive = Drive(through("ABAC"))
+  drive.tap(1000, 3)
+  if each(true, false) {
+    drive.change(2000, :remove(3))
+  } else {
+    drive.journey.stop_at(Leg { letter: :a })
+  }
+
+  expect drive.greens(2) == "AB"
+}
+
+test "a long freeze misses no turn" {
+  var drive = Drive(through("ABAC"))
+  drive.skip_to(50_000)
+  expect drive.journey.street() == case_c() and drive.greens(5) == "ABACA"
+}
+
+// The sounds from the first turn to the second.
+fn between_turns(drive: Drive) -> List<List<Cue>> {
+  var turns = List<Int>()
+  for i, tick in drive.timeline.ticks {
+    if tick.road.phase.red_clock() == 64 { turns.push(i) }
+  }
+
+  drive.timeline.ticks[turns[0]..turns[1]].map(cues_of)
+}
+
+test "whichever street came before, a leg is laid, played and pecked as its street is alone" (
+  first: Street,
+  second: Street,
+  is_long: Bool,
+  lead: u8,
+) {
+  before = Street { ..first, tempo: 120, green_time: :brief }
+  street = Street { ..second, tempo: 120, green_time: if is_long { :short } else { :brief } }
+  var drive = Drive(route_through("AB", [before, street]), lead: 250 + 7 * Int(lead))
+  var alone = Drive(Route(street))
+  drive.until(if is_long { 36_000 } else { 28_000 })
+  alone.until(if is_long { 44_000 } else { 28_000 })
+  expect between_turns(drive) == between_turns(alone)
+
+  green = if is_long { 256 } else { 128 }
+  expect drive.timeline.ticks[266..266 + green].map(cues_of)
+    == alone.timeline.ticks[10..10 + green].map(cues_of)
+}
+
+type Move = change(Change) | tap(u8) | stay(Bool)
+type Moves = List<(Move, u8)> where it.size <= 12
+
+test "whatever is done, the leg on show is the one on the road, but for the lead after a change" (
+  moves: Moves,
+) {
+  var drive = Drive(through("ABAC"))
+  for (move, pause) in moves {
+    match move {
+      :change(change) => drive.change(drive.now, change)
+      :tap(place) => drive.tap(drive.now, place % drive.journey.route.legs.size)
+      :stay(is_on) => drive.journey.set_staying(is_on)
+    }
+
+    drive.until(drive.now + 400)
+    for _ in 0..pause {
+      drive.until(drive.now + 40)
+      expect drive.timeline.at(1000 * drive.now).road.street == drive.journey.street()
+      drive.timeline.forget_before(1000 * drive.now)
+    }
+  }
+}
