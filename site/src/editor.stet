@@ -1,11 +1,13 @@
 // The route as it's written, and each way to change it.
 import ./keeping
+import ./rules/history { History }
 import ./rules/music { Scale, Sign }
 import ./rules/route { Route }
 import ./rules/seeds { seeded_street }
 import ./rules/street { GreenTime, Street, Tempo }
 import ./rules/units { Dash, LaneNumber }
 import ./rules/vehicles { Vehicle }
+import ./travel
 
 pub var history = keeping.load()
 
@@ -13,12 +15,16 @@ pub var history = keeping.load()
 // out of the history until it ends.
 var sliding_tempo: Tempo? = none
 
-pub live route = at_tempo(@history.route(), @sliding_tempo)
-pub live street = @route.street(@route.legs[0].letter) else panic("every leg has its street")
+pub live route = travel.journey.route
 
-fn at_tempo(take slid: Route, tempo: Tempo?) -> Route {
-  if tempo is some(value) { slid.set_tempo(value) }
-  slid
+// The street on show.
+pub live street = travel.journey.street()
+
+// Every change ends with this, which is how the page and the music hear of it.
+fn publish() {
+  var newest = copy @history.route()
+  if @sliding_tempo is some(tempo) { newest.set_tempo(tempo) }
+  travel.reroute(newest)
 }
 
 task follow_other_tabs {
@@ -35,6 +41,7 @@ fn catch_up() -> Bool {
   newer = keeping.load_newer(@history) else return false
   is_changed = newer.route() != @history.route()
   @history = newer
+  publish()
   is_changed
 }
 
@@ -45,11 +52,12 @@ fn change_route(make_change: fn(edit Route)) {
   make_change(edit changed)
   @history.step_to(changed)
   keeping.save(@history)
+  publish()
 }
 
 // Changes the street on show, unless it turns out that another tab has deleted it.
 fn change(make_change: fn(edit Street)) {
-  letter = @route.legs[0].letter
+  letter = travel.journey.leg.letter
   change_route(it => {
     var changed = copy it.street(letter) else return
     make_change(edit changed)
@@ -73,7 +81,10 @@ pub fn reseed() {
   change(it => it = seeded)
 }
 
-pub fn slide_tempo(tempo: Tempo) { @sliding_tempo = tempo }
+pub fn slide_tempo(tempo: Tempo) {
+  @sliding_tempo = tempo
+  publish()
+}
 
 pub fn finish_slide() {
   tempo = @sliding_tempo.take() else return
@@ -85,17 +96,14 @@ pub fn make_mine() {
   if keeping.adopt(@route) is some(history) { @history = history }
 }
 
-// Nobody means to undo a change that they haven't yet seen.
-pub fn step_back() {
-  finish_slide()
-  if catch_up() { return }
-  @history.undo()
-  keeping.save(@history)
-}
+pub fn step_back() { step(it => it.undo()) }
+pub fn step_forward() { step(it => it.redo()) }
 
-pub fn step_forward() {
+// Nobody means to undo a change that they haven't yet seen.
+fn step(move: fn(edit History)) {
   finish_slide()
   if catch_up() { return }
-  @history.redo()
+  move(edit @history)
   keeping.save(@history)
+  publish()
 }

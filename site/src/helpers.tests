@@ -1,5 +1,7 @@
 // What the page tests share.
-import test_tabs { BrowserTab, TestColor, css, open_tab, wait }
+import test_tabs { BrowserTab, TestColor, css, open_blank_tab, open_tab, wait }
+import ./rules/code { encode_route }
+import ./rules/route { Route }
 import ./rules/street { Street }
 import ./sound/cues { Cue }
 import ./sound/instruments { Sound }
@@ -10,6 +12,15 @@ pub fn open_street(address: Str = "/") -> BrowserTab {
   tab = open_tab(address)
   tab.set_frame_rate(5)
   wait(200ms)
+  tab
+}
+
+// Opens the page with this route saved as your own, at a frame rate that suits a long listen.
+pub fn open_route(route: Route) -> BrowserTab {
+  tab = open_blank_tab()
+  tab.store(:local, "street", encode_route(route))
+  tab.visit("/")
+  tab.set_frame_rate(1)
   tab
 }
 

@@ -6,10 +6,12 @@ import ./picture/frame { Frame, afterglow }
 import ./rules/caption { caption_of }
 import ./rules/lead { Lead, lead_after, shortest_lead }
 import ./rules/road { Road }
+import ./rules/route { Leg }
 import ./rules/signal { Light }
 import ./rules/timeline { Timeline, second }
 import ./sound/cues { cues_of, rev_pitch }
 import ./sound/speaker { Reading, Speaker }
+import ./travel
 
 // A browser may wake a hidden page only once a second.
 const lead_while_hidden = 2 * second
@@ -53,6 +55,7 @@ pub fn frame_at(page_time: F64) -> Frame {
 
 fn microseconds(milliseconds: F64) -> Int { (milliseconds * 1000.0).to_int_clamped() }
 fn page_clock() -> Int { microseconds(window.performance.now()) }
+fn heard_time() -> Int { page_clock() + @clock_offset }
 
 action play() {
   skip if running
@@ -89,8 +92,9 @@ fn keep_ahead() -> Bool {
   @last_turn = reading.now
   horizon = reading.now + (if Window.is_visible() { @lead } else { lead_while_hidden })
   while @timeline.newest().end <= horizon {
-    @timeline.extend(editor.street, @is_red_called)
-    @timeline.forget_before(page_clock() + @clock_offset - afterglow)
+    plan = travel.plan(@timeline.newest().road.next_phase(), @timeline.newest().end)
+    @timeline.extend(plan.street, @is_red_called, coming: plan.coming)
+    @timeline.forget_before(heard_time() - afterglow)
     tick = @timeline.newest()
 
     // After a long freeze, the notes that were missed are left out. The rest keep to the beat.
@@ -105,7 +109,9 @@ fn keep_ahead() -> Bool {
 
 // Tells the controls about the tick that's being heard.
 fn report() {
-  road = @timeline.at(page_clock() + @clock_offset).road
+  time = heard_time()
+  travel.hear(time)
+  road = @timeline.at(time).road
   @light = road.phase.light()
   @caption = caption_of(road)
   if @light != :green { @is_red_called = false }
@@ -122,19 +128,20 @@ fn follow(reading: Reading) {
 task idle {
   run while not @is_playing
 
-  wait_at_the_line()
+  wait_at_the_line(travel.journey.leg)
   loop {
     now = microseconds(await Window.next_frame())
 
     // A hidden tab gets no frames, and there's no need to catch up with those.
-    if now > @timeline.newest().end + second { wait_at_the_line() }
+    if now > @timeline.newest().end + second { wait_at_the_line(travel.journey.leg) }
     while @timeline.newest().end <= now + second / 30 { @timeline.extend(editor.street, false) }
     @timeline.forget_before(now - afterglow)
     report()
   }
 }
 
-fn wait_at_the_line() {
+fn wait_at_the_line(leg: Leg) {
+  travel.stop_at(leg)
   @timeline = Timeline(Road.waiting(editor.street), page_clock())
   @clock_offset = 0
   report()
