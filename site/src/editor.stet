@@ -2,7 +2,7 @@
 import ./keeping
 import ./rules/history { History }
 import ./rules/music { Scale, Sign }
-import ./rules/route { Route }
+import ./rules/route { Leg, Letter, Route }
 import ./rules/seeds { seeded_street }
 import ./rules/street { GreenTime, Street, Tempo }
 import ./rules/units { Dash, LaneNumber }
@@ -80,6 +80,23 @@ pub fn reseed() {
   seeded = seeded_street(Random.below(1_000_000_000))
   change(it => it = seeded)
 }
+
+// These two return the new leg, if there's still room for it.
+pub fn add_leg(letter: Letter) -> Leg? {
+  var added: Leg? = none
+  change_route(it => added = it.add_leg(letter))
+  added
+}
+
+pub fn add_copy() -> Leg? {
+  original = travel.journey.leg.letter
+  var added: Leg? = none
+  change_route(it => added = it.add_copy(original))
+  added
+}
+
+pub fn move_leg(leg: Leg, place: Size) { change_route(it => it.move_leg(leg, place)) }
+pub fn remove_leg(leg: Leg) { change_route(it => it.remove_leg(leg)) }
 
 pub fn slide_tempo(tempo: Tempo) {
   @sliding_tempo = tempo

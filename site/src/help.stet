@@ -76,6 +76,14 @@ pub view Help() {
           <b>"Red is the breakdown. "</b>
           "Call it, and the light changes as soon as the traffic has room to stop."
         </p>
+        <p>
+          <b>"The route is the song. "</b>
+          "Each lettered leg plays its street for one green, and every red leads to the next. Your edits go to the street that's lit. Tap a leg to show it, or to make it next while the music plays. Stay here repeats it."
+        </p>
+        <p>
+          <b>"Plan up to 16 legs through six streets. "</b>
+          "Add repeats a street or copies this one. To move a leg, drag it, or press its dotted handle and then tap its new place or use the arrows and Enter. A street goes when you remove its last leg."
+        </p>
         <shortcuts.Sheet class="wide-only" commands={commands}/>
         <button on.click={@is_open = false}>"Back to the street"</button>
       </div>

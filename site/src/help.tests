@@ -1,5 +1,5 @@
 import test_tabs { BrowserTab, css, wait }
-import ./helpers { FakeSpeaker, choose_vehicle, open_street, shows_street }
+import ./helpers { FakeSpeaker, choose_vehicle, leg_sign, open_street, shows_street }
 import ./rules/code { decode, encode }
 import ./rules/seeds { seeded_street }
 import ./sound/speaker { Speaker }
@@ -82,7 +82,8 @@ test "with the focus on any kind of control, each key does what Help says and no
   tab = open_street(address: link)
   tab.set_frame_rate(1)
   menus = [css("[aria-label^='Kick lane']"), css("[aria-label^='Sign 1:']"), "Scale", "Green lasts"]
-  for control in menus[..] + ["Kick, step 1", "Tempo", "Share", "Make this mine"] {
+  route = [leg_sign(1), css(".sortable-handle"), "Add a leg"]
+  for control in menus[..] + route[..] + ["Kick, step 1", "Tempo", "Share", "Make this mine"] {
     tab.press_in(control, "g")
     wait(800ms)
     tab.press("r")

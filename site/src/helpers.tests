@@ -70,6 +70,37 @@ pub fn shows_street(tab: BrowserTab, street: Street) -> Bool {
     and tab.value("Green lasts") == street.green_time.name
 }
 
+// The route as the page shows it, such as "[A] B> C", where A is on show and B is next. A "~" marks
+// a leg that's chosen for the red after.
+pub fn route_shown(tab: BrowserTab) -> Text {
+  on_show = tab.attribute(css(".leg[aria-current=step]"), "aria-label") else ""
+  var legs = List<Text>()
+  for i, letter in tab.texts(css(".leg b")) {
+    mark = if tab.count(css("li:nth-child({i + 1}) .leg"), showing: "next") == 1 {
+      ">"
+    } else {
+      "~".repeat(tab.count(css("li:nth-child({i + 1}) .leg"), showing: "then"))
+    }
+
+    legs.push(if on_show.starts_with("Leg {i + 1}:") { "[{letter}]{mark}" } else { letter + mark })
+  }
+
+  legs.join(" ")
+}
+
+// Legs are counted from 1.
+pub fn leg_sign(number: Int) -> Text { css(".leg[aria-label^='Leg {number}:']") }
+
+pub fn add_leg(tab: BrowserTab, choice: Str) {
+  tab.click("Add a leg")
+  tab.click(css("[role=menuitem]", showing: choice))
+}
+
+pub fn remove_leg(tab: BrowserTab, number: Int) {
+  tab.click("Remove a leg")
+  tab.click(css("[role=menuitem]", showing: "Leg {number}:"))
+}
+
 pub fn choose_vehicle(tab: BrowserTab, voice: Str, vehicle: Str) {
   tab.click(css(".lane-sign", showing: voice))
   tab.click(css(".choice", showing: vehicle))

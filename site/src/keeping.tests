@@ -1,6 +1,8 @@
 import random
-import test_tabs { BrowserTab, css, wait }
-import ./helpers { FakeSpeaker, choose_vehicle, open_street, shows_street }
+import test_tabs { BrowserTab, css, open_tab, wait }
+import ./helpers {
+  FakeSpeaker, choose_vehicle, leg_sign, open_route, open_street, route_shown, shows_street,
+}
 import ./rules/code { decode, encode }
 import ./rules/sample_routes { route_of }
 import ./rules/seeds { seeded_street }
@@ -475,9 +477,42 @@ test "a street and a history from before there were routes open with every Undo 
   lines = [1, 2, 3].map(street_with).join("\n")
   tab.store(:local, "history", "1 of 3\n{lines}", is_heard: false)
   tab.reload()
-  expect shows_kicks(tab, 2)
+  expect shows_kicks(tab, 2) and route_shown(tab) == "[A]>"
   tab.click("Undo")
   expect shows_kicks(tab, 1) and tab.is_disabled("Undo")
   for _ in 0..2 { tab.click("Redo") }
   expect shows_kicks(tab, 3) and tab.is_disabled("Redo")
+}
+
+test "the largest route is shared whole, and Make this mine is one step" {
+  set_time_limit(120s)
+  var route = route_of("ABCDEFFEDCBAABCD")
+  route.set_tempo(99)
+  sharing = open_route(route)
+  sharing.click(leg_sign(3))
+  tab = open_tab("/", browser: "friend")
+  tab.set_frame_rate(1)
+  tab.click("Kick, step 2")
+  tab.visit(shared_address(sharing))
+  expect tab.is_visible("This route came from a link, and isn't saved here.")
+  expect route_shown(tab) == "[A] B> C D E F F E D C B A A B C D"
+  for number in 1..=6 {
+    tab.click(leg_sign(number))
+    expect shows_street(tab, route.street_of(route.legs[number - 1]))
+  }
+
+  expect tab.stored(:local, "street") == street_with(0x1113)
+  tab.click("Make this mine")
+  expect tab.stored(:local, "street") == encode_route(route)
+  tab.click("Undo")
+  expect route_shown(tab) == "[A]>" and shows_kicks(tab, 0x1113)
+}
+
+test "a tap on a street that another tab has deleted, unheard, changes no other street" {
+  var route = route_of("AB")
+  tab = open_route(route)
+  route.remove_leg(route.legs[0])
+  tab.store(:local, "street", encode_route(route), is_heard: false)
+  tab.click("Kick, step 2")
+  expect tab.stored(:local, "street") == encode_route(route) and route_shown(tab) == "[B]>"
 }

@@ -44,6 +44,20 @@ pub fn call_red() {
   if @can_call_red { @is_red_called = true }
 }
 
+// Shows a leg at once, or makes it next if the music is playing.
+pub fn go_to(leg: Leg) {
+  if not @is_playing { return wait_at_the_line(leg) }
+
+  // The next leg may have been settled since the last report.
+  report()
+  travel.make_next(leg)
+}
+
+pub fn set_staying(is_staying: Bool) {
+  report()
+  travel.set_staying(is_staying)
+}
+
 pub fn set_volume(percent: Int) {
   @volume = percent
   Speaker.set_volume(percent)

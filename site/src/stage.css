@@ -1,3 +1,8 @@
+.scene {
+  display: grid;
+  grid-template-columns: minmax(0, 1fr);
+}
+
 /* The controls are placed in the picture's own units, which picture/layout.stet gives. */
 .stage {
   --unit: calc(100cqi / 1320);

@@ -5,6 +5,7 @@ import ./gantry { Gantry }
 import ./picture/easel { Easel }
 import ./player
 import ./shops { Shops }
+import ./signpost { Signpost }
 
 fn animate(canvas: HTMLCanvasElement) {
   easel = Easel(canvas)
@@ -16,14 +17,17 @@ fn animate(canvas: HTMLCanvasElement) {
 }
 
 pub view Stage() {
-  <div class="stage">
-    <canvas
-      role="img"
-      aria-label="A rainy street at night, seen from above"
-      on.mount={await animate(element)}
-    ></canvas>
-    <Gantry/>
-    <Dashes/>
-    <Shops/>
+  <div class="scene">
+    <div class="stage">
+      <canvas
+        role="img"
+        aria-label="A rainy street at night, seen from above"
+        on.mount={await animate(element)}
+      ></canvas>
+      <Gantry/>
+      <Dashes/>
+      <Shops/>
+    </div>
+    <Signpost/>
   </div>
 }

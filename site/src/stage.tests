@@ -43,7 +43,7 @@ test "wherever Tab and the arrows lead, the focus can be seen" {
   tab = open_street()
   tab.resize(width, height)
   tab.focus("Kick, step 1")
-  for key in List.filled(16, "down") + List.filled(21, "tab") {
+  for key in List.filled(16, "down") + List.filled(25, "tab") {
     tab.press(key)
     if tab.count(css(".transport :focus")) == 1 { continue }
     focus = tab.bounding_box(css(":focus"))

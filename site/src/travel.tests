@@ -1,5 +1,8 @@
 import test_tabs { BrowserTab, wait }
-import ./helpers { FakeSpeaker, open_route, shows_street, shows_walnut, times_of }
+import ./helpers {
+  FakeSpeaker, add_leg, leg_sign, open_route, open_street, remove_leg, route_shown, shows_street,
+  shows_walnut, times_of,
+}
 import ./rules/code { encode_route }
 import ./rules/sample_routes { case_a, case_b, case_c, route_through }
 import ./sound/instruments { Sound }
@@ -79,4 +82,71 @@ test "a hidden tab takes its turns too" {
   tab.show()
   expect shows_street(tab, case_c())
   expect heard(:peck) == [8000, 10_000, 12_500, 25_000, 28_250, 29_250]
+}
+
+test "a tapped leg is marked as next, or as the one after if it's too late, and is played then" {
+  set_time_limit(120s)
+  (time, marked, turned, later) = each(
+    (9950ms, "[A] B A C>", "A> B A [C]", "[A] B> A C"),
+    (10_010ms, "[A] B> A C~", "A [B] A C>", "A> B A [C]"),
+  )
+  tab = start("ABAC")
+  wait(time)
+  tab.click(leg_sign(4))
+  expect route_shown(tab) == marked
+  wait(7s)
+  expect route_shown(tab) == turned
+  expect heard(:kick)[4..] + heard(:clap) == if time < 10s { [16_500] } else { [17_000, 17_125] }
+  wait(12s)
+  expect route_shown(tab) == later
+}
+
+test "Stay here repeats the leg until it's switched off, and isn't saved or undone" {
+  set_time_limit(120s)
+  tab = start("AB")
+  tab.click("Stay here")
+  expect tab.attribute("Stay here", "aria-pressed") == "true" and tab.is_disabled("Undo")
+  wait(17s)
+  expect route_shown(tab) == "[A]> B" and heard(:kick).last() == 16_000
+  tab.click("Stay here")
+  wait(12s)
+  expect route_shown(tab) == "A> [B]"
+  for button in ["Stay here", "Stop the traffic"] { tab.click(button) }
+  tab.reload()
+  expect route_shown(tab) == "[A] B>"
+}
+
+test "a called red leads to the next leg, and adding a leg as the music plays doesn't show it" {
+  set_time_limit(120s)
+  tab = start("A")
+  tab.type("Green lasts", "Until I call red")
+  add_leg(tab, "Copy A")
+  tab.click("Call red")
+  wait(7900ms)
+  expect route_shown(tab) == "[A] B>"
+  wait(200ms)
+  expect route_shown(tab) == "A> [B]"
+}
+
+test "I keep my leg while either tab changes the route, and its follower takes over if it goes" {
+  set_time_limit(5m)
+  tab = start("ABC")
+  other = open_street()
+  other.set_frame_rate(1)
+  editing = each(tab, other)
+  wait(16_800ms)
+  remove_leg(editing, 1)
+  expect route_shown(tab) == "[B] C>"
+  wait(2s)
+  editing.click("Undo")
+  expect route_shown(tab) == "A [B] C>" and route_shown(other) == "A [B] C>"
+  wait(2500ms)
+  remove_leg(editing, 2)
+  expect route_shown(tab) == "A> [C]" and shows_street(tab, case_c())
+  wait(10_500ms)
+  expect heard(:clap) == [17_000, 17_125, 21_000, 21_125] and heard(:wiper)[15] == 24_000
+  expect heard(:kick).last() == 32_000
+
+  // The timer last came round 32.6 s after the press, and booked a quarter of a second ahead.
+  expect Speaker.play.calls.map(call => call.args.at) == List.filled_by(525, i => (i + 1) * 62_500)
 }

@@ -5,8 +5,12 @@ import ./street { Lane, Street, Tempo }
 
 // Three streets that are easy to tell apart by ear. Each has one open lane, and hums one note.
 pub fn case_a() -> Street {
-  var street =
-    Street { lanes: [Lane { vehicle: :closed }; 6], signs: [:noodles; 16], green_time: :brief }
+  var street = Street {
+    lanes: [Lane { vehicle: :closed }; 6],
+    signs: [:noodles; 16],
+    green_time: :brief,
+  }
+
   street.lanes[5] = Lane.of(:cart, "o.......o")
   street
 }

@@ -7,10 +7,10 @@ pub type Walnut = absent | falling | whole | cracked | eaten
 
 // What a spot's crow is told to do.
 pub type Order =
-  | clear    // Leave, with the dash bare.
-  | supply   // Drop a walnut from the air, unless there's one already.
-  | stand_by // Settle beside the bare dash, ready to lay a new street's walnut.
-  | put_down // Lay it.
+  | clear     // Leave, with the dash bare.
+  | supply    // Drop a walnut from the air, unless there's one already.
+  | stand_by  // Settle beside the bare dash, ready to lay a new street's walnut.
+  | put_down  // Lay it.
 
 // `last_errand` is where the crow is as the tick begins, and `errand` is where it is as it ends.
 pub type Spot {

@@ -53,7 +53,8 @@ pub fn Timeline.newest(self) -> read Tick { @ticks[@ticks.size - 1] }
 pub fn Timeline.extend(edit self, street: Street, calls_red: Bool, coming: Street? = none) {
   // What has been booked is never changed.
   claim identical(@ticks[..@ticks.size - 1], (old @ticks)[..])
-  claim @ticks[@ticks.size - 1].road == @ticks[@ticks.size - 2].road.next(street, calls_red, coming: coming)
+  claim @ticks[@ticks.size - 1].road
+    == @ticks[@ticks.size - 2].road.next(street, calls_red, coming: coming)
 
   tick = Tick.of(@newest().road.next(street, calls_red, coming: coming), @newest().end)
   @ticks.push(tick)
