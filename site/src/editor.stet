@@ -1,5 +1,7 @@
 // The route as it's written, and each way to change it.
+import widgets/toasts
 import ./keeping
+import ./rules/caption { changes_out_of_sight }
 import ./rules/history { History }
 import ./rules/music { Scale, Sign }
 import ./rules/route { Leg, Letter, Route }
@@ -113,14 +115,18 @@ pub fn make_mine() {
   if keeping.adopt(@route) is some(history) { @history = history }
 }
 
-pub fn step_back() { step(it => it.undo()) }
-pub fn step_forward() { step(it => it.redo()) }
+pub fn step_back() { step("Undo", it => it.undo()) }
+pub fn step_forward() { step("Redo", it => it.redo()) }
 
 // Nobody means to undo a change that they haven't yet seen.
-fn step(move: fn(edit History)) {
+fn step(name: Str, move: fn(edit History)) {
   finish_slide()
   if catch_up() { return }
+  before = copy @history.route()
   move(edit @history)
   keeping.save(@history)
   publish()
+  if changes_out_of_sight(before, @route, travel.journey.leg.letter) is some(streets) {
+    toasts.show("{name} changed {streets}.")
+  }
 }

@@ -1,4 +1,4 @@
-import test_tabs { BrowserTab, wait }
+import test_tabs { BrowserTab, css, wait }
 import ./helpers {
   FakeSpeaker, add_leg, leg_sign, open_route, open_street, remove_leg, route_shown, shows_street,
   shows_walnut, times_of,
@@ -63,14 +63,18 @@ test "an edit goes to the street that's seen, though the next one's ticks are al
   tab.click("Hi-hat, step 7")
   wait(4s)
   expect shows_street(tab, b)
-  for _ in 0..2 { tab.click("Undo") }
+  tab.click("Undo")
+  expect tab.count(css(".toast")) == 0
+  tab.click("Undo")
+  expect tab.is_visible("Undo changed street A.")
   wait(5s)
   expect shows_street(tab, case_b()) and heard(:clap) == [17_000, 17_125, 21_000, 21_125]
   tab.click("Stop the traffic")
   tab.reload()
   expect shows_street(tab, case_a())
   for _ in 0..2 { tab.click("Redo") }
-  expect shows_street(tab, a)
+  expect shows_street(tab, a) and tab.count(css(".toast")) == 1
+  expect tab.is_visible("Redo changed street B.")
   expect tab.stored(:local, "street") == encode_route(route_through("AB", [a, b]))
 }
 

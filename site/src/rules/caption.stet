@@ -1,5 +1,6 @@
 // What's going on, in words.
 import ./road { Road }
+import ./route { Letter, Route, is_changed }
 import ./signal { last_beat }
 
 pub fn caption_of(road: Road) -> Text {
@@ -23,4 +24,13 @@ fn green_caption(bar: Int, bar_count: Int?) -> Text {
   } else {
     "Green, bar {bar}."
   }
+}
+
+// The streets that differ between two routes, apart from the one on show, as in "streets B and D".
+pub fn changes_out_of_sight(before: Route, after: Route, on_show: Letter) -> Text? {
+  var names = Letter.all
+    .filter(letter => letter != on_show and is_changed(before, after, letter))
+    .map(letter => "{letter.label}")
+  last = try names.pop()
+  if names.is_empty() { "street {last}" } else { "streets {names.join(", ")} and {last}" }
 }

@@ -1,3 +1,4 @@
+import ./sample_routes { Change, apply, route_of }
 import ./seeds { opening_street }
 import ./street { Street }
 
@@ -23,3 +24,22 @@ test "the captions tell the story of one change of the lights" {
     "Green, bar 1 of 4.",
   ]
 }
+
+test "a change is named if it's to a street that isn't on show, and not if it's to legs or tempo" {
+  (change, words) = each(
+    (Change.reseed(1, 9), "street B"),
+    (Change.reseed(2, 9), ""),
+    (Change.add_copy(0), "street D"),
+    (Change.remove(3), "street C"),
+    (Change.remove(2), ""),
+    (Change.add_leg(1), ""),
+    (Change.move(1, 3), ""),
+    (Change.tempo(99), ""),
+  )
+  var route = route_of("ABAC")
+  apply(edit route, change)
+  expect (changes_out_of_sight(route_of("ABAC"), route, :a) else "") == words
+  expect (changes_out_of_sight(route, route_of("ABAC"), :a) else "") == words
+}
+
+expect changes_out_of_sight(route_of("ABCD"), route_of("A"), :a) == "streets B, C and D"
