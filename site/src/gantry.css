@@ -13,6 +13,7 @@
 }
 
 .lane-sign {
+  position: relative;
   display: flex;
   align-items: center;
   gap: calc(9 * var(--unit));
@@ -27,6 +28,20 @@
 }
 
 .lane-sign:hover { border-color: var(--paint); }
+
+.lane-sign:has(.on-its-way) { border: 1px dashed var(--paint); }
+
+.on-its-way {
+  position: absolute;
+  inset: auto 4px -5px auto;
+  padding: 1px 5px;
+  border-radius: 6px;
+  background: var(--paint);
+  color: #080714;
+  font-size: max(9px, 12 * var(--unit));
+  font-weight: 600;
+  line-height: 1.1;
+}
 
 .choice {
   gap: 12px;
@@ -102,5 +117,13 @@ small {
 
   .lane-sign .emblem { font-size: 1.6em; }
   .lane-sign .words { flex: none; }
+
+  .on-its-way {
+    inset: auto 0 -4px;
+    padding-inline: 0;
+    text-align: center;
+    white-space: normal;
+  }
+
   .lane-sign small { display: none; }
 }

@@ -2,6 +2,7 @@
 import icons { Icon }
 import widgets/menus
 import ./editor
+import ./player
 import ./rules/street { voice_of }
 import ./rules/units { LaneNumber, lane_count, ticks_per_beat }
 import ./rules/vehicles { Vehicle, longest_wheelbase }
@@ -25,15 +26,17 @@ pub view Gantry() {
 
 view LaneSign(lane: LaneNumber) {
   live chosen = editor.street.lanes[lane].vehicle
+  live is_on_its_way = player.road.is_on_its_way(lane, @chosen)
 
   <menus.Select
     class="lane-sign paint-{@chosen.name}"
-    aria-label="{voice_of(lane).label} lane: {@chosen.label}"
+    aria-label="{voice_of(lane).label} lane: {@chosen.label}{if @is_on_its_way { ", on its way" } else { "" }}"
     popup_label="Vehicles"
   >
     view label() {
       <span class="emblem"><Icon name={icon_of(@chosen)}/></span>
       <span class="words"><b>{voice_of(lane).label}</b><small>{@chosen.label}</small></span>
+      if @is_on_its_way { <span class="on-its-way">"on its way"</span> }
     }
     for vehicle in Vehicle.all {
       <menus.Option

@@ -26,6 +26,9 @@ var timeline = Timeline(Road.waiting(editor.street), 0)
 // What to add to the page's clock to get the point on the timeline that's being heard.
 var clock_offset = 0
 
+// The scene that's being heard.
+pub var road = Road.waiting(editor.street)
+
 pub var light = Light.red
 pub var caption = ""
 pub var is_red_called = false
@@ -125,9 +128,9 @@ fn keep_ahead() -> Bool {
 fn report() {
   time = heard_time()
   travel.hear(time)
-  road = @timeline.at(time).road
-  @light = road.phase.light()
-  @caption = caption_of(road)
+  @road = @timeline.at(time).road
+  @light = @road.phase.light()
+  @caption = caption_of(@road)
   if @light != :green { @is_red_called = false }
 }
 

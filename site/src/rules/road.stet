@@ -3,7 +3,7 @@ import ./crows { Pose, at_walnut, lay_time, peck_time, pose, settled }
 import ./signal { Phase, last_beat, turn_time }
 import ./spots { Order, Spot, Touch }
 import ./street { Street }
-import ./traffic { Place, brings_new_wave, is_in_sight, road_start, stop_line, wave_at }
+import ./traffic { Place, brings_new_wave, gantry_end, is_in_sight, road_start, stop_line, wave_at }
 import ./units { Dash, LaneNumber, dash_count, dash_position, lane_count, stride, ticks_per_bar }
 import ./vehicles { Axle, Vehicle, overhang }
 
@@ -144,7 +144,16 @@ pub fn Road.vehicle_in(self, place: Place, lane: LaneNumber) -> Vehicle {
   if place == :near { @near_vehicles[lane] } else { @far_vehicles[lane] }
 }
 
-// A vehicle that's on its way finishes its lap. If another took its place, wheels would jump over
+// Whether the vehicle that's chosen for a lane has yet to come out from under the gantry. One that
+// stands at the line is changed at once, and so never is.
+pub fn Road.is_on_its_way(self, lane: LaneNumber, chosen: Vehicle) -> Bool {
+  wave = wave_at(:near, @phase) else return false
+  if wave.is_waiting() { return false }
+  is_hidden = wave.from + overhang <= gantry_end
+  @near_vehicles[lane] != chosen or (is_hidden and @far_vehicles[lane] != chosen)
+}
+
+// A vehicle that's rolling finishes its lap. If another took its place, wheels would jump over
 // walnuts without cracking them.
 fn Road.advance_vehicles(edit self) {
   if brings_new_wave(@phase) { @far_vehicles = @near_vehicles }

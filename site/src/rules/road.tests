@@ -132,7 +132,7 @@ test "whenever a vehicle is changed, each lap plays one whole rhythm" {
   edited_at = each(1..290)
   roads = run_edited(street_of(before, "o"), street_of(after, "o"), edited_at, 384)
 
-  // The second lap's traffic comes into sight at tick 38, and the next at 99. That stands at the
+  // The second lap's traffic comes into sight at tick 38, and the next at 100. That stands at the
   // line from 127, where it can still be changed, until the light turns green at 252.
   laps = [(0, false), (64, edited_at < 38), (256, edited_at < 252), (320, true)]
   expect crack_times(roads) == laps.flat_map(((start, is_changed)) => {
@@ -187,4 +187,12 @@ test "from the turn on, the road has just the new street's walnuts whose time ha
 test "crows that hear of the turn too late still have every walnut down before the green" {
   roads = turn(street_of(:cart, "oo"), street_of(:cart, "o.o............o"), each(53..=64))
   expect roads[96].spots[2].map(spot => spot.has_walnut()) == roads[96].street.lanes[2].walnuts[..]
+}
+
+test "a choice is on its way until its first vehicle's nose is out from under the gantry" {
+  (chosen_at, seen_at) = each((8, 50), (37, 50), (38, 109), (99, 109), (100, 127))
+  roads = run_edited(street_of(:cart, ""), street_of(:bus, ""), chosen_at, 300)
+  expect roads[chosen_at..].map(road => road.is_on_its_way(2, :bus))
+    == List.filled_by(300 - chosen_at, i => chosen_at + i < seen_at)
+  expect not roads.any(road => road.is_on_its_way(3, :cart))
 }

@@ -12,6 +12,9 @@ pub const stop_line = waiting_place + overhang
 pub const road_start = -6 * dash_spacing
 pub const road_end = dash_count * dash_spacing
 
+// The gantry with the lanes' names hides the road up to here. gantry.css has its length too.
+pub const gantry_end = road_start + 168
+
 // Where a wave's first axles are as a tick begins, and as it ends.
 pub data Wave { from: Int, to: Int }
 
