@@ -67,3 +67,16 @@ h1 {
   html { scroll-padding-bottom: 76px; }
   .toasts { --toasts-inset: auto 12px 76px auto; }
 }
+
+/* On a phone that's on its side, the header keeps to one row, and leaves the rest to the street. */
+@media (min-width: 701px) and (max-height: 500px) {
+  main {
+    position: relative;
+    align-content: start;
+    gap: 4px;
+    padding-block: 2px 10px;
+  }
+
+  header { flex-wrap: nowrap; }
+  h1 { font-size: 1.1rem; white-space: nowrap; }
+}

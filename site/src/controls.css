@@ -109,3 +109,24 @@ footer p { margin: 0; }
   .transport .go { flex: 3; }
   footer { padding-bottom: 70px; }
 }
+
+/* With the phone on its side they stand next to the street, in the room that stage.css leaves. */
+@media (min-width: 701px) and (max-height: 500px) {
+  .transport {
+    position: absolute;
+    inset: 92px 0 auto auto;
+    flex-direction: column;
+    width: max(104px, 100% - 200dvh + 132px);
+    max-width: 180px;
+  }
+
+  .transport button {
+    flex-direction: column;
+    min-width: 0;
+    height: 80px;
+    padding-inline: 8px;
+    border-radius: 18px;
+    font-size: 0.9rem;
+    white-space: normal;
+  }
+}

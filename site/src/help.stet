@@ -59,7 +59,9 @@ pub view Help() {
   if @is_open {
     <dialog.Dialog aria-label="How the street works" on.close={@is_open = false}>
       <div class="stack">
-        <h2>"How the street works"</h2>
+        // With the focus on the button, a sheet that's taller than the window would open at its
+        // end.
+        <h2 tabindex="-1" autofocus>"How the street works"</h2>
         <p>
           <b>"Walnuts are notes. "</b>
           "Each lane is a voice, and each dash is half a beat. Tap a dash and a crow drops a walnut there. Tap it again to clear it."

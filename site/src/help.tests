@@ -161,3 +161,11 @@ test "a key acts just once after the button that had the focus is greyed out or 
     expect tab.is_visible("Turn the light green")
   }
 }
+
+test "help explains the route, and opens at its top on a small screen" {
+  tab = open_street()
+  tab.resize(844, 390)
+  tab.click("Help")
+  expect tab.has_text(css("dialog"), "The route is the song.")
+  expect tab.bounding_box(css("dialog h2")).y > 0.0
+}

@@ -30,7 +30,20 @@
   stroke-linejoin: round;
 }
 
-/* There's no room for the note's name beside its sign, but the menu still has it. */
+/* The name stands upright at the shop's front, and reaches a little onto the sidewalk. */
 @media (max-width: 700px) {
-  .shop { color: transparent; }
+  .shops { grid-template-rows: calc(126 * var(--unit)); }
+
+  .shop {
+    writing-mode: horizontal-tb;
+    place-content: center end;
+    font-size: 11px;
+    font-weight: 600;
+    color: white;
+    text-shadow: 0 0 3px #080714, 0 0 3px #080714;
+  }
+}
+
+@media (min-width: 701px) and (max-height: 500px) {
+  .shop { line-height: 0.9; }
 }

@@ -132,3 +132,7 @@ h2 {
   h2 { display: none; }
   .legs :global(.sortable-handle) { width: 24px; padding-inline: 10px 4px; }
 }
+
+@media (min-width: 701px) and (max-height: 500px) {
+  .route { margin-top: -20px; }
+}

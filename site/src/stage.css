@@ -29,3 +29,9 @@ canvas {
     aspect-ratio: 660 / 1320;
   }
 }
+
+/* On its side, a phone has room for the header, the street down to its stalls, and a row of the
+   route. The two buttons stand to the right. */
+@media (min-width: 701px) and (max-height: 500px) {
+  .stage { width: min(100% - 112px, 200dvh - 144px); }
+}

@@ -1,5 +1,7 @@
 import test_tabs { BrowserTab, TestColor, css, wait }
-import ./helpers { color_at, open_street, shows_walnut }
+import ./helpers { color_at, open_route, open_street, remove_leg, shows_walnut }
+import ./rules/code { encode_route }
+import ./rules/sample_routes { route_of }
 
 with test_tabs
 
@@ -67,4 +69,32 @@ test "the wipers move, unless less motion has been asked for" {
 
 fn across_the_bus_windshield(tab: BrowserTab) -> List<TestColor> {
   List.filled_by(16, i => color_at(tab, -43.0, 254.0 + F64(i)))
+}
+
+fn is_on_first_screen(tab: BrowserTab, parts: Str, width: Int, height: Int) -> Bool {
+  boxes = tab.bounding_boxes(css(parts))
+  boxes.size == parts.split(',').list().size and boxes.all(box => {
+    0.0 <= min(box.x, box.y)
+      and box.x + box.width <= F64(width)
+      and box.y + box.height <= F64(height)
+  })
+}
+
+test "with sixteen legs, the road and the start button are on the first screen, notice or none" {
+  set_time_limit(120s)
+  route = route_of("ABCDEFABCDEFABCD")
+  tab = if each(true, false) {
+    open_route(route)
+  } else {
+    open_street(address: "/?street={encode_route(route)}")
+  }
+
+  tab.resize(1280, 800)
+  expect is_on_first_screen(tab, ".dashes, .gantry, .route, .go", 1280, 800)
+  tab.resize(844, 390)
+  expect is_on_first_screen(tab, ".dashes, .gantry, .go", 844, 390)
+  others = tab.bounding_boxes(css("canvas, .board, .settings, .toolbar"))
+  expect not others.any(box => box.overlaps(tab.bounding_box(css(".transport"))))
+  remove_leg(tab, 16)
+  expect tab.count(css(".leg")) == 15
 }

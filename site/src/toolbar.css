@@ -19,3 +19,13 @@ button { color: #dcd6f7; }
     font-size: 0.7rem;
   }
 }
+
+@media (min-width: 701px) and (max-height: 500px) {
+  button {
+    gap: 4px;
+    height: 32px;
+    min-height: 0;
+    padding-inline: 5px;
+    font-size: 0.75rem;
+  }
+}

@@ -47,9 +47,9 @@ function connect(browser) {
 }
 
 // Opens the page, runs `visit(argument)` inside it as if a person had just pressed something, and
-// returns what that returns.
-export function runInPage(address, visit, argument) {
-  return inBrowser(run => run(address, visit, argument))
+// returns what that returns. `screen` can give the window a width and a height.
+export function runInPage(address, visit, argument, screen) {
+  return inBrowser(run => run(address, visit, argument, screen))
 }
 
 // Gives `session` a function like runInPage, whose pages all share one browser's storage.
@@ -65,9 +65,12 @@ export async function inBrowser(session) {
   const exited = once(browser, "exit").then(() => server.close())
   const send = connect(browser)
 
-  async function openAndRun(address, visit, argument) {
+  async function openAndRun(address, visit, argument, screen) {
     const { targetId } = await send("Target.createTarget", { url: "about:blank" })
     const { sessionId } = await send("Target.attachToTarget", { targetId, flatten: true })
+    if (screen) {
+      await send("Emulation.setDeviceMetricsOverride", { ...screen, deviceScaleFactor: 1, mobile: true }, sessionId)
+    }
     const url = `http://127.0.0.1:${server.address().port}${address}`
     await send("Page.navigate", { url }, sessionId)
     const options = { awaitPromise: true, returnByValue: true, userGesture: true }

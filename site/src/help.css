@@ -1,0 +1,1 @@
+h2:focus-visible { outline: none; }
