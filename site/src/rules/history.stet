@@ -57,10 +57,10 @@ pub fn History.redo(edit self) {
 // Whatever replaces a route, and however full its history is, one Undo brings it back.
 pub proof fn no_change_loses_a_route(history: History, route: Route) {
   require route != history.route()
-  claim undone_after(history, route) == history.route()
+  claim undone_after(history, route) == some(history.route())
 }
 
-spec fn undone_after(history: History, route: Route) -> Route {
+fn undone_after(history: History, route: Route) -> Route? {
   var changed = history
   changed.step_to(route)
   changed.undo()

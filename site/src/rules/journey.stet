@@ -122,7 +122,13 @@ pub fn Journey.hear(edit self, time: Int) {
   spec before = old self
   claim @route == before.route
   claim @leg == if before.turn is :booked(leg, at) and at <= time { leg } else { before.leg }
-  claim @leg != before.leg or @next_leg() == before.next_leg() or before.turn is :booked(_, _)
+
+  // It's settled just when its time is heard, on the leg that was marked as next.
+  claim if before.turn is :settling(at) {
+    @settled_leg() == if at <= time { some(before.next_leg()) } else { none }
+  }
+
+  claim if before.turn is :open | :settled(_) { identical(self, before) }
 
   match @turn {
     :settling(at) if at <= time => @settle()
@@ -148,6 +154,26 @@ pub data Plan { street: Street, coming: Street? = none }
 
 // Plans the tick that has this phase and this start. It's asked about each tick in its turn.
 pub fn Journey.plan(edit self, phase: Phase, start: Int) -> Plan {
+  spec before = old self
+  spec now = phase.red_clock()
+  claim @route == before.route and @is_staying == before.is_staying
+  claim if now == 32 { @turn == :settling(start) } else { @leg == before.leg }
+  claim if now == muster_time and before.turn is :settling(_) {
+    @turn == :settled(before.next_leg())
+  }
+
+  claim if now == 64 and before.turn is :settled(leg) { @turn == :booked(leg, start) }
+  claim if now != 32 and now != muster_time and now != 64 { identical(self, before) }
+
+  // The road has the leg on show until the turn is booked, and is told of any other that's settled.
+  claim result.street == @route.street_of(if @turn is :booked(leg, _) { leg } else { @leg })
+  claim result.coming
+    == if @turn is :settled(leg) and leg.letter != @leg.letter {
+      @route.street(leg.letter)
+    } else {
+      none
+    }
+
   clock = phase.red_clock()
   if clock == settle_time {
     // After a freeze, the last turn may have gone by unheard.

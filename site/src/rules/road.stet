@@ -1,5 +1,5 @@
 // The whole scene during one tick, and what strikes a walnut as that tick begins.
-import ./crows { Pose, at_walnut, lay_time, peck_time, pose, settled }
+import ./crows { Pose, at_walnut, lay_time, muster_time, peck_time, pose, settled }
 import ./signal { Phase, last_beat, turn_time }
 import ./spots { Order, Spot, Touch }
 import ./street { Street }
@@ -98,7 +98,7 @@ pub fn Road.next(self, street: Street, calls_red: Bool, coming: Street? = none) 
         result.spots[lane][dash],
         street.has_walnut(lane, dash),
         @is_turning(),
-      )
+      ) and gets_ready(@spots[lane][dash], result, lane, dash, @is_turning())
     }
   }
 
@@ -132,6 +132,59 @@ spec fn follows(before: Spot, after: Spot, is_wanted: Bool, is_turn: Bool) -> Bo
 
 // Whether the next tick is the first of another street.
 fn Road.is_turning(self) -> Bool { @coming is not none and @phase.red_clock() == turn_time - 1 }
+
+// The turn lays the new street, whatever was on the road before and however that's edited. Every
+// road is on course just before the muster, and each tick keeps it so, up to the downbeat.
+pub proof fn the_turn_lays_the_new_street(
+  road: Road,
+  old_street: Street,
+  new_street: Street,
+  calls_red: Bool,
+) {
+  spec clock = road.phase.red_clock() else -1
+  claim if clock == muster_time - 1 { is_on_course(road, new_street) }
+  claim if road.next(old_street, calls_red, coming: new_street) returns next {
+    if is_on_course(road, new_street) and clock < 63 { is_on_course(next, new_street) }
+  }
+
+  claim if road.next(new_street, calls_red) returns next {
+    if is_on_course(road, new_street) and clock >= 63 {
+      if clock < 127 { is_on_course(next, new_street) } else { is_laid_out(next, new_street) }
+    }
+  }
+}
+
+// From the turn on, the road has the street's vehicles, and just the walnuts whose time has come.
+spec fn is_on_course(road: Road, street: Street) -> Bool {
+  clock = road.phase.red_clock() else return false
+  clock >= muster_time - 1
+    and (if muster_time <= clock < turn_time { road.coming == street })
+    and every lane in 0..lane_count {
+      (clock < turn_time or road.vehicle_in(:near, lane) == street.lanes[lane].vehicle)
+        and every dash in 0..dash_count {
+          is_ready(road.spots[lane][dash], street.has_walnut(lane, dash), dash, clock)
+        }
+    }
+}
+
+// This is one spot's part in that, from the tick before.
+spec fn gets_ready(before: Spot, road: Road, lane: LaneNumber, dash: Dash, is_turn: Bool) -> Bool {
+  (after, is_wanted) = (road.spots[lane][dash], road.street.has_walnut(lane, dash))
+  if road.coming is some(street) {
+    return not street.has_walnut(lane, dash) or after.errand == min(before.errand + 1, settled)
+  }
+
+  clock = road.phase.red_clock() else return true
+  if clock >= 64 and is_turn == (clock == 64) and is_ready(before, is_wanted, dash, clock - 1) {
+    is_ready(after, is_wanted, dash, clock)
+  }
+}
+
+spec fn is_ready(spot: Spot, is_wanted: Bool, dash: Dash, clock: Int) -> Bool {
+  if clock < 64 { return not is_wanted or spot.errand > clock - muster_time }
+  spot.has_walnut() == (is_wanted and clock >= 64 + 2 * dash)
+    and (if is_wanted { spot.last_errand == settled and spot.errand == settled })
+}
 
 pub fn Road.next_phase(self) -> Phase { @phase.next(@is_red_due()) }
 
@@ -167,9 +220,16 @@ fn Road.advance_spots(edit self, lane: LaneNumber, is_turn: Bool) {
   claim every other in 0..lane_count { other == lane or identical(@spots[other], before[other]) }
   claim every dash in 0..dash_count {
     follows(before[lane][dash], @spots[lane][dash], @street.has_walnut(lane, dash), is_turn)
+      and gets_ready(before[lane][dash], self, lane, dash, is_turn)
   }
 
   for dash in 0..dash_count {
+    invariant every later in dash..dash_count { @spots[lane][later] == before[lane][later] }
+    invariant every done in 0..dash {
+      follows(before[lane][done], @spots[lane][done], @street.has_walnut(lane, done), is_turn)
+        and gets_ready(before[lane][done], self, lane, done, is_turn)
+    }
+
     (order, is_gap) = (@order_at(lane, dash, is_turn), @is_gap_at(lane, dash))
     @spots[lane][dash].advance(order, is_gap)
     if @touch_at(lane, dash) is some(touch) { @spots[lane][dash].receive(touch) }

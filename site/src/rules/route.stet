@@ -74,6 +74,7 @@ pub fn Route.street(self, letter: Letter) -> read Street? { @streets[Int(letter)
 
 pub fn Route.street_of(self, leg: Leg) -> Street {
   require @legs.has(leg)
+  claim @street(leg.letter) == result
 
   @street(leg.letter) else panic("every leg has its street")
 }
@@ -169,6 +170,7 @@ pub fn Route.move_leg(edit self, leg: Leg, place: Size) {
   spec before = old self
   claim is_permutation(@legs, before.legs) and @streets == before.streets and @tempo == before.tempo
   claim if before.legs.has(leg) { @legs[min(place, @legs.size - 1)] == leg }
+  claim @legs.filter(it => it != leg) == before.legs.filter(it => it != leg)
 
   from = @legs.find(leg) else return
   _ = @legs.remove(from)
