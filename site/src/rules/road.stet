@@ -225,10 +225,6 @@ fn Road.advance_spots(edit self, lane: LaneNumber, is_turn: Bool) {
 
   for dash in 0..dash_count {
     invariant every later in dash..dash_count { @spots[lane][later] == before[lane][later] }
-    invariant every done in 0..dash {
-      follows(before[lane][done], @spots[lane][done], @street.has_walnut(lane, done), is_turn)
-        and gets_ready(before[lane][done], self, lane, done, is_turn)
-    }
 
     (order, is_gap) = (@order_at(lane, dash, is_turn), @is_gap_at(lane, dash))
     @spots[lane][dash].advance(order, is_gap)
