@@ -31,7 +31,10 @@ function fillStorage(spare = 0) {
 
 const sixOf = vehicle => "120.midnight.short.2535453225657643" + `.${vehicle}-0101`.repeat(6)
 
-await inBrowser(async run => {
+// This is done with one street, and with the largest route.
+const largest = "A0B0C0D0E0F0A1B1C1D1E1F1A2B2C2D2" + `~${sixOf("bubble_car")}`.repeat(6)
+for (const route of [null, largest]) await inBrowser(async run => {
+  if (route) await run("/", code => { localStorage.street = code }, route)
   const made = await run("/", press, { label: "New street", most: 1005 })
   const kept = made.filter((street, i) => street !== made[i - 1]).slice(-1001)
   const undone = await run("/", press, { label: "Undo", most: 2000 })

@@ -4,7 +4,9 @@ import ./helpers {
   shows_walnut, times_of,
 }
 import ./rules/code { encode_route }
+import ./rules/history { History }
 import ./rules/sample_routes { case_a, case_b, case_c, route_through }
+import ./rules/seeds { seeded_street }
 import ./sound/instruments { Sound }
 import ./sound/speaker { Speaker }
 
@@ -153,4 +155,29 @@ test "I keep my leg while either tab changes the route, and its follower takes o
 
   // The timer last came round 32.6 s after the press, and booked a quarter of a second ahead.
   expect Speaker.play.calls.map(call => call.args.at) == List.filled_by(525, i => (i + 1) * 62_500)
+}
+
+test "with the largest route and a full history, no turn or edit in either tab moves a tick" {
+  set_time_limit(5m)
+  var route = route_through("ABCDEFABCDEFABCD", List.filled(6, case_a())), history = History(route)
+  for seed in 0..1000 {
+    route.set_street(:f, seeded_street(seed))
+    history.step_to(route)
+  }
+
+  (tab, other) = (open_route(route), open_street())
+  other.set_frame_rate(1)
+  tab.store(:local, "history", history.text())
+  tab.click("Turn the light green")
+  wait(10s)
+  for either in [tab, other] {
+    remove_leg(either, 2)
+    for button in ["Undo", "Kick, step 2", "Undo", "Redo"] {
+      wait(500ms)
+      either.click(button)
+    }
+  }
+
+  expect route_shown(tab) == "A B [C] D> E F A B C D E F A B C D"
+  expect Speaker.play.calls.map(call => call.args.at) == List.filled_by(228, i => (i + 1) * 62_500)
 }
