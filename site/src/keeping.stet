@@ -9,8 +9,8 @@ import ./rules/history { History }
 import ./rules/route { Route }
 import ./rules/seeds { opening_street }
 
-// The route has a key to itself, so that nothing that befalls its history can lose it. That
-// key and the link's parameter are older than routes, and keep their name so that old ones open.
+// The route has a key to itself, so that nothing that befalls its history can lose it. The key and
+// the link's parameter are still called "street", so that old saves and links open.
 const route_key = "street"
 const history_key = "history"
 
