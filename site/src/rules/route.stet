@@ -174,6 +174,7 @@ pub fn Route.move_leg(edit self, leg: Leg, place: Size) {
 
   from = @legs.find(leg) else return
   _ = @legs.remove(from)
+  prove @legs.filter(it => it != leg) == before.legs.filter(it => it != leg)
   @legs.insert(min(place, @legs.size), leg)
 }
 
