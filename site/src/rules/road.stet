@@ -237,7 +237,12 @@ fn Road.advance_spots(edit self, lane: LaneNumber, is_turn: Bool) {
 fn Road.order_at(self, lane: LaneNumber, dash: Dash, is_turn: Bool) -> Order {
   (spot, is_wanted) = (@spots[lane][dash], @street.has_walnut(lane, dash))
   if is_wanted and spot.has_walnut() and not is_turn { return :supply }
-  if @coming is some(street) and street.has_walnut(lane, dash) { return :stand_by }
+  if @coming is some(street) and street.has_walnut(lane, dash) {
+    // It has no time to fly up again, so it answers a tap on the old street from where it stands.
+    is_at_dash = pose(spot.errand, dash, @phase) == Pose { out: at_walnut, height: 0 }
+    return if is_wanted and is_at_dash { :put_down } else { :stand_by }
+  }
+
   if not is_wanted { return :clear }
   clock = @phase.red_clock() else return :supply
   if spot.errand != settled or not (turn_time <= clock <= lay_time(dash)) { return :supply }

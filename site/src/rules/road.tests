@@ -196,3 +196,19 @@ test "a choice is on its way until its first vehicle's nose is out from under th
     == List.filled_by(300 - chosen_at, i => chosen_at + i < seen_at)
   expect not roads.any(road => road.is_on_its_way(3, :cart))
 }
+
+test "a late tap on the old street is answered by the new street's crow, which still lays on time" {
+  (dash, tapped_at, lands_at) = each((0, 40, 48), (0, 55, 55), (15, 40, 56))
+  bare = street_of(:cart, "")
+  var tapped = copy bare
+  tapped.toggle_walnut(2, dash)
+  next = Street { ..tapped, scale: :kumoi }
+  var roads: List<Road> = copy turn(bare, next, 36)[..tapped_at]
+  for clock in tapped_at..96 {
+    coming = if clock < 64 { some(next) } else { none }
+    roads.push(roads[clock - 1].next(if clock < 64 { tapped } else { next }, false, coming: coming))
+  }
+
+  expect roads.find_where(road => road.spots[2][dash].has_walnut()) == lands_at
+  expect times_of(roads, touch => touch == :lay) == [64 + 2 * dash]
+}
