@@ -1,7 +1,7 @@
 // Routes and streets as lines of text, for saving and for links.
 import ./music { Scale, Sign }
 import ./route { Leg, LegNumber, Letter, Route, most_streets }
-import ./street { GreenTime, Lane, Street, Tempo }
+import ./street { GreenTime, Lane, Street, Swing, Tempo }
 import ./units { dash_count, lane_count }
 import ./vehicles { Vehicle }
 
@@ -37,10 +37,13 @@ pub fn decode_route(code: Str) -> Route? {
 
 // The tempo, the scale, the length of green, a digit for each sign, and then the lanes, as in
 // "120.midnight.short.2535453225657643.scooter-aaaa.…". A lane's number has a bit for each dash.
+// Any swing follows the tempo, as in "120-66.midnight.…". At the end of the line it could be cut
+// off, and leave a street that passed for straight.
 pub fn encode(street: Street) -> Text {
   signs = street.signs.map(sign => "{Int(sign)}").join("")
   lanes = street.lanes.map(encode_lane).join(".")
-  "{street.tempo}.{street.scale.name}.{street.green_time.name}.{signs}.{lanes}"
+  swing = if street.swing == :straight { "" } else { "-{street.swing.percent}" }
+  "{street.tempo}{swing}.{street.scale.name}.{street.green_time.name}.{signs}.{lanes}"
 }
 
 fn encode_lane(lane: Lane) -> Text {
@@ -56,13 +59,18 @@ pub fn decode(code: Str) -> Street? {
   claim never panics
 
   parts = code.split('.').list()
-  [tempo, scale, green_time, signs, ..] = parts else return none
+  [beat, scale, green_time, signs, ..] = parts else return none
+  (tempo, swing) = beat.cut('-')
   lanes = parts[4..]
   if signs.size != dash_count or lanes.size != lane_count { return none }
   var street = Street {
     tempo: try Tempo.of(try tempo.to_int()),
     scale: try Scale.from_name(scale),
     green_time: try GreenTime.from_name(green_time),
+  }
+
+  if swing is some(percent) {
+    street.swing = try Swing.all.first_where(it => it.percent == percent.to_int())
   }
 
   for dash, digit in signs.bytes {

@@ -11,14 +11,25 @@ test "any street is read back as it was" (street: Street) {
   expect decode(encode(street)) == street
 }
 
+test "a swing follows the tempo, and a street without one is straight" {
+  expect decode(opening)?.swing == Swing.straight
+  codes = Swing.all.map(swing => encode(Street { ..opening_street(), swing }))
+  expect codes == ["120", "120-55", "120-60", "120-66", "120-75"].map(beat => beat + opening[3..])
+}
+
 test "a code that's cut short is refused" {
-  expect decode(opening.first_bytes(each(0..opening.size))) is none
+  code = encode(Street { ..opening_street(), swing: each(Swing.straight, Swing.shuffle) })
+  expect decode(code.first_bytes(each(0..code.size))) is none
 }
 
 test "a code with a part that's out of range is refused" {
   (good, bad) = each(
     ("120", "0"),
     ("120", "161"),
+    ("120", "120-"),
+    ("120", "120-67"),
+    ("120", "120-66-66"),
+    ("120", "-66"),
     ("2535", "2538"),
     ("bus", "ufo"),
     ("aaaa", "-aaa"),

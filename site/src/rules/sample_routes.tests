@@ -1,7 +1,7 @@
 // Routes for the tests.
 import ./route { Letter, Route }
 import ./seeds { seeded_street }
-import ./street { Lane, Street, Tempo }
+import ./street { Lane, Street, Swing, Tempo }
 
 // Three streets that are easy to tell apart by ear. Each has one open lane, and hums one note.
 pub fn case_a() -> Street {
@@ -55,6 +55,7 @@ pub type Change =
   | move(from: u8, to: u8)
   | remove(at: u8)
   | reseed(at: u8, seed: u8)
+  | swing(at: u8, swing: Swing)
   | tempo(Tempo)
 
 pub fn apply(edit route: Route, change: Change) {
@@ -65,6 +66,10 @@ pub fn apply(edit route: Route, change: Change) {
     :move(from, to) => route.move_leg(legs[from % legs.size], to % legs.size)
     :remove(at) => route.remove_leg(legs[at % legs.size])
     :reseed(at, seed) => route.set_street(legs[at % legs.size].letter, seeded_street(seed))
+    :swing(at, swing) => {
+      leg = legs[at % legs.size]
+      route.set_street(leg.letter, Street { ..route.street_of(leg), swing })
+    }
     :tempo(tempo) => route.set_tempo(tempo)
   }
 }

@@ -17,12 +17,22 @@ pub table GreenTime | label: Str         | bars: Int? {
   held              | "Until I call red" | none
 }
 
+// The share of each beat that its first half takes.
+pub table Swing | label: Str       | percent: Int {
+  straight      | "Straight (50%)" | 50
+  slight        | "55%"            | 55
+  lazy          | "60%"            | 60
+  shuffle       | "66%"            | 66
+  hard          | "75%"            | 75
+}
+
 pub data Lane { vehicle: Vehicle = :cart, walnuts: [Bool; dash_count] = [false; dash_count] }
 
 pub data Street {
   lanes: [Lane; lane_count] = [Lane {}; lane_count],
   signs: [Sign; dash_count] = [Sign.lantern; dash_count],
   scale: Scale = :midnight,
+  swing: Swing = :straight,
   tempo: Tempo = 120,
   green_time: GreenTime = :short,
 }
