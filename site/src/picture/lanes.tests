@@ -1,14 +1,15 @@
 import ../rules/road { Road }
-import ../rules/street { Lane, Street }
+import ../rules/street { Lane, Street, Swing }
 import ../rules/timeline { Timeline }
 import ../rules/vehicles { Vehicle }
 import ./tracing { Paper, Sheet, bounds_of, marks_of }
 
 with Paper = Sheet {}
 
-// Four bars of green and four of red, from the first downbeat at time 0. A tick is 62,500 µs.
-fn cycle_of(lane: LaneNumber, vehicle: Vehicle) -> Timeline {
-  var street = Street { lanes: [Lane { vehicle: :closed }; lane_count], green_time: :brief }
+// Four bars of green and four of red, from the first downbeat at time 0. A straight tick is
+// 62,500 µs.
+fn cycle_of(lane: LaneNumber, vehicle: Vehicle, swing: Swing = :straight) -> Timeline {
+  var street = Street { lanes: [Lane { vehicle: :closed }; lane_count], green_time: :brief, swing }
   street.lanes[lane] = Lane.of(vehicle, "oooooooooooooooo")
   var timeline = Timeline(Road.starting(street), -625_000)
   for _ in 0..265 { timeline.extend(street, false) }
@@ -29,7 +30,7 @@ fn wheels(frame: Frame, lane: LaneNumber) -> List<F64> {
 test "a walnut cracks at just those ticks when a wheel is drawn on it" {
   vehicle = Vehicle.all[each(0..Vehicle.all.size)]
   lane = Int(vehicle) % lane_count
-  timeline = cycle_of(lane, vehicle)
+  timeline = cycle_of(lane, vehicle, swing: each(Swing.straight, Swing.hard))
   for tick in timeline.ticks {
     on_dashes = wheels(Frame.of(timeline, tick.start, 0.0), lane)
       .filter(x => 0.0 <= x <= 900.0 and x.floor_mod(60.0) == 0.0)
@@ -43,6 +44,14 @@ test "between the ticks, all of a truck's wheels roll on at 240 units a second" 
     360.0, 345.0, 330.0, 315.0, 300.0, 270.0, 240.0, 210.0, 180.0, 120.0, 60.0, 0.0,
   ]
   expect wheels(frame, 2) == behind_the_first.map(distance => 371.25 - distance)
+}
+
+test "on a swung street a wheel takes longer to reach the off-beat dash, and then makes that up" {
+  timeline = cycle_of(2, :cart, swing: :hard)
+  places = [500_000, 687_500, 875_000, 937_500, 1_000_000].flat_map(
+    time => wheels(Frame.of(timeline, time, 0.0), 2)
+  )
+  expect places == [120.0, 150.0, 180.0, 210.0, 240.0]
 }
 
 test "the bus that's finishing its lap is drawn ahead of the van that was chosen" {

@@ -1,7 +1,9 @@
 import ../sound/cues { Cue, cues_of }
 import ../sound/instruments { Sound }
 import ./road { Road }
-import ./sample_routes { Change, apply, case_a, case_b, case_c, route_of, route_through }
+import ./sample_routes {
+  Change, apply, case_a, case_b, case_c, four_kicks, route_of, route_through,
+}
 import ./street { GreenTime, Lane }
 import ./timeline { Tick, Timeline }
 
@@ -93,6 +95,19 @@ test "a roll that runs into the red is the old street's, and the same dash is la
   expect drive.heard(:peck) == "8EE 10E 11.75E 12.5G 13.875G"
 }
 
+test "red has the old street's swing until the turn, and the new street's from there" {
+  var drive = Drive(
+    route_through("AB", [four_kicks(:shuffle), four_kicks(:hard)]),
+    lead: each(250, 1000, 2000),
+  )
+  drive.until(17_000)
+  expect drive.heard(:peck) == "8E 8.33E 8.5E 8.83E 12E 12.1875E 12.375E 12.4375E"
+  expect drive.heard(:engine).starts_with("8E 8.33E 8.5E 8.83E 9 9.33 ")
+  expect drive.heard(:engine).contains(" 11.5 11.83 12E 12.375E 12.5 12.875 ")
+  expect drive.heard(:wiper) == "8E 8.5E 9 9.5 10 10.5 11 11.5 12E 12.5 13 13.5 14 14.5 15"
+  expect drive.heard(:kick).ends_with("4.83E 16E 16.375E 16.5E 16.875E")
+}
+
 test "left alone, the legs come in their order and go round" {
   var drive = Drive(through("ABAC"))
   expect drive.greens(5) == "ABACA"
@@ -180,14 +195,19 @@ test "a long freeze misses no turn" {
   expect drive.journey.street() == case_c() and drive.greens(5) == "ABACA"
 }
 
+// Each tick's sounds, and how long it is until the next tick's.
+fn timed_cues(ticks: [Tick]) -> List<(List<Cue>, Int)> {
+  ticks.map(tick => (cues_of(tick), tick.end - tick.start))
+}
+
 // The sounds from the first turn to the second.
-fn between_turns(drive: Drive) -> List<List<Cue>> {
+fn between_turns(drive: Drive) -> List<(List<Cue>, Int)> {
   var turns = List<Int>()
   for i, tick in drive.timeline.ticks {
     if tick.road.phase.red_clock() == 64 { turns.push(i) }
   }
 
-  drive.timeline.ticks[turns[0]..turns[1]].map(cues_of)
+  timed_cues(drive.timeline.ticks[turns[0]..turns[1]])
 }
 
 test "whichever street came before, a leg is laid, played and pecked as its street is alone" (
@@ -205,8 +225,8 @@ test "whichever street came before, a leg is laid, played and pecked as its stre
   expect between_turns(drive) == between_turns(alone)
 
   green = if is_long { 256 } else { 128 }
-  expect drive.timeline.ticks[266..266 + green].map(cues_of)
-    == alone.timeline.ticks[10..10 + green].map(cues_of)
+  expect timed_cues(drive.timeline.ticks[266..266 + green])
+    == timed_cues(alone.timeline.ticks[10..10 + green])
 }
 
 type Move = change(Change) | tap(u8) | stay(Bool)

@@ -28,6 +28,13 @@ pub fn case_c() -> Street {
   street
 }
 
+// A cart with a kick on each of the first four steps, which shows a swing plainly.
+pub fn four_kicks(swing: Swing) -> Street {
+  var street = Street { ..case_a(), swing }
+  street.lanes[5] = Lane.of(:cart, "oooo")
+  street
+}
+
 // The route with these legs, such as "ABAC", in which each letter first comes in its turn.
 pub fn route_through(legs: Str, streets: [Street]) -> Route {
   var route = Route(streets[0])

@@ -2,13 +2,15 @@
 // tick as it's added, and the picture draws that same tick when its time comes. An edit only
 // reaches the ticks that haven't been added yet, so the two can't disagree.
 import ./road { Road, Strike }
-import ./street { Street, Tempo }
-import ./units { ticks_per_bar, ticks_per_beat }
+import ./signal { BarTick }
+import ./street { Street, Swing, Tempo }
+import ./units { ticks_per_bar, ticks_per_beat, ticks_per_dash }
 
 // Times are in microseconds, on the speaker's clock.
 pub const second = 1_000_000
 
-pub data Tick { start: Int, end: Int, road: Road, strikes: List<Strike> }
+// The swing is the one that its beat began with, whatever has been chosen since.
+pub data Tick { start: Int, end: Int, swing: Swing, road: Road, strikes: List<Strike> }
 
 pub fn tick_length(tempo: Tempo) -> Int {
   // It's a thirty-second note, rounded down to a microsecond: eight make a beat, and `tempo` beats
@@ -18,8 +20,21 @@ pub fn tick_length(tempo: Tempo) -> Int {
   60 * second / (tempo * ticks_per_beat)
 }
 
-fn Tick.of(take road: Road, start: Int) -> Tick {
-  Tick { start, end: start + tick_length(road.street.tempo), strikes: road.strikes(), road }
+// Each tick in a beat's first half gains just what one in its second half loses.
+fn swung_length(tempo: Tempo, swing: Swing, tick: BarTick) -> Int {
+  claim result > 0
+  claim if swing == :straight { result == tick_length(tempo) }
+
+  even = tick_length(tempo)
+  gain = even * (swing.percent - 50) / 50
+  if tick % ticks_per_beat < ticks_per_dash { even + gain } else { even - gain }
+}
+
+// A beat that changed its swing partway through would end early or late.
+fn Tick.of(take road: Road, start: Int, swing_so_far: Swing) -> Tick {
+  swing = if road.phase.tick % ticks_per_beat == 0 { road.street.swing } else { swing_so_far }
+  end = start + swung_length(road.street.tempo, swing, road.phase.tick)
+  Tick { start, end, swing, strikes: road.strikes(), road }
 }
 
 // How much of the tick has gone by, from 0 to 1.
@@ -31,20 +46,31 @@ pub type Timeline { pub readonly ticks: List<Tick> }
   claim @ticks.size > 0
   // What is heard comes from the same scene as what is drawn.
   claim every tick in @ticks { tick.strikes == tick.road.strikes() }
-  // The tempo never stumbles. Each tick is as long as its tempo says, and it follows the one before
-  // with no gap and no overlap, as the next in the bar.
-  claim every tick in @ticks { tick.end - tick.start == tick_length(tick.road.street.tempo) }
+  // The tempo never stumbles. Each tick is as long as its tempo and its swing say, and it follows
+  // the one before with no gap and no overlap, as the next in the bar.
+  claim every tick in @ticks {
+    tick.end - tick.start == swung_length(tick.road.street.tempo, tick.swing, tick.road.phase.tick)
+  }
   claim every i in 1..@ticks.size {
     @ticks[i].start == @ticks[i - 1].end
       and @ticks[i].road.phase.tick == (@ticks[i - 1].road.phase.tick + 1) % ticks_per_bar
   }
+  // Each beat takes its street's swing as it begins, and keeps that to its end.
+  claim every tick in @ticks {
+    tick.road.phase.tick % 8 != 0 or tick.swing == tick.road.street.swing
+  }
+  claim every i in 1..@ticks.size {
+    @ticks[i].road.phase.tick % 8 == 0 or @ticks[i].swing == @ticks[i - 1].swing
+  }
 
+// What's left of a beat that has already begun is straight, so the start is the same for any swing.
 pub fn Timeline.new(take road: Road, start: Int) -> Timeline {
   claim result.ticks.size == 1
     and result.ticks[0].start == start
     and result.ticks[0].road == old road
+  claim result.ticks[0].road.phase.tick % 8 == 0 or result.ticks[0].swing == :straight
 
-  Timeline { ticks: [Tick.of(road, start)] }
+  Timeline { ticks: [Tick.of(road, start, :straight)] }
 }
 
 pub fn Timeline.newest(self) -> read Tick { @ticks[@ticks.size - 1] }
@@ -56,7 +82,8 @@ pub fn Timeline.extend(edit self, street: Street, calls_red: Bool, coming: Stree
   claim @ticks[@ticks.size - 1].road
     == @ticks[@ticks.size - 2].road.next(street, calls_red, coming: coming)
 
-  tick = Tick.of(@newest().road.next(street, calls_red, coming: coming), @newest().end)
+  tick =
+    Tick.of(@newest().road.next(street, calls_red, coming: coming), @newest().end, @newest().swing)
   @ticks.push(tick)
 }
 

@@ -9,10 +9,43 @@ test "a new tempo begins where the last tick ended" {
   expect starts == [1000, 63_500, 126_000, 176_000, 276_000]
 }
 
-test "no other edit moves a tick" (streets: List<(Street, Bool)>) {
+test "no other edit moves a straight street's ticks" (streets: List<(Street, Bool)>) {
   var timeline = timeline_at([])
-  for (street, calls_red) in streets { timeline.extend(Street { ..street, tempo: 120 }, calls_red) }
+  for (street, calls_red) in streets {
+    timeline.extend(Street { ..street, tempo: 120, swing: :straight }, calls_red)
+  }
+
   for number, tick in timeline.ticks { expect tick.start == 1000 + number * 62_500 }
+}
+
+// Where the ticket puts a tick, in microseconds into its beat.
+fn swung_time(place: Int, percent: Int, beat_length: F64) -> F64 {
+  (share, halves) = (F64(percent) / 100.0, F64(place) / 4.0)
+  beat_length * if halves < 1.0 { halves * share } else { share + (halves - 1.0) * (1.0 - share) }
+}
+
+test "whatever is edited, the beats stay put, and each swings as its street did when it began" (
+  tempo: Tempo,
+  edits: List<(Street, Bool)>,
+) {
+  var timeline = Timeline(Road.starting(Street { tempo, swing: :hard }), 0)
+  for (street, calls_red) in edits {
+    for _ in 0..3 { timeline.extend(Street { ..street, tempo }, calls_red) }
+  }
+
+  // The music starts two ticks before a beat.
+  even = 7_500_000 / tempo
+  for number, tick in timeline.ticks {
+    if number < 2 or (number - 2) % 8 == 0 {
+      expect tick.start == number * even
+      continue
+    }
+
+    place = (number - 2) % 8
+    beat = timeline.ticks[number - place]
+    due = swung_time(place, beat.road.street.swing.percent, 60e6 / F64(tempo))
+    expect F64(tick.start - beat.start).is_near(due, 20.0)
+  }
 }
 
 test "a time finds its tick, and how much of that has gone" {

@@ -3,7 +3,7 @@ import ../rules/crows { hop_time }
 import ../rules/music { Voice }
 import ../rules/road { Road, Strike }
 import ../rules/street { Street, voice_of }
-import ../rules/timeline { Tick, second }
+import ../rules/timeline { Tick, second, tick_length }
 import ../rules/units {
   Dash, dash_count, lane_count, ticks_per_bar, ticks_per_beat, ticks_per_dash,
 }
@@ -175,8 +175,8 @@ fn breakdown(tick: Tick) -> List<Cue> {
   if not (0 <= clock <= hop_time) { return cues }
   if clock == hop_time { return [Cue { sound: :wings }] }
   if clock % ticks_per_beat == 0 {
-    swing = F64(clock / ticks_per_beat % 2)
-    cues.push(Cue { sound: :wiper, semitones: -3.0 * swing, pan: swing - 0.5 })
+    side = F64(clock / ticks_per_beat % 2)
+    cues.push(Cue { sound: :wiper, semitones: -3.0 * side, pan: side - 0.5 })
   }
 
   if clock % ticks_per_dash == 0 {
@@ -192,10 +192,11 @@ fn breakdown(tick: Tick) -> List<Cue> {
   cues
 }
 
-// The rev's pitch during this tick, if it's in red's last bar. At that pitch the tick plays just
-// its own share of the recording, so the rev ends with the bar however the tempo changes.
+// The rev's pitch during this tick, if it's in red's last bar. At that pitch a beat plays just
+// its own share of the recording, so the rev ends with the bar however the tempo changes. It goes
+// by the tempo and not by the tick's own length, or swing would make it warble.
 pub fn rev_pitch(tick: Tick) -> F64? {
   if tick.road.phase.bar != :revving { return none }
-  bar_seconds = F64((tick.end - tick.start) * ticks_per_bar) / F64(second)
+  bar_seconds = F64(tick_length(tick.road.street.tempo) * ticks_per_bar) / F64(second)
   -12.0 * bar_seconds.log2()
 }

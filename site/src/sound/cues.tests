@@ -1,4 +1,5 @@
-import ../rules/street { GreenTime, Lane, Street, Tempo }
+import ../rules/sample_routes { four_kicks }
+import ../rules/street { GreenTime, Lane, Street, Swing, Tempo }
 import ../rules/timeline { Timeline }
 import ../rules/traffic { Place, wave_at }
 import ../rules/vehicles { Vehicle }
@@ -69,13 +70,18 @@ test "whatever each tick's tempo, red's last bar plays just the rev's one second
 ) {
   streets =
     List.filled_by(288, i => Street { tempo: tempos[i % ticks_per_bar], green_time: :brief })
+  expect rev_played(streets).is_near(F64(second), 1.0)
+}
+
+// How much of the rev's recording is played, in microseconds.
+fn rev_played(streets: [Street]) -> F64 {
   var played = 0.0
   for tick in ticks_of(streets) {
     semitones = rev_pitch(tick) else continue
     played += F64(tick.end - tick.start) * (semitones / 12.0).exp2()
   }
 
-  expect played.is_near(F64(second), 1.0)
+  played
 }
 
 test "two wheels that land together in a lane crack two shells, but beat the drum once" {
@@ -280,4 +286,75 @@ test "however a street is edited, each crack is as loud as the axle that's on it
     // Web Audio would refuse a pitch or a pan that wasn't finite.
     expect cues.all(cue => cue.semitones.is_finite() and -1.0 <= cue.pan <= 1.0)
   }
+}
+
+// In microseconds from the first downbeat.
+fn starts_of(ticks: [Tick], sound: Sound) -> List<Int> {
+  times_heard(ticks, sound).map(time => ticks[time].start - ticks[0].start)
+}
+
+test "swing leaves steps 1 and 3 on their beats, and makes steps 2 and 4 late" {
+  (swing, tempo, kicks) = each(
+    (Swing.straight, 120, [0, 250_000, 500_000, 750_000]),
+    (Swing.slight, 120, [0, 275_000, 500_000, 775_000]),
+    (Swing.shuffle, 120, [0, 330_000, 500_000, 830_000]),
+    (Swing.hard, 80, [0, 562_500, 750_000, 1_312_500]),
+  )
+  lap = 8 * 60 * second / tempo
+  expect starts_of(cycle_of(Street { ..four_kicks(swing), tempo }), :kick)
+    == kicks[..] + kicks.map(time => lap + time)
+}
+
+fn lone_walnut(lane: Int, vehicle: Vehicle, row: Str, swing: Swing) -> List<Tick> {
+  var street = Street { lanes: [Lane { vehicle: :closed }; lane_count], swing }
+  street.lanes[lane] = Lane.of(vehicle, row)
+  cycle_of(street)[..64]
+}
+
+test "a back axle stays the same part of the way through its half, with its shell and its hum" {
+  (vehicle, answer) = each(
+    (Vehicle.scooter, 400_000),
+    (Vehicle.bubble_car, 500_000),
+    (Vehicle.taxi, 650_000),
+    (Vehicle.van, 800_000),
+    (Vehicle.bus, 1_300_000),
+  )
+  ticks = lone_walnut(1, vehicle, ".o", :lazy)
+  for sound in [Sound.clap, :shell, :hum] { expect starts_of(ticks, sound) == [300_000, answer] }
+}
+
+test "a truck's roll swings, and each beat is as loud as it is when straight" {
+  ticks = lone_walnut(2, :truck, "o", :hard)
+  expect starts_of(ticks, :taiko) == [
+    0, 375_000, 500_000, 875_000, 937_500, 1_000_000, 1_187_500, 1_375_000, 1_406_250, 1_437_500,
+    1_468_750, 1_500_000,
+  ]
+  expect heard(ticks, :taiko) == heard(lone_walnut(2, :truck, "o", :straight), :taiko)
+}
+
+test "however the swing changes, green and red have a straight street's sounds, and its rev" (
+  street: Street,
+  swings: [Swing; 16],
+) {
+  straight = cycle_of(Street { ..street, swing: :straight })
+  swung = ticks_of(List.filled_by(256, i => Street {
+    ..street,
+    green_time: :brief,
+    swing: swings[i / 3 % 16],
+  }))
+
+  expect swung.map(cues_of) == straight.map(cues_of)
+  expect swung.map(rev_pitch) == straight.map(rev_pitch)
+}
+
+test "a swung bar plays the rev's one second too, whatever is chosen for each tick" (
+  choices: [(Tempo, Swing); ticks_per_bar],
+) {
+  streets = List.filled_by(288, i => {
+    (tempo, swing) = choices[i % ticks_per_bar]
+    Street { tempo, swing, green_time: :brief }
+  })
+
+  // Each of its 32 ticks is rounded to a microsecond.
+  expect rev_played(streets).is_near(F64(second), 32.0)
 }
