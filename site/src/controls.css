@@ -40,11 +40,13 @@
   color: #ff8f99;
 }
 
+/* The two sliders give up room to the three menus, so that a laptop has all five in one row. */
 .settings {
   display: grid;
-  flex: 1 1 560px;
-  grid-template-columns: repeat(auto-fit, minmax(128px, 1fr));
-  gap: 12px 16px;
+  flex: 1 1 594px;
+  grid-template-columns: minmax(98px, 1fr) minmax(80px, 1fr) repeat(3, minmax(128px, 1fr));
+  gap: 12px 8px;
+  white-space: nowrap;
 }
 
 label {
@@ -107,6 +109,7 @@ footer p { margin: 0; }
   }
 
   .transport .go { flex: 3; }
+  .settings { grid-template-columns: repeat(2, minmax(0, 1fr)); column-gap: 16px; }
   footer { padding-bottom: 70px; }
 }
 

@@ -3,7 +3,7 @@ import icons { Icon }
 import ./editor
 import ./player
 import ./rules/music { Scale }
-import ./rules/street { GreenTime, fastest_tempo, slowest_tempo }
+import ./rules/street { GreenTime, Swing, fastest_tempo, slowest_tempo }
 
 pub view Controls() {
   <div class="controls">
@@ -61,6 +61,12 @@ view Settings() {
       "Scale"
       <select value={editor.street.scale} on.change={editor.choose_scale(value)}>
         for scale in Scale.all { <option value={scale.name}>{scale.label}</option> }
+      </select>
+    </label>
+    <label>
+      "Swing"
+      <select value={editor.street.swing} on.change={editor.choose_swing(value)}>
+        for swing in Swing.all { <option value={swing.name}>{swing.label}</option> }
       </select>
     </label>
     <label>

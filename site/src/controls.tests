@@ -1,5 +1,7 @@
 import test_tabs { css, wait }
-import ./helpers { FakeSpeaker, color_at, open_street, times_of }
+import ./helpers { FakeSpeaker, color_at, open_route, open_street, times_of }
+import ./rules/route { Route }
+import ./rules/sample_routes { four_kicks }
 import ./sound/speaker { Speaker }
 
 with test_tabs, Speaker = FakeSpeaker {}
@@ -13,6 +15,36 @@ test "a new tempo takes over from the last tick that was booked" {
 
   // Five ticks of 62.5 ms were booked at the press, and five of 50 ms lead to the downbeat.
   expect times_of(:kick) == [562_500, 962_500, 1_362_500]
+}
+
+test "a swing that's chosen before the music starts is heard from the first downbeat" {
+  tab = open_route(Route(four_kicks(:straight)))
+  expect tab.texts(css("option"))[5..10] == ["Straight (50%)", "55%", "60%", "66%", "75%"]
+  tab.type("Swing", "66%")
+  tab.click("Turn the light green")
+  wait(5500ms)
+  expect times_of(:kick).map(time => (time - 625_000) / 1000)
+    == [0, 330, 500, 830, 4000, 4330, 4500, 4830]
+}
+
+test "a new swing takes over on the first beat that isn't booked, and no beat moves" {
+  set_time_limit(120s)
+  var street = four_kicks(:straight)
+  street.lanes[5].walnuts = [true; 16]
+  tab = open_route(Route(street))
+  tab.click("Turn the light green")
+
+  // Each of these comes with part of a beat already booked.
+  wait(625ms)
+  tab.type("Swing", "75%")
+  wait(1100ms)
+  tab.type("Swing", "60%")
+  wait(300ms)
+  tab.click("Undo")
+  tab.click("Undo")
+  wait(900ms)
+  expect times_of(:kick).map(time => (time - 625_000) / 1000)
+    == [0, 250, 500, 875, 1000, 1375, 1500, 1800, 2000, 2250, 2500]
 }
 
 test "a scale retunes the signs" {

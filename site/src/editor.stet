@@ -6,7 +6,7 @@ import ./rules/history { History }
 import ./rules/music { Scale, Sign }
 import ./rules/route { Leg, Letter, Route }
 import ./rules/seeds { seeded_street }
-import ./rules/street { GreenTime, Street, Tempo }
+import ./rules/street { GreenTime, Street, Swing, Tempo }
 import ./rules/units { Dash, LaneNumber }
 import ./rules/vehicles { Vehicle }
 import ./travel
@@ -75,12 +75,13 @@ pub fn choose_vehicle(lane: LaneNumber, vehicle: Vehicle) {
 
 pub fn choose_sign(dash: Dash, sign: Sign) { change(it => it.signs[dash] = sign) }
 pub fn choose_scale(scale: Scale) { change(it => it.scale = scale) }
+pub fn choose_swing(swing: Swing) { change(it => it.swing = swing) }
 pub fn choose_green_time(green_time: GreenTime) { change(it => it.green_time = green_time) }
 pub fn sweep() { change(it => it.sweep()) }
 
 pub fn reseed() {
   seeded = seeded_street(Random.below(1_000_000_000))
-  change(it => it = seeded)
+  change(it => it = Street { ..seeded, swing: it.swing })
 }
 
 // These two return the new leg, if there's still room for it.

@@ -75,6 +75,10 @@ pub view Help() {
           "A crack lights the sign in line with it, which hums its note."
         </p>
         <p>
+          <b>"Swing is the feel. "</b>
+          "It's the share of each beat that its first half takes, so above 50% this street's steps 2, 4, 6 and so on come late."
+        </p>
+        <p>
           <b>"Red is the breakdown. "</b>
           "Call it, and the light changes as soon as the traffic has room to stop."
         </p>

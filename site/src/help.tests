@@ -81,7 +81,13 @@ test "with the focus on any kind of control, each key does what Help says and no
   link = "/?street={encode(street)}"
   tab = open_street(address: link)
   tab.set_frame_rate(1)
-  menus = [css("[aria-label^='Kick lane']"), css("[aria-label^='Sign 1:']"), "Scale", "Green lasts"]
+  menus = [
+    css("[aria-label^='Kick lane']"),
+    css("[aria-label^='Sign 1:']"),
+    "Scale",
+    "Swing",
+    "Green lasts",
+  ]
   route = [leg_sign(1), css(".sortable-handle"), "Add a leg"]
   for control in menus[..] + route[..] + ["Kick, step 1", "Tempo", "Share", "Make this mine"] {
     tab.press_in(control, "g")
@@ -162,10 +168,11 @@ test "a key acts just once after the button that had the focus is greyed out or 
   }
 }
 
-test "help explains the route, and opens at its top on a small screen" {
+test "help explains the route and the swing, and opens at its top on a small screen" {
   tab = open_street()
   tab.resize(844, 390)
   tab.click("Help")
   expect tab.has_text(css("dialog"), "The route is the song.")
+  expect tab.has_text(css("dialog"), "the share of each beat that its first half takes")
   expect tab.bounding_box(css("dialog h2")).y > 0.0
 }

@@ -67,6 +67,7 @@ pub fn shows_street(tab: BrowserTab, street: Street) -> Bool {
     and tab.texts(css(".shop")) == street.signs.map(sign => street.scale.note_of(sign).name())
     and tab.value("Tempo") == "{street.tempo}"
     and tab.value("Scale") == street.scale.name
+    and tab.value("Swing") == street.swing.name
     and tab.value("Green lasts") == street.green_time.name
 }
 

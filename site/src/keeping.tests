@@ -4,7 +4,7 @@ import ./helpers {
   FakeSpeaker, choose_vehicle, leg_sign, open_route, open_street, route_shown, shows_street,
 }
 import ./rules/code { decode, encode }
-import ./rules/sample_routes { route_of }
+import ./rules/sample_routes { four_kicks, route_of, route_through }
 import ./rules/seeds { seeded_street }
 import ./rules/street { Street }
 import ./sound/speaker { Speaker }
@@ -156,7 +156,7 @@ test "Undo takes back the latest change in either tab, and a friend's street sta
   expect not has_walnut(friends, "Kick, step 2") and friends.is_disabled("Undo")
 }
 
-type Edit = walnut | vehicle | sign | scale | green_time | tempo | sweep
+type Edit = walnut | vehicle | sign | scale | swing | green_time | tempo | sweep
 
 test "every kind of edit changes just its own part of the newest street, heard of or not" {
   set_time_limit(120s)
@@ -192,6 +192,10 @@ fn edit_both(tab: BrowserTab, edit street: Street, kind: Edit) {
     :scale => {
       tab.type("Scale", "Cloudy kumoi")
       street.scale = :kumoi
+    }
+    :swing => {
+      tab.type("Swing", "60%")
+      street.swing = :lazy
     }
     :green_time => {
       tab.type("Green lasts", "16 bars")
@@ -482,6 +486,37 @@ test "a street and a history from before there were routes open with every Undo 
   expect shows_kicks(tab, 1) and tab.is_disabled("Undo")
   for _ in 0..2 { tab.click("Redo") }
   expect shows_kicks(tab, 3) and tab.is_disabled("Redo")
+}
+
+test "a route, a history and a link from before there was swing open straight, with every step" {
+  set_time_limit(120s)
+  tab = open_street()
+  codes = [1, 2, 3].map(kicks => "A0B0~{street_with(kicks)}~{street_with(0)}")
+  tab.store(:local, "street", codes[1], is_heard: false)
+  tab.store(:local, "history", "1 of 3\n{codes.join("\n")}", is_heard: false)
+  tab.reload()
+  for (button, kicks) in [("Undo", 1), ("Redo", 2), ("Redo", 3)] {
+    tab.click(button)
+    expect shows_kicks(tab, kicks) and tab.value("Swing") == "straight"
+    expect tab.is_disabled(button) == (kicks != 2)
+  }
+
+  tab.visit("/?street={codes[0]}")
+  for (number, kicks) in [(2, 0), (1, 1)] {
+    tab.click(leg_sign(number))
+    expect shows_kicks(tab, kicks) and tab.value("Swing") == "straight"
+  }
+}
+
+test "a link opens in another browser with each street's own swing" {
+  set_time_limit(120s)
+  sharing = open_route(route_through("AB", [four_kicks(:straight), four_kicks(:straight)]))
+  sharing.type("Swing", "66%")
+  tab = open_tab(shared_address(sharing), browser: "friend")
+  tab.set_frame_rate(1)
+  expect route_shown(tab) == "[A] B>" and shows_street(tab, four_kicks(:shuffle))
+  tab.click(leg_sign(2))
+  expect shows_street(tab, four_kicks(:straight))
 }
 
 test "the largest route is shared whole, and Make this mine is one step" {

@@ -28,6 +28,26 @@ test "a copy is shown at once, N changes it alone, and one Undo brings it back o
   expect saved(tab) == made and route_shown(tab) == "[A] B>"
 }
 
+test "a copy takes its swing along, New street and Sweep up leave it, and Undo brings it back" {
+  set_time_limit(120s)
+  tab = open_street()
+  expect tab.value("Swing") == "straight"
+  tab.type("Swing", "66%")
+  add_leg(tab, "Copy A")
+  for button in ["New street", "Sweep up"] { tab.click(button) }
+  expect route_shown(tab) == "A> [B]" and tab.value("Swing") == "shuffle"
+  tab.type("Swing", "55%")
+  tab.click(leg_sign(1))
+  expect tab.value("Swing") == "shuffle"
+  tab.click(leg_sign(2))
+  expect tab.value("Swing") == "slight"
+  tab.reload()
+  tab.click("Undo")
+  expect tab.is_visible("Undo changed street B.")
+  tab.click(leg_sign(2))
+  expect tab.value("Swing") == "shuffle"
+}
+
 test "six streets leave no room for a copy, and sixteen legs none for a leg" {
   tab = open_route(route_of("ABCDEFABCDEFABC"))
   tab.click("Add a leg")

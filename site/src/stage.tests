@@ -45,7 +45,7 @@ test "wherever Tab and the arrows lead, the focus can be seen" {
   tab = open_street()
   tab.resize(width, height)
   tab.focus("Kick, step 1")
-  for key in List.filled(16, "down") + List.filled(25, "tab") {
+  for key in List.filled(16, "down") + List.filled(26, "tab") {
     tab.press(key)
     if tab.count(css(".transport :focus")) == 1 { continue }
     focus = tab.bounding_box(css(":focus"))
@@ -97,4 +97,25 @@ test "with sixteen legs, the road and the start button are on the first screen, 
   expect not others.any(box => box.overlaps(tab.bounding_box(css(".transport"))))
   remove_leg(tab, 16)
   expect tab.count(css(".leg")) == 15
+}
+
+test "with sixteen legs, Swing is beside Scale, on a laptop's first screen and within a phone's width" {
+  set_time_limit(120s)
+  tab = open_route(route_of("ABCDEFABCDEFABCD"))
+  for (width, height) in [
+    (1280, 800), (1280, 720), (844, 390), (500, 900), (390, 844), (320, 568),
+  ] {
+    tab.resize(width, height)
+    (scale, swing) = (tab.bounding_box("Scale"), tab.bounding_box("Swing"))
+    expect swing.y == scale.y and scale.x + scale.width < swing.x
+    expect swing.x + swing.width <= F64(width) and not tab.overflows_horizontally(css("html"))
+    if width == 1280 {
+      expect is_on_first_screen(tab, ".dashes, .gantry, .route, .go, .settings", width, height)
+    }
+  }
+
+  tab.resize(390, 844)
+  tab.press_in("Swing", "down")
+  expect tab.value("Swing") == "slight"
+  expect not tab.bounding_box("Swing").overlaps(tab.bounding_box(css(".transport")))
 }

@@ -5,7 +5,7 @@ import ./helpers {
 }
 import ./rules/code { encode_route }
 import ./rules/history { History }
-import ./rules/sample_routes { case_a, case_b, case_c, route_through }
+import ./rules/sample_routes { case_a, case_b, case_c, four_kicks, route_through }
 import ./rules/seeds { seeded_street }
 import ./sound/instruments { Sound }
 import ./sound/speaker { Speaker }
@@ -38,6 +38,21 @@ test "the page turns to B as red's third bar is heard, plays it, and comes back 
   expect heard(:kick) == [0, 2000, 4000, 6000, 32_000]
   expect heard(:peck) == [8000, 10_000, 12_500, 25_000, 28_000, 29_000]
   expect heard(:clap) == [17_000, 17_125, 21_000, 21_125]
+}
+
+test "the Swing menu and the music both go from A's swing to B's at the turn" {
+  set_time_limit(120s)
+  tab = open_route(route_through("AB", [four_kicks(:shuffle), four_kicks(:hard)]))
+  tab.click("Turn the light green")
+  wait(625ms + 11_950ms)
+  expect tab.value("Swing") == "shuffle"
+  wait(100ms)
+  expect tab.value("Swing") == "hard"
+  wait(5s)
+  expect heard(:peck) == [8000, 8330, 8500, 8830, 12_000, 12_187, 12_375, 12_437]
+  expect heard(:engine)[..4] == heard(:peck)[..4]
+  expect heard(:wiper) == List.filled_by(15, i => 8000 + 500 * i)
+  expect heard(:kick)[8..] == [16_000, 16_375, 16_500, 16_875]
 }
 
 test "stopping stays on the leg that's on show, and the music starts from there" {
