@@ -63,6 +63,28 @@ pub type Timeline { pub readonly ticks: List<Tick> }
     @ticks[i].road.phase.tick % 8 == 0 or @ticks[i].swing == @ticks[i - 1].swing
   }
 
+// Swing moves no beat, however often it's changed. At a steady tempo, each tick of a beat starts
+// the same part of the way through its half, and the first half takes the street's share of the
+// beat.
+pub proof fn swing_keeps_the_beat(timeline: Timeline, first: Size) {
+  require first + 8 <= timeline.ticks.size and timeline.ticks[first].road.phase.tick % 8 == 0
+
+  spec ticks = timeline.ticks
+  spec street = ticks[first].road.street
+  spec is_steady = every i in first..first + 8 { ticks[i].road.street.tempo == street.tempo }
+  spec beat = ticks[first + 7].end - ticks[first].start
+  spec half = ticks[first + 4].start - ticks[first].start
+  claim if is_steady { beat == 8 * tick_length(street.tempo) }
+
+  // The share is rounded down, by less than four microseconds.
+  claim if is_steady { 100 * half <= beat * street.swing.percent < 100 * (half + 4) }
+  claim if is_steady {
+    every i in first..first + 8 {
+      4 * (ticks[i].end - ticks[i].start) == if i < first + 4 { half } else { beat - half }
+    }
+  }
+}
+
 // What's left of a beat that has already begun is straight, so the start is the same for any swing.
 pub fn Timeline.new(take road: Road, start: Int) -> Timeline {
   claim result.ticks.size == 1

@@ -63,6 +63,15 @@ pub fn cues_of(tick: Tick) -> List<Cue> {
   cues
 }
 
+// Swing only moves sounds. A scene has the same ones however it swings, and whenever it's played.
+pub proof fn swing_changes_no_sound(tick: Tick, other: Tick) {
+  require other.strikes == tick.strikes
+  require other.road
+    == Road { ..tick.road, street: Street { ..tick.road.street, swing: other.road.street.swing } }
+  claim identical(rev_pitch(other), rev_pitch(tick))
+  claim identical(cues_of(other), cues_of(tick))
+}
+
 spec fn has_crack(tick: Tick, lane: Int) -> Bool {
   any strike in tick.strikes { strike.lane == lane and strike.touch is :crack(_) }
 }
