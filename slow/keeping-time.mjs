@@ -1,8 +1,9 @@
 #!/usr/bin/env node
 // Plays the fullest, fastest street in real time, on show, while it's edited with a full history,
 // and as if its tab were hidden. Then it plays the largest route of such streets through its turns,
-// edited here and in another tab. Every tick has to be booked, and the sound has to keep up with
-// the clock on the wall. It needs the machine to itself, so the gate doesn't run it.
+// edited here and in another tab, and then at the hardest swing. Every tick has to be booked, and
+// the sound has to keep up with the clock on the wall. It needs the machine to itself, so the gate
+// doesn't run it.
 import assert from "node:assert/strict"
 import { inBrowser, runInPage } from "../test/support/chromium.mjs"
 
@@ -69,9 +70,17 @@ function sounds(tick) {
   return 128 <= tick && tick <= 248 && tick % (192 <= tick && tick < 224 ? 2 : 4) === 0
 }
 
+// The tick that starts after this many beats, if the first half of each takes this share of it.
+function tickAt(beats, share) {
+  const part = beats % 1
+  const halves = part < share ? part / share : 1 + (part - share) / (1 - share)
+  return 8 * Math.floor(beats) + Math.round(4 * halves)
+}
+
 const streets = [..."012345"].map(sign => street.replace("held.0", `brief.${sign}`))
-const route = ["A0B0C0D0E0F0A1B1C1D1E1F1A2B2C2D2", ...streets].join("~")
-for (const where of ["this tab", "another tab"]) {
+const straightRoute = ["A0B0C0D0E0F0A1B1C1D1E1F1A2B2C2D2", ...streets].join("~")
+for (const [where, swing] of [["this tab", 50], ["another tab", 50], ["this tab", 75]]) {
+  const route = swing === 50 ? straightRoute : straightRoute.replaceAll("~160", `~160-${swing}`)
   const [{ speed, all }] = await inBrowser(async run => {
     if (where === "this tab") return [await run(`/?street=${route}`, listen, "edited")]
     await run("/", code => {
@@ -86,9 +95,9 @@ for (const where of ["this tab", "another tab"]) {
 
   // The rain has no time, and the first sound after it is the crows' hop, at tick 248.
   const times = all.filter(Boolean)
-  const ticks = times.map(time => 248 + Math.round((time - times[0]) / (60 / 160 / 8)))
+  const ticks = times.map(time => 248 + tickAt((time - times[0]) / (60 / 160), swing / 100))
   const due = Array.from({ length: ticks.at(-1) - 247 }, (_, i) => 248 + i).filter(tick => sounds(tick % 256))
-  const report = `On a route edited in ${where}, it played ${ticks.length} of ${due.length} ticks, at ${speed.toFixed(3)} of its speed.`
+  const report = `On a route at ${swing}% edited in ${where}, it played ${ticks.length} of ${due.length} ticks, at ${speed.toFixed(3)} of its speed.`
   assert(ticks.join() === due.join() && speed > 0.95, report)
   console.log(report)
 }

@@ -32,7 +32,7 @@ function fillStorage(spare = 0) {
 const sixOf = vehicle => "120.midnight.short.2535453225657643" + `.${vehicle}-0101`.repeat(6)
 
 // This is done with one street, and with the largest route.
-const largest = "A0B0C0D0E0F0A1B1C1D1E1F1A2B2C2D2" + `~${sixOf("bubble_car")}`.repeat(6)
+const largest = "A0B0C0D0E0F0A1B1C1D1E1F1A2B2C2D2" + `~${sixOf("bubble_car").replace("120", "120-66")}`.repeat(6)
 for (const route of [null, largest]) await inBrowser(async run => {
   if (route) await run("/", code => { localStorage.street = code }, route)
   const made = await run("/", press, { label: "New street", most: 1005 })

@@ -1,5 +1,6 @@
 #!/usr/bin/env node
-// Changes the tempo during red's last bar, and measures where the engines' rev ends.
+// Changes the tempo during red's last bar, and measures where the engines' rev ends. Swing mustn't
+// bend it.
 import assert from "node:assert/strict"
 import { runInPage, skipWithoutChromium } from "./support/chromium.mjs"
 import { inStudio } from "./support/studio.mjs"
@@ -47,6 +48,8 @@ const cases = [
   { name: "sliding up from 120", tempo: 120, changes: Array.from({ length: 21 }, (_, i) => [i * 0.09, 120 + i]) },
   { name: "at a steady 120", tempo: 120, changes: [] },
   { name: "at a steady 160", tempo: 160, changes: [] },
+  { name: "swung at a steady 160", tempo: 160, swing: "-75", changes: [] },
+  { name: "swung from 160 to 70", tempo: 160, swing: "-66", changes: [[0.2, 70]] },
 
   // An edit is heard a quarter of a second on, so this reaches only the ticks where the light is green.
   { name: "in the last half beat", tempo: 160, changes: [[1.05, 70]] },
@@ -60,8 +63,8 @@ for (const gap of [1, 1 / 2, 1 / 4, 1 / 8, 1 / 16]) {
   cases.push({ name: `with a leap every ${gap} s`, tempo: 160, changes })
 }
 
-for (const { name, tempo, changes } of cases) {
-  const street = `${tempo}.midnight.brief.2535453225657643${".closed-0000".repeat(5)}.cart-1111`
+for (const { name, tempo, swing = "", changes } of cases) {
+  const street = `${tempo}${swing}.midnight.brief.2535453225657643${".closed-0000".repeat(5)}.cart-1111`
 
   // That's time to pull away, play seven bars, and rev at the slowest tempo.
   const length = Math.ceil(30 * 60 / tempo + 4)

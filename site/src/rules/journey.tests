@@ -229,6 +229,21 @@ test "whichever street came before, a leg is laid, played and pecked as its stre
     == timed_cues(alone.timeline.ticks[10..10 + green])
 }
 
+fn cues_through(streets: [Street]) -> List<List<Cue>> {
+  var drive =
+    Drive(route_through("AB", streets.map(it => Street { ..it, tempo: 120, green_time: :brief })))
+
+  // With the lead, that ends on a beat.
+  drive.until(19_750)
+  drive.timeline.ticks.map(cues_of)
+}
+
+test "through a turn, two swung streets make just the sounds that they make when straight" (
+  streets: [Street; 2],
+) {
+  expect cues_through(streets) == cues_through(streets.map(it => Street { ..it, swing: :straight }))
+}
+
 type Move = change(Change) | tap(u8) | stay(Bool)
 type Moves = List<(Move, u8)> where it.size <= 12
 
