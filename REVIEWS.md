@@ -39,3 +39,14 @@ README.md allows each of these, and I saw each one.
 - Dragging a leg, N and Undo while a leg is lifted, a double click in Remove, and the Swing menu left open through a turn.
 - Undo held down on a linked route and then a reload, Make this mine and then Back, a frozen tab, and a browser that refuses storage.
 - 16 legs at 14 window sizes from 320 to 1920 wide, with and without the notice. Every control could be reached, and nothing scrolled sideways.
+
+### What's called proved
+
+In a scratch copy I made four slips at once, and all 147 claims were still proved. README.md now names these gaps. The committed program has none of the slips.
+
+- Any edit forgets the leg that was tapped.
+- New street on a linked route also does Make this mine.
+- A tapped leg stays next for ever.
+- Every other peck comes a tick late.
+
+The first two also passed journey.tests, travel.tests, signpost.tests and keeping.tests, so each could use a test. I ran no other tests on them, and none on the last two.
