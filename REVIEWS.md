@@ -50,3 +50,33 @@ In a scratch copy I made four slips at once, and all 147 claims were still prove
 - Every other peck comes a tick late.
 
 The first two also passed journey.tests, travel.tests, signpost.tests and keeping.tests, so each could use a test. I ran no other tests on them, and none on the last two.
+
+## 2027-01-08, at a280bb1
+
+A second review of the same code, which looks where the first didn't. I ran the built page in headless Chromium 156, and measured its sound without listening. I didn't retry the two bugs above.
+
+### Bugs
+
+**3. After the browser restarts its graphics, the road is gone and the picture is never wiped.**
+
+- **Input:** Open the opening street at 1280 by 800, and turn the light green. Make Chromium restart its graphics process, by the DevTools command `Browser.crashGpuProcess`. A user meets such a restart when a graphics driver resets, or a phone reclaims that process from a browser in the background. I could only bring it on by the command.
+- **Right answer:** The street is drawn as before, since the browser hands the canvas back and the page goes on drawing. SPEC.md says that "the picture can be read as the score".
+- **What it did:** The road, its dashes and the sidewalks vanished, and each frame was painted over the last. Within 12 s the signs and the stop line had burned to white, and every lane was a smear of vehicles, with crows among them. After Stop and Sweep up, the caption said "The road is bare" while the swept walnuts were still in the picture. The music went on, and there was no message.
+- **Also seen:** It happened in five tries of five: with a GPU emulated in software and with none, at 390 by 844, and with the tab hidden at the time. Stopping, New street and waiting 30 s didn't mend it. Changing the window's width did.
+
+### For the owner to decide
+
+I saw each of these, and neither SPEC.md nor README.md rules it out.
+
+- **One tap in a tab with an older page loses newer work for good.** README.md names this gap. I left the page from 974ff0a open. In a new tab I gave street B 75% swing, pressed N and added a walnut. One tap in the old tab then took all three out of the route and its history, with no message. The ticket says that such a tab needn't read the new saves, but not that it may erase them.
+- **On a phone, a scroll that starts on a slider moves the slider.** At 390 by 844, a swipe straight down from the left end of Tempo scrolled the page, and also saved a tempo of 70 in place of 120. Undo is then off the screen. The same swipe on Volume set it to 0.
+- **New street sets Green lasts back to 8 bars,** even from "Until I call red". It leaves Swing alone, which stands next to it.
+- **Each arrow press on Tempo is a step to undo,** though a whole drag is one. Going from 70 to 160 by the keys would use 90 of the 1,000 steps.
+
+### Tried, and found right
+
+- 3,000 random edits, changes to the route, Undos, Redos and reloads, by script, against a model written separately. The saved route, the dashes and the leg on show matched after each, and so did the full history of 1,000 steps at the end.
+- Back to the page, with and without the browser's page cache, and with the music playing. A browser closed and reopened, and a tab closed partway through a slide of the tempo.
+- 16 odd links, with bad escapes, other parameters, a repeated leg or two tempos. Each opened or was called damaged. Share with the clipboard refused, followed by an edit in another tab and a reload.
+- The real output is silent at volume 0 and after Stop. It plays after seven quick presses of G, and starts again after the sound is taken away.
+- Undo and Redo that grey out Add or Remove while its menu is open, a double click on a vehicle, and closing a menu by tapping the road. The keys with Caps Lock, high-contrast colors, and the vehicle and sign menus on a phone either way up.
