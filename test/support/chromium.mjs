@@ -52,7 +52,8 @@ export function runInPage(address, visit, argument, screen) {
   return inBrowser(run => run(address, visit, argument, screen))
 }
 
-// Gives `session` a function like runInPage, whose pages all share one browser's storage.
+// Gives `session` a function like runInPage, whose pages all share one browser's storage. Its second
+// argument opens a tab that stays open, and takes DevTools commands too.
 export async function inBrowser(session) {
   const server = serve(process.env.SITE)
   const profile = await mkdtemp(join(tmpdir(), "walnuts-"))
@@ -65,24 +66,34 @@ export async function inBrowser(session) {
   const exited = once(browser, "exit").then(() => server.close())
   const send = connect(browser)
 
-  async function openAndRun(address, visit, argument, screen) {
+  async function openTab(address, screen) {
     const { targetId } = await send("Target.createTarget", { url: "about:blank" })
     const { sessionId } = await send("Target.attachToTarget", { targetId, flatten: true })
-    if (screen) {
-      await send("Emulation.setDeviceMetricsOverride", { ...screen, deviceScaleFactor: 1, mobile: true }, sessionId)
-    }
-    const url = `http://127.0.0.1:${server.address().port}${address}`
-    await send("Page.navigate", { url }, sessionId)
     const options = { awaitPromise: true, returnByValue: true, userGesture: true }
-    const run = expression => send("Runtime.evaluate", { expression, ...options }, sessionId)
-    while (!(await run("document.querySelector('canvas') !== null")).result.value);
-    const { result } = await run(`(${visit})(${JSON.stringify(argument)})`)
-    await send("Target.closeTarget", { targetId })
-    return result.value
+    const tab = {
+      send: (method, params) => send(method, params, sessionId),
+      async run(visit, argument) {
+        const expression = `(${visit})(${JSON.stringify(argument)})`
+        return (await tab.send("Runtime.evaluate", { expression, ...options })).result.value
+      },
+      close: () => send("Target.closeTarget", { targetId }),
+    }
+
+    if (screen) await tab.send("Emulation.setDeviceMetricsOverride", { deviceScaleFactor: 1, mobile: true, ...screen })
+    await tab.send("Page.navigate", { url: `http://127.0.0.1:${server.address().port}${address}` })
+    while (!await tab.run(() => document.querySelector("canvas") !== null));
+    return tab
+  }
+
+  async function openAndRun(address, visit, argument, screen) {
+    const tab = await openTab(address, screen)
+    const answer = await tab.run(visit, argument)
+    await tab.close()
+    return answer
   }
 
   try {
-    return await session(openAndRun)
+    return await session(openAndRun, openTab)
   } finally {
     browser.kill()
     await exited
