@@ -26,6 +26,9 @@ var timeline = Timeline(Road.waiting(editor.street), 0)
 // What to add to the page's clock to get the point on the timeline that's being heard.
 var clock_offset = 0
 
+// The page's time when that was last nudged.
+var last_nudge = 0
+
 // The scene that's being heard.
 pub var road = Road.waiting(editor.street)
 
@@ -97,8 +100,23 @@ task book_ahead_on_hiding {
 
   loop {
     await Window.wait_for(["visibilitychange"])
-    if @timeline.newest().road.phase.bar != :waiting { _ = keep_ahead() }
+    take_extra_turn()
   }
+}
+
+// While keys or taps keep coming, a browser that draws slowly runs its frames and no timers.
+task book_ahead_on_frames {
+  run while @is_playing
+
+  loop {
+    _ = await Window.next_frame()
+    take_extra_turn()
+  }
+}
+
+// There's nothing to book until the speaker has opened.
+fn take_extra_turn() {
+  if @timeline.newest().road.phase.bar != :waiting { _ = keep_ahead() }
 }
 
 // Returns false if the speaker has stopped.
@@ -135,8 +153,11 @@ fn report() {
 }
 
 // The speaker's clock moves in small jumps, which would make the traffic judder. So the picture
-// goes by the page's clock, which is nudged toward the speaker's.
+// goes by the page's clock, which is nudged toward the speaker's, at most 25 times a second.
 fn follow(reading: Reading) {
+  now = page_clock()
+  if now - @last_nudge < second / 25 { return }
+  @last_nudge = now
   error = reading.offset - @clock_offset
   @clock_offset += if error.abs() > second / 10 { error } else { error / 8 }
 }
