@@ -1,4 +1,4 @@
-// All that never moves. It's painted once for each size of canvas.
+// All that never moves. It's painted once, and again only when its canvas is resized or wiped.
 import ../rules/traffic { stop_line }
 import ../rules/units { dash_count, lane_count, ticks_per_bar, ticks_per_beat, ticks_per_dash }
 import ./colors { Color, cyan, lamplight, night, orange, pink, rain, white }

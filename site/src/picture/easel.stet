@@ -15,6 +15,9 @@ pub type Easel { canvas: HTMLCanvasElement, backdrop: HTMLCanvasElement }
 pub fn Easel.new(canvas: HTMLCanvasElement) -> Easel {
   backdrop = document.create_element("canvas")
   backdrop.width = 1
+
+  // A browser that has restarted its graphics hands each canvas back blank.
+  backdrop.on_contextrestored(_ => paint_backdrop(backdrop))
   Easel { canvas, backdrop }
 }
 
@@ -43,5 +46,9 @@ fn Easel.fit(self) {
     canvas.height = height
   }
 
-  if CanvasPen.on(@backdrop) is some(pen) { draw_backdrop(pen) }
+  paint_backdrop(@backdrop)
+}
+
+fn paint_backdrop(backdrop: HTMLCanvasElement) {
+  if CanvasPen.on(backdrop) is some(pen) { draw_backdrop(pen) }
 }
