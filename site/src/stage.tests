@@ -119,3 +119,16 @@ test "with sixteen legs, Swing is beside Scale, on a laptop's first screen and w
   expect tab.value("Swing") == "slight"
   expect not tab.bounding_box("Swing").overlaps(tab.bounding_box(css(".transport")))
 }
+
+test "on a small phone on its side, the street lies across the first screen" {
+  set_time_limit(120s)
+  tab = open_street()
+  for (width, height) in [(667, 375), (640, 360), (568, 320)] {
+    tab.resize(width, height)
+    wait(200ms)
+    canvas = tab.bounding_box(css("canvas"))
+    expect canvas.width.is_near(2.0 * canvas.height, 1.0)
+    expect is_on_first_screen(tab, ".dashes, .go", width, height)
+    expect shows_walnut(tab, 5, 4) and not shows_walnut(tab, 5, 5)
+  }
+}
