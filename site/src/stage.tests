@@ -1,4 +1,4 @@
-import test_tabs { BrowserTab, TestColor, css, wait }
+import test_tabs { BoundingBox, BrowserTab, TestColor, css, open_blank_tab, wait }
 import ./helpers { color_at, open_route, open_street, remove_leg, shows_walnut }
 import ./rules/code { encode_route }
 import ./rules/sample_routes { route_of }
@@ -41,7 +41,7 @@ test "in a narrow window, the dash that the arrows reach isn't hidden behind the
 
 test "wherever Tab and the arrows lead, the focus can be seen" {
   set_time_limit(5m)
-  (width, height) = each((390, 800), (640, 400))
+  (width, height) = each((390, 800), (640, 520), (640, 400))
   tab = open_street()
   tab.resize(width, height)
   tab.focus("Kick, step 1")
@@ -49,7 +49,8 @@ test "wherever Tab and the arrows lead, the focus can be seen" {
     tab.press(key)
     if tab.count(css(".transport :focus")) == 1 { continue }
     focus = tab.bounding_box(css(":focus"))
-    expect 0.0 <= focus.y and focus.y + focus.height <= tab.bounding_box(css(".transport")).y
+    expect 0.0 <= focus.y and focus.y + focus.height <= F64(height)
+    expect not focus.overlaps(tab.bounding_box(css(".transport")))
   }
 
   expect tab.is_focused("Green lasts")
@@ -130,5 +131,46 @@ test "on a small phone on its side, the street lies across the first screen" {
     expect canvas.width.is_near(2.0 * canvas.height, 1.0)
     expect is_on_first_screen(tab, ".dashes, .go", width, height)
     expect shows_walnut(tab, 5, 4) and not shows_walnut(tab, 5, 5)
+  }
+}
+
+// Each is a phone's short side and its long one. The last three have a browser's bars taken off.
+const phones = [
+  (320, 480), (320, 533), (320, 568), (360, 640), (375, 667), (360, 700), (360, 740), (390, 844),
+  (430, 932), (260, 568), (280, 653), (300, 780),
+]
+
+const page_parts =
+  "h1, .toolbar button, .link-notice, .gantry, .shops, .dashes, .board, .settings > *"
+
+fn are_apart(boxes: [BoundingBox]) -> Bool {
+  boxes.all(box => boxes.count(other => other.overlaps(box)) == 1)
+}
+
+test "on any phone, the street and its arrows run the long way, and nothing is covered or cut off" {
+  set_time_limit(5m)
+  tab = open_blank_tab()
+  tab.add_touch_screen()
+  tab.visit(each("/", "/?street={encode_route(route_of("ABCDEFABCDEFABCD"))}"))
+  tab.set_frame_rate(1)
+  for (short, long) in phones {
+    for (width, height) in [(long, short), (max(short, 320), long)] {
+      is_on_its_side = width > height
+      tab.resize(width, height)
+      tab.press_in("Hi-hat, step 1", if is_on_its_side { "right" } else { "down" })
+      expect tab.is_focused("Hi-hat, step 2")
+      tab.scroll_by(css("h1"), 0.0, -2000.0)
+      canvas = tab.bounding_box(css("canvas"))
+      expect (canvas.width > canvas.height) == is_on_its_side
+      expect not tab.overflows_horizontally(css("html"))
+      boxes = tab.bounding_boxes(
+        css(if is_on_its_side { "{page_parts}, .transport button" } else { page_parts })
+      )
+      expect are_apart(boxes)
+      expect boxes.all(box => 0.0 <= box.x and box.x + box.width <= F64(width))
+      if is_on_its_side {
+        expect is_on_first_screen(tab, "h1, .dashes, .go", width, height)
+      }
+    }
   }
 }
