@@ -60,7 +60,9 @@ h1 {
 
 .floating-panel { writing-mode: horizontal-tb; }
 
-@media (max-width: 700px) {
+/* A narrow window is laid out as an upright phone, unless it's as low as a phone on its side and has
+   room for that layout. The other sheets and dashes.stet repeat these two queries. */
+@media (max-width: 479px), (max-width: 700px) and (min-height: 501px) {
   h1 { font-size: 1.35rem; }
 
   /* The focus and the toasts keep clear of the two buttons that are fixed to the bottom. */
@@ -69,7 +71,7 @@ h1 {
 }
 
 /* On a phone that's on its side, the header keeps to one row, and leaves the rest to the street. */
-@media (min-width: 701px) and (max-height: 500px) {
+@media (min-width: 480px) and (max-height: 500px) {
   main {
     position: relative;
     align-content: start;
@@ -78,5 +80,5 @@ h1 {
   }
 
   header { flex-wrap: nowrap; }
-  h1 { font-size: 1.1rem; white-space: nowrap; }
+  h1 { font-size: min(1.1rem, 2.7vw); white-space: nowrap; }
 }

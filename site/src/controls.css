@@ -91,7 +91,7 @@ footer p { margin: 0; }
 .light-red { --lamp: var(--red); }
 
 /* The street is taller than a phone's screen, so these two buttons stay within reach. */
-@media (max-width: 700px) {
+@media (max-width: 479px), (max-width: 700px) and (min-height: 501px) {
   .transport {
     position: fixed;
     inset: auto 0 0;
@@ -113,23 +113,39 @@ footer p { margin: 0; }
   footer { padding-bottom: 70px; }
 }
 
-/* With the phone on its side they stand next to the street, in the room that stage.css leaves. */
-@media (min-width: 701px) and (max-height: 500px) {
+/* With the phone on its side they stand next to the street, in the room that stage.css leaves,
+   and end above the route. */
+@media (min-width: 480px) and (max-height: 500px) {
   .transport {
     position: absolute;
     inset: 92px 0 auto auto;
     flex-direction: column;
     width: max(104px, 100% - 200dvh + 132px);
     max-width: 180px;
+    height: min(170px, 50vw - 154px, 100dvh - 150px);
   }
 
   .transport button {
     flex-direction: column;
     min-width: 0;
-    height: 80px;
+    flex: 1;
+    min-height: 0;
     padding-inline: 8px;
     border-radius: 18px;
     font-size: 0.9rem;
     white-space: normal;
   }
+}
+
+@media (min-width: 480px) and (max-width: 620px) and (max-height: 500px),
+  (min-width: 480px) and (max-height: 310px) {
+  .transport button { padding-block: 0; line-height: 1.1; }
+  .transport :global(svg) { display: none; }
+}
+
+/* A small phone on its side has the sliders in one row, and the menus in another. */
+@media (min-width: 480px) and (max-width: 700px) and (max-height: 500px) {
+  .settings { grid-template-columns: repeat(6, minmax(0, 1fr)); column-gap: 24px; }
+  .settings > * { grid-column: span 3; }
+  .settings > :has(select) { grid-column: span 2; }
 }

@@ -10,8 +10,8 @@ fn step_by_key(key: Str, axis: Axis, from: Size, count: Size) -> Size? {
 }
 
 fn move_focus(event: KeyEvent, lane: Size, dash: Size) {
-  // On a phone, stage.css stands the street on end.
-  is_on_end = Window.matches_media("(max-width: 700px)")
+  // On an upright phone, stage.css stands the street on end.
+  is_on_end = Window.matches_media("(max-width: 479px), (max-width: 700px) and (min-height: 501px)")
   (along, across) = if is_on_end { (Axis.column, Axis.row) } else { (Axis.row, Axis.column) }
   if step_by_key(event.key, along, dash, dash_count) is some(next) {
     Window.focus("dash-{lane}-{next}")

@@ -5,7 +5,7 @@
 
 button { color: #dcd6f7; }
 
-@media (max-width: 700px) {
+@media (max-width: 479px), (max-width: 700px) and (min-height: 501px) {
   .toolbar {
     flex: 1 1 100%;
     justify-content: space-between;
@@ -20,7 +20,7 @@ button { color: #dcd6f7; }
   }
 }
 
-@media (min-width: 701px) and (max-height: 500px) {
+@media (min-width: 480px) and (max-height: 500px) {
   button {
     gap: 4px;
     height: 32px;
@@ -28,4 +28,9 @@ button { color: #dcd6f7; }
     padding-inline: 5px;
     font-size: 0.75rem;
   }
+}
+
+/* A small phone on its side only has room for the words. */
+@media (min-width: 480px) and (max-width: 700px) and (max-height: 500px) {
+  button :global(svg) { display: none; }
 }
