@@ -1,4 +1,4 @@
-import test_tabs { css, wait }
+import test_tabs { BrowserTab, css, wait }
 import ./helpers { FakeSpeaker, color_at, open_route, open_street, times_of }
 import ./rules/route { Route }
 import ./rules/sample_routes { four_kicks }
@@ -88,4 +88,38 @@ test "stopping forgets a call for red" {
   tab.click("Stop the traffic")
   wait(200ms)
   expect tab.is_visible("The traffic is waiting for you.") and tab.is_disabled("Call red")
+}
+
+fn scroll_to_sliders(tab: BrowserTab) {
+  tab.focus("Green lasts")
+  tab.scroll_by(css("footer"), 0.0, 2000.0)
+}
+
+test "a swipe down from a slider's left end scrolls the page and nothing else, and a slide works" {
+  set_time_limit(120s)
+  tab = open_street()
+  tab.resize(390, 844)
+  tab.click("Turn the light green")
+  for slider in ["Tempo", "Volume"] {
+    scroll_to_sliders(tab)
+    top = tab.bounding_box(slider).y
+    tab.finger_down(slider, 4.0, 8.0)
+    wait(600ms)
+    tab.finger_move(slider, 4.0, 208.0)
+    tab.finger_up()
+    wait(600ms)
+    expect tab.bounding_box(slider).y > top + 100.0
+  }
+
+  expect tab.texts(css(".settings b")) == ["120 bpm", "85%"] and tab.is_disabled("Undo")
+  expect times_of(:kick) == List.filled_by(5, i => 625_000 + i * 500_000)
+  expect Speaker.set_volume.calls.map(call => call.args.percent) == [85]
+
+  scroll_to_sliders(tab)
+  tab.finger_down("Tempo", 90.0, 8.0)
+  tab.finger_move("Tempo", 175.0, 8.0)
+  tab.finger_up()
+  expect tab.is_visible("160 bpm")
+  tab.click("Undo")
+  expect tab.is_visible("120 bpm") and tab.is_disabled("Undo")
 }
