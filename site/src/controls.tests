@@ -123,3 +123,57 @@ test "a swipe down from a slider's left end scrolls the page and nothing else, a
   tab.click("Undo")
   expect tab.is_visible("120 bpm") and tab.is_disabled("Undo")
 }
+
+fn settings(tab: BrowserTab) -> List<Text> {
+  tab.texts(css(".settings b")) + [tab.value("Tempo"), tab.value("Volume")]
+}
+
+// Each is how far a finger goes across and down. The first is a tap.
+const gestures = [
+  (0.0, 0.0), (0.0, 120.0), (0.0, -120.0), (3.0, 2.0), (30.0, 90.0), (-60.0, 60.0), (60.0, 60.0),
+  (60.0, 0.0), (-60.0, 20.0), (60.0, -50.0),
+]
+
+test "a finger that scrolls never moves a slider, and any other sets it as the mouse would" {
+  set_time_limit(5m)
+  slider = each("Tempo", "Volume")
+  tab = open_street()
+  tab.set_frame_rate(1)
+  tab.resize(390, 400)
+  var scrolls = 0
+  for i, (across, down) in gestures {
+    scroll_to_sliders(tab)
+    tab.scroll_by(css("footer"), 0.0, -60.0)
+    (before, saved) = (settings(tab), tab.stored(:local, "history"))
+    (top, volumes) = (tab.bounding_box(slider).y, Speaker.set_volume.calls.size)
+    x = 70.0 + 20.0 * F64(i % 3)
+    tab.finger_down(slider, x, 8.0)
+    expect settings(tab) == before
+    tab.finger_move(slider, x + across, 8.0 + down)
+    held = settings(tab)
+    tab.finger_up()
+    lifted = settings(tab)
+    if tab.bounding_box(slider).y != top {
+      scrolls += 1
+      expect held == before and lifted == before and tab.stored(:local, "history") == saved
+      expect Speaker.set_volume.calls.size == volumes
+      continue
+    }
+
+    // A slide is heard as it goes, and a finger that only trembles has tapped.
+    is_tap = across.abs() < 5.0
+    expect lifted != before and held == if is_tap { before } else { lifted }
+    tab.point_at(slider, if is_tap { x } else { x + across }, 8.0)
+    tab.pointer_down()
+    tab.pointer_up()
+    expect settings(tab) == lifted
+    if slider == "Tempo" {
+      tab.click("Undo")
+      expect settings(tab) == before and tab.is_disabled("Undo")
+    } else {
+      tab.type(slider, "85")
+    }
+  }
+
+  expect scrolls == 5
+}
