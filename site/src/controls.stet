@@ -4,6 +4,7 @@ import ./editor
 import ./player
 import ./rules/music { Scale }
 import ./rules/street { GreenTime, Swing, fastest_tempo, slowest_tempo }
+import ./slider { Slider }
 
 pub view Controls() {
   <div class="controls">
@@ -33,28 +34,23 @@ view Settings() {
   <div class="settings">
     <label>
       <span>"Tempo " <b>"{editor.street.tempo} bpm"</b></span>
-      <input
-        type="range"
+      <Slider
         aria-label="Tempo"
         min={slowest_tempo}
         max={fastest_tempo}
-        value={editor.street.tempo}
-        on.input={editor.slide_tempo(value)}
-        on.change={editor.finish_slide()}
-        // There's no change event for a slide that's interrupted, or that ends where it began.
-        on.pointerup={editor.finish_slide()}
-        on.pointercancel={editor.finish_slide()}
+        number={editor.street.tempo}
+        on.slide={editor.slide_tempo(value)}
+        on.finish={editor.finish_slide()}
       />
     </label>
     <label>
       <span>"Volume " <b>"{player.volume}%"</b></span>
-      <input
-        type="range"
+      <Slider
         aria-label="Volume"
         min="0"
         max="100"
-        value={player.volume}
-        on.input={player.set_volume(value)}
+        number={player.volume}
+        on.slide={player.set_volume(value)}
       />
     </label>
     <label>
