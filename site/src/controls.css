@@ -44,9 +44,14 @@
 .settings {
   display: grid;
   flex: 1 1 594px;
-  grid-template-columns: minmax(98px, 1fr) minmax(80px, 1fr) repeat(3, minmax(128px, 1fr));
+  grid-template-columns: minmax(98px, 1.35fr) minmax(80px, 1fr) repeat(3, minmax(128px, 1fr));
   gap: 12px 8px;
   white-space: nowrap;
+}
+
+/* With just the menus' gap, the two sliders would read as one line. */
+@media (min-width: 701px) {
+  .settings > :first-child :global(input) { width: calc(100% - 16px); }
 }
 
 label {

@@ -177,3 +177,12 @@ test "a finger that scrolls never moves a slider, and any other sets it as the m
 
   expect scrolls == 5
 }
+
+test "on a laptop, the two sliders stand well apart" {
+  tab = open_street()
+  for (width, height) in [(1280, 800), (1366, 650), (1920, 1080)] {
+    tab.resize(width, height)
+    (tempo, volume) = (tab.bounding_box("Tempo"), tab.bounding_box("Volume"))
+    expect tempo.y == volume.y and volume.x - (tempo.x + tempo.width) > 23.0
+  }
+}
