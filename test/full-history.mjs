@@ -54,6 +54,23 @@ for (const vehicle of ["bus", "bubble_car"]) {
   })
 }
 
+// With room for the new street but not for its history, the page says how long Undo will last.
+for (const isFull of [true, false]) await inBrowser(async (run, openTab) => {
+  const tab = await openTab("/")
+  const pressOnce = label => tab.run(press, { label, most: 1 })
+  await pressOnce("Kick, step 2")
+  const [mine] = await pressOnce("Clap, step 2")
+  if (isFull) await tab.run(fillStorage, 40)
+  const replaced = await pressOnce("New street")
+  const toasts = await tab.run(() => [...document.querySelectorAll(".toast")].map(it => it.textContent))
+  assert.deepEqual(toasts.map(text => text.includes("Undo will only last until you leave")), isFull ? [true] : [])
+  assert.deepEqual(await pressOnce("Undo"), [mine])
+  assert.deepEqual(await pressOnce("Redo"), replaced)
+  await tab.close()
+  assert.deepEqual(await run("/", () => [localStorage.street]), replaced)
+  assert.deepEqual(await run("/", press, { label: "Undo", most: 1 }), isFull ? [] : [mine])
+})
+
 // Make this mine needs 132 characters for the history, and then 42 for the street.
 await inBrowser(async run => {
   const saved = () => [localStorage.street, localStorage.history]
