@@ -20,7 +20,10 @@ pub var is_own_route = (linked_route() else own_route()) == own_route()
 
 // What this tab last saved, or found saved.
 var last_stored = stored()
-var has_warned = false
+
+// Each warning is given once, until what it's about has been saved again.
+var has_warned_of_route = false
+var has_warned_of_history = false
 
 // This is read even under a link, so that Make this mine has little left to read as the music
 // plays.
@@ -55,7 +58,11 @@ pub fn load_newer(known: History) -> History? {
   route = try saved_route()
   @last_stored = stored()
   update_link(route)
-  if saved_history(route, known) is some(saved) { return saved }
+  @has_warned_of_route = false
+  if saved_history(route, known) is some(saved) {
+    @has_warned_of_history = false
+    return saved
+  }
 
   // Its history may be a moment behind it, or have found no room.
   var history = known
@@ -74,26 +81,48 @@ pub fn save(history: History) {
   update_link(history.route())
 }
 
+type Saved = both | route_alone | neither
+
 fn save_own(history: History) {
-  is_saved = store(history)
+  // Neither is lost without a warning, now or earlier.
+  claim if not old @has_warned_of_route {
+    after store(_) returned :neither { toasts.show called }
+  }
+
+  claim if not old @has_warned_of_history and (history.can_undo() or history.can_redo()) {
+    after store(_) returned :route_alone { toasts.show called }
+  }
+
+  saved = store(history)
   @last_stored = stored()
-  if not is_saved and not @has_warned {
+  if saved == :neither and not @has_warned_of_route {
     toasts.show("This browser won't save your street. Share it to keep a link.", kind: :warning)
   }
 
-  @has_warned = not is_saved
+  @has_warned_of_route = saved == :neither
+  if saved == :both { @has_warned_of_history = false }
+  has_steps = history.can_undo() or history.can_redo()
+  if saved == :route_alone and has_steps and not @has_warned_of_history {
+    toasts.show(
+      "Storage is nearly full, so Undo will only last until you leave this page.",
+      kind: :warning,
+    )
+    @has_warned_of_history = true
+  }
 }
 
-// Returns whether the route was saved. If there's no room for both, the history gives way.
-fn store(history: History) -> Bool {
+// If there's no room for both, the history gives way. It's emptied and not removed, so that a
+// browser that takes no writes at all leaves it alone.
+fn store(history: History) -> Saved {
   code = encode_route(history.route())
-  if Storage.set(:local, route_key, code) and Storage.set(:local, history_key, history.text()) {
-    return true
+  if not Storage.set(:local, route_key, code) {
+    _ = Storage.set(:local, history_key, "")
+    if not Storage.set(:local, route_key, code) { return :neither }
   }
 
-  // It's emptied and not removed, so that a browser that takes no writes at all leaves it alone.
+  if Storage.set(:local, history_key, history.text()) { return :both }
   _ = Storage.set(:local, history_key, "")
-  Storage.set(:local, route_key, code)
+  :route_alone
 }
 
 // Saves a linked route as the next step of your own history, and returns that history. It saves
