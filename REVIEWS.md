@@ -1,5 +1,7 @@
 # Reviews
 
+Bugs 1 to 3 below have been fixed, and so have the missing warning about the history and the scroll that moved a slider. The owner has accepted the answers to the other questions, which README.md gives.
+
 ## 2027-01-08, at 7fdc707
 
 I ran the built page in headless Chromium 156 with no GPU, mostly by real key, mouse and touch events, and read back the sounds that it handed to Web Audio. I didn't listen to it.
