@@ -1,6 +1,6 @@
 #!/usr/bin/env node
-// Holds keys down and taps as the music plays in real time, with real input events, and reads back
-// when each kick sounds. Without a GPU the page draws slowly, and Chromium then runs nothing but
+// Holds keys down, taps and scrolls as the music plays in real time, with real input events, and reads
+// back when each kick sounds. Without a GPU the page draws slowly, and Chromium then runs nothing but
 // input and frames. It needs the machine to itself, so the gate doesn't run it.
 import assert from "node:assert/strict"
 import { inBrowser } from "../test/support/chromium.mjs"
@@ -98,4 +98,24 @@ await check("Six taps a second on a slow phone", phone, steady, async tab => {
 await check("G held from the start", laptop, steady, async tab => {
   await hold(tab, letter("g"), 6)
   assert(await tab.run(() => kicks.length) >= 8, "the music waited for the key to be let go")
+})
+
+await check("A swipe down from each slider", phone, steady, async tab => {
+  await tab.send("Emulation.setTouchEmulationEnabled", { enabled: true })
+  await playToDownbeat(tab)
+  for (const slider of ["Tempo", "Volume"]) {
+    const { x, y, scrolled } = await tab.run(async label => {
+      scrollTo(0, document.body.scrollHeight)
+      for (let count = 0; count < 2; count++) await new Promise(requestAnimationFrame)
+      const { x, y, height } = document.querySelector(`[aria-label=${label}]`).getBoundingClientRect()
+      return { x: x + 4, y: y + height / 2, scrolled: scrollY }
+    }, slider)
+    let down = 0
+    await tab.send("Input.dispatchTouchEvent", { type: "touchStart", touchPoints: [{ x, y }] })
+    await repeat(1, 20, () => tab.send("Input.dispatchTouchEvent", { type: "touchMove", touchPoints: [{ x, y: y + (down += 10) }] }))
+    await tab.send("Input.dispatchTouchEvent", { type: "touchEnd", touchPoints: [] })
+    await pause(1)
+    assert(await tab.run(() => scrollY) < scrolled - 100, "the page didn't scroll")
+  }
+  assert.deepEqual(await tab.run(() => [...document.querySelectorAll(".settings b")].map(it => it.textContent)), ["120 bpm", "85%"])
 })

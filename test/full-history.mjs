@@ -1,5 +1,5 @@
 #!/usr/bin/env node
-// Fills the history, and then the browser's real storage. Each step below is a new visit.
+// Fills the history, and then the browser's real storage. Each `run` below is a new visit.
 import assert from "node:assert/strict"
 import { inBrowser, skipWithoutChromium } from "./support/chromium.mjs"
 
