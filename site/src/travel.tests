@@ -168,8 +168,8 @@ test "I keep my leg while either tab changes the route, and its follower takes o
   expect heard(:clap) == [17_000, 17_125, 21_000, 21_125] and heard(:wiper)[15] == 24_000
   expect heard(:kick).last() == 32_000
 
-  // The timer last came round 32.6 s after the press, and booked a quarter of a second ahead.
-  expect Speaker.play.calls.map(call => call.args.at) == List.filled_by(525, i => (i + 1) * 62_500)
+  // The last frame came 32.625 s after the press, and booked a quarter of a second ahead.
+  expect Speaker.play.calls.map(call => call.args.at) == List.filled_by(526, i => (i + 1) * 62_500)
 }
 
 test "with the largest route and a full history, no turn or edit in either tab moves a tick" {
