@@ -3,6 +3,10 @@ import ./helpers { open_street, shows_walnut }
 
 with test_tabs
 
+// The opening street as it's saved, after its tempo.
+const opening_code = "midnight.short.2535453225657643.scooter-aaaa.bus-0404.truck-0400.taxi-0909"
+  + ".bubble_car-4929.van-1111"
+
 fn walnut_count(tab: BrowserTab) -> Int { tab.count(css(".dashes [aria-pressed=true]")) }
 
 test "sweeping up bares the road, and can be undone and redone" {
@@ -53,6 +57,18 @@ test "a slide of the tempo that's interrupted is still saved" {
   expect tab.is_visible("160 bpm")
   tab.reload()
   expect tab.is_visible("160 bpm")
+}
+
+test "a slide of the tempo is saved as its tab is hidden, with the button still down" {
+  tab = open_street()
+  tab.point_at("Tempo", 40.0, 8.0)
+  tab.pointer_down()
+  tab.point_at("Tempo", 400.0, 8.0)
+  expect tab.is_visible("160 bpm") and tab.stored_keys(:local).is_empty()
+  tab.hide()
+  (before, after) = ("120.{opening_code}", "160.{opening_code}")
+  expect tab.stored(:local, "street") == after
+  expect tab.stored(:local, "history") == "1 of 2\n{before}\n{after}"
 }
 
 type Ending = button_up | finger_up | interrupted

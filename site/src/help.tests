@@ -27,6 +27,32 @@ test "the keys make a new street, undo that and redo it" {
   expect tab.is_enabled("Undo") and tab.is_disabled("Redo")
 }
 
+fn hold(tab: BrowserTab, modifiers: [Str], key: Str, repeats: Int) {
+  for modifier in modifiers { tab.key_down(modifier) }
+  tab.key_down(key)
+  for _ in 0..repeats { tab.key_repeat(key) }
+  tab.key_up(key)
+  for modifier in modifiers { tab.key_up(modifier) }
+}
+
+test "N acts once however long it's held, and Undo's and Redo's keys act on every repeat" {
+  set_time_limit(120s)
+  tab = open_street()
+  hold(tab, [], "n", 4)
+  expect tab.stored(:local, "history")?.starts_with("1 of 2\n") == true
+  var saves: List<Text?> = [tab.stored(:local, "street")]
+  for step in 1..=5 {
+    tab.click("Kick, step {step}")
+    saves.push(tab.stored(:local, "street"))
+  }
+
+  hold(tab, ["ctrl"], "z", 3)
+  expect tab.stored(:local, "street") == saves[1]
+  hold(tab, ["ctrl", "shift"], "z", 2)
+  expect tab.stored(:local, "street") == saves[4]
+  expect tab.stored(:local, "history")?.starts_with("5 of 7\n") == true
+}
+
 test "N in a menu finds the noodle cart, and doesn't replace the street" {
   tab = open_street()
   tab.click("Kick lane: Van")

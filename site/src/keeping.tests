@@ -551,3 +551,28 @@ test "a tap on a street that another tab has deleted, unheard, changes no other 
   tab.click("Kick, step 2")
   expect tab.stored(:local, "street") == encode_route(route) and route_shown(tab) == "[B]>"
 }
+
+test "New street on a linked street or route changes its address, and nothing that's saved" {
+  set_time_limit(120s)
+  (code, noun) = each((buses, "street"), ("A0B0~{buses}~{buses}", "route"))
+  tab = open_street()
+  tab.click("Kick, step 2")
+  history = tab.stored(:local, "history")
+  tab.visit("/?street={code}")
+  for is_by_key in [true, false] {
+    address = tab.address()
+    if is_by_key { tab.press("n") } else { tab.click("New street") }
+    expect tab.address() != address and tab.address().starts_with("/?street=")
+    expect tab.is_visible("This {noun} came from a link, and isn't saved here.")
+    expect tab.stored(:local, "street") == street_with(0x1113)
+    expect tab.stored(:local, "history") == history
+  }
+}
+
+test "Share says whether it copied a street or a route, and leaves the address alone" {
+  (legs, noun) = each(("A", "street"), ("AA", "route"), ("AB", "route"))
+  tab = open_route(route_of(legs))
+  expect shared_address(tab) == "/?street={encode_route(route_of(legs))}"
+  expect tab.is_visible("Copied a link to this {noun}.") and tab.count(css(".toast")) == 1
+  expect tab.address() == "/"
+}

@@ -122,6 +122,20 @@ test "a tapped leg is marked as next, or as the one after if it's too late, and 
   expect route_shown(tab) == later
 }
 
+test "a tapped leg stays next through an edit and its Undo" {
+  set_time_limit(120s)
+  tab = start("ABAC")
+  for control in [leg_sign(4), "Hi-hat, step 3", "Undo"] {
+    wait(1s)
+    tab.click(control)
+    expect route_shown(tab) == "[A] B A C>"
+  }
+
+  wait(14s)
+  expect route_shown(tab) == "A> B A [C]" and shows_street(tab, case_c())
+  expect heard(:kick) == [0, 2000, 4000, 6000, 16_500] and heard(:clap).is_empty()
+}
+
 test "Stay here repeats the leg until it's switched off, and isn't saved or undone" {
   set_time_limit(120s)
   tab = start("AB")
