@@ -6,6 +6,8 @@
 // doesn't run it.
 import assert from "node:assert/strict"
 import { inBrowser, runInPage } from "../test/support/chromium.mjs"
+import { press } from "../test/support/controls.mjs"
+import { pause, stopFrames } from "../test/support/time.mjs"
 
 // This runs inside the page.
 async function listen(tab) {
@@ -18,9 +20,7 @@ async function listen(tab) {
     start.call(this, time)
   }
 
-  const pause = seconds => new Promise(resolve => setTimeout(resolve, 1000 * seconds))
   if (tab === "edited") {
-    const press = label => [...document.querySelectorAll("button")].find(it => it.textContent === label).click()
     const tap = () => document.querySelector("#dash-2-9").click()
     press("Make this mine")
     for (let step = 0; step < 1000; step++) tap()
@@ -32,10 +32,10 @@ async function listen(tab) {
     setInterval(() => edits[count++ % edits.length](), 100)
   }
 
-  document.querySelector(".go").click()
+  press("Turn the light green")
   if (tab === "hidden") {
     Object.defineProperties(document, { hidden: { value: true }, visibilityState: { value: "hidden" } })
-    window.requestAnimationFrame = () => 0
+    stopFrames()
   }
 
   await pause(4)
@@ -56,9 +56,9 @@ for (const tab of ["on show", "edited", "hidden"]) {
 
 // This runs inside the other tab, which draws nothing.
 async function meddle() {
-  window.requestAnimationFrame = () => 0
+  stopFrames()
   for (let count = 0; count < 380; count++) {
-    await new Promise(resolve => setTimeout(resolve, 100))
+    await pause(0.1)
     document.querySelector("#dash-3-9").click()
   }
 }
@@ -89,7 +89,7 @@ for (const [where, swing] of [["this tab", 50], ["another tab", 50], ["this tab"
       localStorage.history = ["1000 of 1001", ...lines, code].join("\n")
     }, route)
     const meddling = run("/", meddle)
-    await new Promise(resolve => setTimeout(resolve, 1000))
+    await pause(1)
     return Promise.all([run("/", listen, "on show"), meddling])
   })
 

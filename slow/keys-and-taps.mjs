@@ -4,10 +4,11 @@
 // input and frames. It needs the machine to itself, so the gate doesn't run it.
 import assert from "node:assert/strict"
 import { inBrowser } from "../test/support/chromium.mjs"
+import { findButton, press } from "../test/support/controls.mjs"
 import { listenForKicks } from "../test/support/kicks.mjs"
+import { pause } from "../test/support/time.mjs"
 
 const laptop = { width: 1280, height: 800, mobile: false }, phone = { width: 390, height: 844 }
-const pause = seconds => new Promise(resolve => setTimeout(resolve, 1000 * seconds))
 
 // Like a keyboard or a finger, this doesn't wait for the page.
 async function repeat(seconds, perSecond, act) {
@@ -28,8 +29,6 @@ async function hold(tab, key, seconds) {
   await send("keyUp", false)
 }
 
-const click = (tab, selector) => tab.run(it => document.querySelector(it).click(), selector)
-
 const choose = (tab, selector, value) => tab.run(([selector, value]) => {
   const control = document.querySelector(selector)
   control.focus()
@@ -38,7 +37,7 @@ const choose = (tab, selector, value) => tab.run(([selector, value]) => {
 }, [selector, value])
 
 async function playToDownbeat(tab) {
-  await click(tab, ".go")
+  await tab.run(press, "Turn the light green")
   while (!await tab.run(() => kicks.length > 0 && kicks[0] <= speaker.currentTime)) await pause(0.02)
 }
 
@@ -74,11 +73,11 @@ await check("The right arrow held on Tempo", laptop, [0.374, 0.86], async tab =>
 })
 
 await check("Q held, and then Ctrl+Z", laptop, steady, async tab => {
-  for (let count = 0; count < 6; count++) await click(tab, "#dash-0-0")
+  for (let count = 0; count < 6; count++) await tab.run(press, "Hi-hat, step 1")
   await playToDownbeat(tab)
   await hold(tab, letter("q"), 5)
   await hold(tab, { ...letter("z"), modifiers: 2 }, 5)
-  assert(await tab.run(() => [...document.querySelectorAll("button:disabled")].some(it => it.textContent === "Undo")))
+  assert(await tab.run(() => findButton("Undo").disabled))
 })
 
 await check("Six taps a second on a slow phone", phone, steady, async tab => {

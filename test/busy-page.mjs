@@ -3,6 +3,8 @@
 // This script does the same, on a clock of its own, so a slow machine changes nothing.
 import assert from "node:assert/strict"
 import { inBrowser, skipWithoutChromium } from "./support/chromium.mjs"
+import { press } from "./support/controls.mjs"
+import { makeDice } from "./support/dice.mjs"
 import { listenForKicks } from "./support/kicks.mjs"
 
 skipWithoutChromium()
@@ -30,7 +32,7 @@ async function takeTurns(turns) {
   // The picture isn't looked at, and would take most of the time.
   HTMLCanvasElement.prototype.getContext = () => null
   await realFrame
-  document.querySelector(".go").click()
+  press("Turn the light green")
   await settle()
   const legs = []
   for (const turn of turns) {
@@ -69,7 +71,7 @@ const inputs = [
 // The page is quick or slow, and runs timers, frames or both, in stretches that change with no
 // warning. No two turns are more than a fifth of a second apart.
 function drawTurns(seed) {
-  const pick = choices => choices[(seed = seed * 48271 % 2147483647) % choices.length]
+  const { pick } = makeDice(seed)
   const turns = []
   for (let time = 0; time < 1000 * length;) {
     const gaps = pick([[16], [200], [16, 50, 120, 200]])

@@ -4,6 +4,9 @@
 // play. The script moves the clocks, so a slow machine changes nothing.
 import assert from "node:assert/strict"
 import { runInPage, skipWithoutChromium } from "./support/chromium.mjs"
+import { press } from "./support/controls.mjs"
+import { makeDice } from "./support/dice.mjs"
+import { pause } from "./support/time.mjs"
 
 skipWithoutChromium()
 
@@ -35,13 +38,10 @@ async function meddle(length) {
   }
 
   // The same edits are made on every run, and New street gets the same seeds.
-  let seed = 1
-  const draw = () => seed = seed * 48271 % 2147483647
-  const pick = choices => choices[draw() % choices.length]
-  crypto.getRandomValues = numbers => (numbers.set(numbers.map(draw)), numbers)
+  const { next, pick } = makeDice(1)
+  crypto.getRandomValues = numbers => (numbers.set(numbers.map(next)), numbers)
 
   const all = selector => [...document.querySelectorAll(selector)]
-  const pause = milliseconds => new Promise(resolve => setTimeout(resolve, milliseconds))
   const vehicles = () => all(".lane-sign small").map(name => name.textContent).join()
   const isPlaying = () => document.querySelector(".go.stop") !== null
 
@@ -49,7 +49,7 @@ async function meddle(length) {
   async function edit() {
     const way = pick(["menu", "menu", "menu", "New street", "Undo", "Redo"])
     if (way !== "menu") {
-      all(".toolbar button").find(button => button.textContent === way).click()
+      press(way)
       return way
     }
     const sign = pick(all(".lane-sign"))
@@ -60,10 +60,10 @@ async function meddle(length) {
   }
 
   const changes = []
-  document.querySelector(".go").click()
+  press("Turn the light green")
   do {
     // A page that has stopped playing never reads the clock.
-    await Promise.race([new Promise(resolve => onClockRead = resolve), pause(5000)])
+    await Promise.race([new Promise(resolve => onClockRead = resolve), pause(5)])
     seconds += 3 / 16
     const before = vehicles(), way = await edit()
     await pause(0)

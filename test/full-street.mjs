@@ -3,6 +3,8 @@
 // It has to be audible, it mustn't clip, and every sound has to start on a tick, straight or swung.
 import assert from "node:assert/strict"
 import { runInPage, skipWithoutChromium } from "./support/chromium.mjs"
+import { press, slide } from "./support/controls.mjs"
+import { pause } from "./support/time.mjs"
 
 skipWithoutChromium()
 
@@ -23,15 +25,13 @@ async function listen() {
     start.call(this, time)
   }
 
-  const volume = document.querySelector("[aria-label=Volume]")
-  volume.value = 100
-  volume.dispatchEvent(new Event("input", { bubbles: true }))
-  document.querySelector(".go").click()
+  slide("Volume", 100)
+  press("Turn the light green")
 
   const samples = new Float32Array(32768)
   let peak = 0
   do {
-    await new Promise(resolve => setTimeout(resolve, 100))
+    await pause(0.1)
     document.querySelector("#dash-2-9").click()
     meter.getFloatTimeDomainData(samples)
     for (const sample of samples) peak = Math.max(peak, Math.abs(sample))

@@ -2,6 +2,8 @@
 // Crashes Chromium's graphics process, which wipes every canvas, and looks at the picture afterward.
 import assert from "node:assert/strict"
 import { inBrowser, skipWithoutChromium } from "./support/chromium.mjs"
+import { findButton, press } from "./support/controls.mjs"
+import { pause } from "./support/time.mjs"
 
 skipWithoutChromium()
 
@@ -12,7 +14,6 @@ function prepare() {
   const canvas = document.querySelector("canvas")
   const next = name => new Promise(resolve => canvas.addEventListener(name, resolve, { once: true }))
   window.watch = () => { window.lost = next("contextlost"), window.restored = next("contextrestored") }
-  window.press = label => [...document.querySelectorAll("button")].find(it => it.textContent === label)?.click()
 
   // Time is counted in frames, so a slow machine changes nothing. Five are a second on a slow page.
   window.look = async () => {
@@ -57,7 +58,7 @@ for (const screen of [laptop, phone]) {
       assert.equal(await tab.run(() => document.hidden), state === "hidden")
       await tab.send("Browser.crashGpuProcess")
       if (inFront) {
-        await inFront.run(() => new Promise(resolve => setTimeout(resolve, 1000)))
+        await inFront.run(pause, 1)
         await inFront.close()
         await tab.send("Page.bringToFront")
       }
@@ -68,7 +69,7 @@ for (const screen of [laptop, phone]) {
       // The ground covers the whole picture, so nothing of an earlier frame can show through it.
       const { bare } = await tab.run(() => restored.then(look))
       assert.equal(bare, 0, `${when}, ${bare} pixels had no ground under them`)
-      await tab.run(() => press("Stop the traffic"))
+      await tab.run(() => findButton("Stop the traffic")?.click())
       assert.deepEqual(await tab.run(() => look()), opening, `${when}, the picture came back changed`)
     }
 

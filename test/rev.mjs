@@ -3,6 +3,9 @@
 // bend it.
 import assert from "node:assert/strict"
 import { runInPage, skipWithoutChromium } from "./support/chromium.mjs"
+import { slide } from "./support/controls.mjs"
+import { makeDice } from "./support/dice.mjs"
+import { isKick } from "./support/kicks.mjs"
 import { inStudio } from "./support/studio.mjs"
 
 skipWithoutChromium()
@@ -12,13 +15,13 @@ async function listen(play, { length, tempo, changes }) {
   let revStart
   const kicks = []
 
-  // A sound is known by its length. Only the rev is let through, and it goes straight to the left.
+  // Only the rev is let through, which is known by its length, and it goes straight to the left.
   // On the right is its recording, stretched evenly over a bar at the first tempo.
   const { connect } = AudioNode.prototype, { start } = AudioBufferSourceNode.prototype
   AudioBufferSourceNode.prototype.connect = to => to
   AudioBufferSourceNode.prototype.start = function (time) {
     start.call(this, time)
-    if (this.buffer.duration.toFixed(2) === "0.34") kicks.push(time)
+    if (isKick(this)) kicks.push(time)
     if (this.buffer.duration !== 1) return
     revStart = time
     const ears = new ChannelMergerNode(this.context, { numberOfInputs: 2 })
@@ -29,12 +32,8 @@ async function listen(play, { length, tempo, changes }) {
     ears.connect(this.context.destination)
   }
 
-  const slider = document.querySelector("[aria-label=Tempo]")
   const { left, right, rate } = await play(length, seconds => {
-    while (seconds - revStart >= changes[0]?.[0]) {
-      slider.value = changes.shift()[1]
-      slider.dispatchEvent(new Event("input", { bubbles: true }))
-    }
+    while (seconds - revStart >= changes[0]?.[0]) slide("Tempo", changes.shift()[1])
   })
 
   const revEnd = left.findLastIndex(sample => sample !== 0) / rate
@@ -56,10 +55,9 @@ const cases = [
 ]
 
 // Then the tempo leaps about all through the bar, from once a second to every turn.
-let seed = 1
-const draw = count => (seed = seed * 48271 % 2147483647) % count
+const { below, pick } = makeDice(1)
 for (const gap of [1, 1 / 2, 1 / 4, 1 / 8, 1 / 16]) {
-  const changes = Array.from({ length: 4 / gap }, (_, i) => [i * gap, [70, 160, 70 + draw(91)][draw(3)]])
+  const changes = Array.from({ length: 4 / gap }, (_, i) => [i * gap, pick([70, 160, 70 + below(91)])])
   cases.push({ name: `with a leap every ${gap} s`, tempo: 160, changes })
 }
 

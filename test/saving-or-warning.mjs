@@ -3,13 +3,15 @@
 // have to be saved if they fit, and the page has to have warned, just once, of whichever isn't.
 import assert from "node:assert/strict"
 import { inBrowser, skipWithoutChromium } from "./support/chromium.mjs"
+import { makeDice } from "./support/dice.mjs"
+import { pause, stopFrames } from "./support/time.mjs"
 
 skipWithoutChromium()
 
 // This runs inside the page. It presses a button, if it can, with room for just `room` characters in
 // all. It returns what's then stored, and the warnings that were shown.
-async function press({ button, room }) {
-  window.requestAnimationFrame = () => 0
+async function pressWithRoom({ button, room }) {
+  stopFrames()
   const setItem = window.setItem ??= Storage.prototype.setItem
   Storage.prototype.setItem = function (key, text) {
     const size = Object.values({ ...localStorage, [key]: text }).join("").length
@@ -24,15 +26,15 @@ async function press({ button, room }) {
   const warnings = toasts.map(({ textContent: text }) =>
     text.includes("won't save your street") ? "route" : text.includes("Undo will only last") ? "history" : text)
   for (const toast of toasts) toast.querySelector("button").click()
-  while (document.querySelector(".toast")) await new Promise(resolve => setTimeout(resolve, 10))
+  while (document.querySelector(".toast")) await pause(0.01)
   return { route: localStorage.street, history: localStorage.history, warnings }
 }
 
 const street = kicks => "120.midnight.short.2535453225657643.scooter-aaaa.bus-0404.truck-0400.taxi-0909"
   + `.bubble_car-4929.van-${kicks.toString(16).padStart(4, "0")}`
 
-for (let seed of [1, 2, 3]) await inBrowser(async (run, openTab) => {
-  const pick = choices => choices[(seed = seed * 48271 % 2147483647) % choices.length]
+for (const seed of [1, 2, 3]) await inBrowser(async (run, openTab) => {
+  const { pick } = makeDice(seed)
   const tab = await openTab("/")
 
   // The model is each step's kicks and a place among them, and what the page has said isn't saved.
@@ -42,7 +44,7 @@ for (let seed of [1, 2, 3]) await inBrowser(async (run, openTab) => {
   const text = () => [`${at} of ${steps.length}`, ...steps.map(street)].join("\n")
 
   // An Undo with nothing to undo has no history to lose.
-  assert.deepEqual((await tab.run(press, { button: "Undo", room: street(0).length })).warnings, [])
+  assert.deepEqual((await tab.run(pressWithRoom, { button: "Undo", room: street(0).length })).warnings, [])
 
   for (let count = 0; count < 60; count++) {
     const dash = pick([1, 2, 3]), isUndo = at > 0 && pick([true, false, false])
@@ -51,7 +53,7 @@ for (let seed of [1, 2, 3]) await inBrowser(async (run, openTab) => {
 
     const route = street(steps[at]), both = route.length + text().length
     const room = pick([route.length - 1, route.length, both - 1, both - 1, both, both + 1000])
-    const found = await tab.run(press, { button: isUndo ? "Undo" : `#dash-5-${dash}`, room })
+    const found = await tab.run(pressWithRoom, { button: isUndo ? "Undo" : `#dash-5-${dash}`, room })
     const lost = room < route.length ? "route" : room < both ? "history" : null
     assert.deepEqual(found.warnings, lost && !told.has(lost) ? [lost] : [], `at change ${count}, with ${lost} lost`)
     if (lost !== "route") assert.deepEqual([found.route, found.history], [route, lost ? "" : text()])
@@ -64,7 +66,7 @@ for (let seed of [1, 2, 3]) await inBrowser(async (run, openTab) => {
       steps = [0x1111, 0x1100 + count], at = 1
       await run("/", ([street, history]) => void Object.assign(localStorage, { street, history }), [street(steps[1]), text()])
       await tab.run(async history => {
-        while (localStorage.history !== history) await new Promise(resolve => setTimeout(resolve, 10))
+        while (localStorage.history !== history) await pause(0.01)
         window.dispatchEvent(new Event("storage"))
       }, text())
       told.clear()

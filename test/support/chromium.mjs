@@ -6,6 +6,14 @@ import { mkdtemp, readFile, rm } from "node:fs/promises"
 import { createServer } from "node:http"
 import { tmpdir } from "node:os"
 import { join } from "node:path"
+import * as controls from "./controls.mjs"
+import * as dice from "./dice.mjs"
+import * as kicks from "./kicks.mjs"
+import * as time from "./time.mjs"
+
+// A function is sent to the page as text, so it can't reach the rest of its script. Every page is
+// given these helpers under their own names, so that it can call the ones that its script imports.
+const helpers = Object.values({ ...controls, ...dice, ...kicks, ...time }).join("\n")
 
 const chromium = [process.env.CHROME, process.env.CHROME_PATH, "chromium", "google-chrome"]
   .find(name => name && spawnSync(name, ["--version"]).status === 0)
@@ -82,6 +90,7 @@ export async function inBrowser(session) {
     if (screen) await tab.send("Emulation.setDeviceMetricsOverride", { deviceScaleFactor: 1, mobile: true, ...screen })
     await tab.send("Page.navigate", { url: `http://127.0.0.1:${server.address().port}${address}` })
     while (!await tab.run(() => document.querySelector("canvas") !== null));
+    await tab.send("Runtime.evaluate", { expression: helpers })
     return tab
   }
 
