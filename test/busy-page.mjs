@@ -6,28 +6,22 @@ import { inBrowser, skipWithoutChromium } from "./support/chromium.mjs"
 import { press } from "./support/controls.mjs"
 import { makeDice } from "./support/dice.mjs"
 import { listenForKicks } from "./support/kicks.mjs"
+import { openStudio } from "./support/studio.mjs"
 
 skipWithoutChromium()
 
-// This runs inside the page. It turns the light green, and then takes each turn: it moves the clock
+// This runs inside the page. It turns the light green, and then plays each round: it moves the clock
 // to `seconds`, presses any `key`, clicks any `button`, and runs just the frame or just the timers.
-// It returns the kicks so far, and the leg that was on show after each turn.
-async function takeTurns(turns) {
-  let seconds = 0
-  const openedAt = Math.ceil(performance.now()), { setTimeout } = window
+// It returns the kicks so far, and the leg that was on show after each round.
+async function playRounds(rounds) {
+  const studio = openStudio(), { setTimeout } = window
+
+  // Frames and timers wait until a round runs them.
   const waiting = { frame: [], timers: [] }
   const settle = () => new Promise(resolve => setTimeout(resolve))
   const realFrame = new Promise(requestAnimationFrame)
-  performance.now = () => openedAt + 1000 * seconds
   window.requestAnimationFrame = draw => -waiting.frame.push(draw)
   window.setTimeout = wake => -waiting.timers.push(wake)
-  window.AudioContext = class extends OfflineAudioContext {
-    constructor({ sampleRate }) { super(2, sampleRate, sampleRate) }
-    async resume() {}
-    get state() { return "running" }
-    get baseLatency() { return 0 }
-    get currentTime() { return seconds }
-  }
 
   // The picture isn't looked at, and would take most of the time.
   HTMLCanvasElement.prototype.getContext = () => null
@@ -35,21 +29,21 @@ async function takeTurns(turns) {
   press("Turn the light green")
   await settle()
   const legs = []
-  for (const turn of turns) {
-    seconds = turn.seconds
-    if (turn.key) document.body.dispatchEvent(new KeyboardEvent("keydown", { bubbles: true, ...turn.key }))
-    if (turn.button) document.querySelector(turn.button).click()
-    for (const run of waiting[turn.runs].splice(0)) run(performance.now())
+  for (const round of rounds) {
+    studio.seconds = round.seconds
+    if (round.key) document.body.dispatchEvent(new KeyboardEvent("keydown", { bubbles: true, ...round.key }))
+    if (round.button) document.querySelector(round.button).click()
+    for (const run of waiting[round.runs].splice(0)) run(performance.now())
     await settle()
     legs.push(document.querySelector("[aria-current=step] b").textContent)
   }
-  return { kicks: kicks.filter(time => time <= seconds), legs }
+  return { kicks: kicks.filter(time => time <= studio.seconds), legs }
 }
 
-const play = (address, turns) => inBrowser(async (_, openTab) => {
+const play = (address, rounds) => inBrowser(async (_, openTab) => {
   const tab = await openTab(address)
   await tab.run(listenForKicks)
-  return tab.run(takeTurns, turns)
+  return tab.run(playRounds, rounds)
 })
 
 // A key is held for 5 s, at 20 frames a second.
@@ -69,25 +63,25 @@ const inputs = [
 ]
 
 // The page is quick or slow, and runs timers, frames or both, in stretches that change with no
-// warning. No two turns are more than a fifth of a second apart.
-function drawTurns(seed) {
+// warning. No two rounds are more than a fifth of a second apart.
+function drawRounds(seed) {
   const { pick } = makeDice(seed)
-  const turns = []
+  const rounds = []
   for (let time = 0; time < 1000 * length;) {
     const gaps = pick([[16], [200], [16, 50, 120, 200]])
     const kinds = pick([["frame"], ["frame"], ["timers"], ["frame", "timers"]])
     for (const end = time + pick([300, 1000, 4000]); time < end;) {
       time += pick(gaps)
-      turns.push({ seconds: time / 1000, runs: pick(kinds), ...pick(inputs) })
+      rounds.push({ seconds: time / 1000, runs: pick(kinds), ...pick(inputs) })
     }
   }
-  return turns.filter(turn => turn.seconds <= length)
+  return rounds.filter(round => round.seconds <= length)
 }
 
 // Whatever the browser runs and whatever is pressed, the music is its score, and the page keeps up.
 for (const seed of [1, 2, 3, 4]) {
-  const turns = drawTurns(seed), { kicks, legs } = await play(route, turns)
+  const rounds = drawRounds(seed), { kicks, legs } = await play(route, rounds)
   assert.deepEqual(kicks, score)
-  assert.deepEqual(legs, turns.map(turn => turn.seconds < turnAt ? "A" : "B"))
+  assert.deepEqual(legs, rounds.map(round => round.seconds < turnAt ? "A" : "B"))
 }
 console.log("Every kick was on time while the timers were put off.")

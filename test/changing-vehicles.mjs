@@ -6,29 +6,18 @@ import assert from "node:assert/strict"
 import { runInPage, skipWithoutChromium } from "./support/chromium.mjs"
 import { press } from "./support/controls.mjs"
 import { makeDice } from "./support/dice.mjs"
+import { openStudio } from "./support/studio.mjs"
 import { pause } from "./support/time.mjs"
 
 skipWithoutChromium()
 
 // This runs inside the page.
 async function meddle(length) {
-  let seconds = 0, onClockRead = () => {}
-  const pressedAt = Math.ceil(performance.now())
-  performance.now = () => pressedAt + 1000 * seconds
+  const studio = openStudio()
 
   // Frames are slow to draw without a GPU, so this asks for few of them.
   window.requestAnimationFrame = draw => setTimeout(() => draw(performance.now()), 500)
   window.cancelAnimationFrame = id => clearTimeout(id)
-  window.AudioContext = class extends OfflineAudioContext {
-    constructor({ sampleRate }) { super(1, sampleRate, sampleRate) }
-    async resume() {}
-    get state() { return "running" }
-    get baseLatency() { return 0 }
-    get currentTime() {
-      onClockRead()
-      return seconds
-    }
-  }
 
   const mixingNodes = new Set()
   const { connect } = AudioNode.prototype
@@ -62,16 +51,16 @@ async function meddle(length) {
   const changes = []
   press("Turn the light green")
   do {
-    // A page that has stopped playing never reads the clock.
-    await Promise.race([new Promise(resolve => onClockRead = resolve), pause(5)])
-    seconds += 3 / 16
+    // A page that has stopped playing has no next round.
+    await Promise.race([studio.nextRound(), pause(5)])
+    studio.seconds += 3 / 16
     const before = vehicles(), way = await edit()
     await pause(0)
     const light = document.querySelector(".caption").className.match(/light-(\w+)/)[1]
     if (vehicles() !== before) changes.push({ way, light })
-  } while (seconds < length && isPlaying() && !document.body.innerText.includes("went wrong"))
+  } while (studio.seconds < length && isPlaying() && !document.body.innerText.includes("went wrong"))
   const words = document.body.innerText
-  return { seconds, changes, isPlaying: isPlaying(), words, mixerSize: mixingNodes.size }
+  return { seconds: studio.seconds, changes, isPlaying: isPlaying(), words, mixerSize: mixingNodes.size }
 }
 
 const { seconds, changes, isPlaying, words, mixerSize } = await runInPage("/", meddle, 60)

@@ -6,12 +6,12 @@ import { runInPage, skipWithoutChromium } from "./support/chromium.mjs"
 import { slide } from "./support/controls.mjs"
 import { makeDice } from "./support/dice.mjs"
 import { isKick } from "./support/kicks.mjs"
-import { inStudio } from "./support/studio.mjs"
+import { record } from "./support/studio.mjs"
 
 skipWithoutChromium()
 
 // This runs inside the page. Each change is a time since the rev began, and a tempo.
-async function listen(play, { length, tempo, changes }) {
+async function listen({ length, tempo, changes }) {
   let revStart
   const kicks = []
 
@@ -32,10 +32,11 @@ async function listen(play, { length, tempo, changes }) {
     ears.connect(this.context.destination)
   }
 
-  const { left, right, rate } = await play(length, seconds => {
+  function onRound(seconds) {
     while (seconds - revStart >= changes[0]?.[0]) slide("Tempo", changes.shift()[1])
-  })
+  }
 
+  const { left, right, rate } = await record(length, { onRound })
   const revEnd = left.findLastIndex(sample => sample !== 0) / rate
   const isEven = left.every((sample, i) => Math.abs(sample - right[i]) < 0.0001)
   return { revEnd, isEven, downbeat: kicks.find(time => time > revStart) }
@@ -54,7 +55,7 @@ const cases = [
   { name: "in the last half beat", tempo: 160, changes: [[1.05, 70]] },
 ]
 
-// Then the tempo leaps about all through the bar, from once a second to every turn.
+// Then the tempo leaps about all through the bar, from once a second to every round of booking.
 const { below, pick } = makeDice(1)
 for (const gap of [1, 1 / 2, 1 / 4, 1 / 8, 1 / 16]) {
   const changes = Array.from({ length: 4 / gap }, (_, i) => [i * gap, pick([70, 160, 70 + below(91)])])
@@ -67,7 +68,7 @@ for (const { name, tempo, swing = "", changes } of cases) {
   // That's time to pull away, play seven bars, and rev at the slowest tempo.
   const length = Math.ceil(30 * 60 / tempo + 4)
   const { revEnd, isEven, downbeat } =
-    await runInPage(`/?street=${street}`, inStudio(listen), { length, tempo, changes })
+    await runInPage(`/?street=${street}`, listen, { length, tempo, changes })
   const late = revEnd - downbeat
   assert(Math.abs(late) < 0.03, `${name}, the rev ended ${late.toFixed(3)} s after the downbeat`)
   assert(isEven || changes.length > 0, `${name}, the rev wasn't stretched evenly over its bar`)

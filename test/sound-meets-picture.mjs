@@ -4,6 +4,8 @@
 // The script moves both clocks and renders the sound offline, so a slow machine changes nothing.
 import assert from "node:assert/strict"
 import { runInPage, skipWithoutChromium } from "./support/chromium.mjs"
+import { press } from "./support/controls.mjs"
+import { inMono, openStudio, peak } from "./support/studio.mjs"
 
 skipWithoutChromium()
 
@@ -23,25 +25,11 @@ const run = { baseLatency: 1 / 32, outputLatency: 3 / 32, step: 1 / 8, stopAt: 4
 
 // This runs inside the page.
 async function perform({ baseLatency, outputLatency, step, stopAt, length }) {
-  let seconds = 0, context, onClockRead = () => {}
-  const pressedAt = Math.ceil(performance.now())
-  performance.now = () => pressedAt + 1000 * seconds
+  const studio = openStudio({ length, baseLatency, outputLatency })
+
+  // The frames are real, but each is drawn for the studio's time.
   const requestFrame = requestAnimationFrame
   window.requestAnimationFrame = draw => requestFrame(() => draw(performance.now()))
-  window.AudioContext = class extends OfflineAudioContext {
-    constructor({ sampleRate }) {
-      super(1, length * sampleRate, sampleRate)
-      context = this
-    }
-    async resume() {}
-    get state() { return "running" }
-    get baseLatency() { return baseLatency }
-    get outputLatency() { return outputLatency }
-    get currentTime() {
-      onClockRead()
-      return seconds
-    }
-  }
 
   // The points along the Kick lane's dashes that are as white as a hub, in the picture's units.
   function whitePoints() {
@@ -53,23 +41,22 @@ async function perform({ baseLatency, outputLatency, step, stopAt, length }) {
   }
 
   const frames = []
-  document.querySelector(".go").click()
+  press("Turn the light green")
   do {
-    await new Promise(resolve => onClockRead = resolve)
-    seconds += step
+    await studio.nextRound()
+    studio.seconds += step
     await new Promise(requestFrame)
     await new Promise(requestFrame)
-    frames.push({ seconds, white: whitePoints() })
-  } while (seconds < stopAt)
-  document.querySelector(".go").click()
+    frames.push({ seconds: studio.seconds, white: whitePoints() })
+  } while (studio.seconds < stopAt)
+  press("Stop the traffic")
 
-  const sound = await context.startRendering()
-  return { frames, rate: sound.sampleRate, samples: Array.from(sound.getChannelData(0)) }
+  const sound = await studio.render()
+  return { frames, rate: sound.rate, samples: inMono(sound) }
 }
 
 const { frames, rate, samples } = await runInPage(`/?street=${street}`, perform, run)
 const between = (from, to) => samples.slice(Math.round(from * rate), Math.round(to * rate))
-const peak = stretch => stretch.reduce((most, sample) => Math.max(most, Math.abs(sample)), 0)
 
 // The strongest frequency in the signs' range, to the nearest hertz.
 function pitchOf(stretch) {

@@ -2,36 +2,16 @@
 // Sets the volume before the first press, and renders the built page's first second of sound.
 import assert from "node:assert/strict"
 import { runInPage, skipWithoutChromium } from "./support/chromium.mjs"
+import { slide } from "./support/controls.mjs"
+import { inMono, peak, record } from "./support/studio.mjs"
 
 skipWithoutChromium()
 
 // This runs inside the page.
 async function render(percent) {
-  let seconds = 0, context, onClockRead = () => {}
-  window.requestAnimationFrame = () => 0
-  window.AudioContext = class extends OfflineAudioContext {
-    constructor({ sampleRate }) {
-      super(1, sampleRate, sampleRate)
-      context = this
-    }
-    async resume() {}
-    get state() { return "running" }
-    get baseLatency() { return 0 }
-    get currentTime() {
-      onClockRead()
-      return seconds
-    }
-  }
-
-  const volume = document.querySelector("[aria-label=Volume]")
-  volume.value = percent
-  volume.dispatchEvent(new Event("input", { bubbles: true }))
-  document.querySelector(".go").click()
-  for (; seconds < 1; seconds += 1 / 8) await new Promise(resolve => onClockRead = resolve)
-  return Array.from((await context.startRendering()).getChannelData(0))
+  slide("Volume", percent)
+  return inMono(await record(1))
 }
-
-const peak = samples => samples.reduce((most, sample) => Math.max(most, Math.abs(sample)), 0)
 
 // From the very first sample, the level is the full one times the square of the volume.
 const full = await runInPage("/", render, 100)

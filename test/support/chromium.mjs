@@ -9,11 +9,12 @@ import { join } from "node:path"
 import * as controls from "./controls.mjs"
 import * as dice from "./dice.mjs"
 import * as kicks from "./kicks.mjs"
+import * as studio from "./studio.mjs"
 import * as time from "./time.mjs"
 
 // A function is sent to the page as text, so it can't reach the rest of its script. Every page is
 // given these helpers under their own names, so that it can call the ones that its script imports.
-const helpers = Object.values({ ...controls, ...dice, ...kicks, ...time }).join("\n")
+const helpers = Object.values({ ...controls, ...dice, ...kicks, ...studio, ...time }).join("\n")
 
 const chromium = [process.env.CHROME, process.env.CHROME_PATH, "chromium", "google-chrome"]
   .find(name => name && spawnSync(name, ["--version"]).status === 0)
