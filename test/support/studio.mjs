@@ -38,16 +38,18 @@ export function openStudio({ length = 1, baseLatency = 0, outputLatency } = {}) 
 }
 
 // Turns the light green, plays for `length` seconds as fast as it can with no picture, and returns
-// the samples. It calls `onRound` with the time after each round of booking.
-export async function record(length, { onRound = () => {} } = {}) {
+// the samples. It calls `onRound` with the time after each round of booking, and stops the traffic
+// at `stopAt`.
+export async function record(length, { onRound = () => {}, stopAt } = {}) {
   const studio = openStudio({ length }), { setTimeout } = window
   stopFrames()
   window.setTimeout = wake => setTimeout(wake, 0)
   press("Turn the light green")
-  for (; studio.seconds < length; studio.seconds += 1 / 16) {
+  for (; studio.seconds < (stopAt ?? length); studio.seconds += 1 / 16) {
     await studio.nextRound()
     onRound(studio.seconds)
   }
+  if (stopAt) press("Stop the traffic")
   return studio.render()
 }
 
