@@ -2,6 +2,7 @@ import widgets/toasts
 import ./controls { Controls }
 import ./help { Help }
 import ./keeping
+import ./keys { KeyList }
 import ./link_notice { LinkNotice }
 import ./sound/speaker { Speaker, WebSpeaker }
 import ./stage { Stage }
@@ -13,7 +14,7 @@ with Speaker = WebSpeaker {}
 claim never uses Storage.set except [keeping.save, keeping.adopt]
 
 view Page() {
-  <main class="dark" on.mount={help.listen_for_keys()}>
+  <main class="dark" on.mount={keys.listen()}>
     <header>
       <h1>"Walnuts " <small>"at the"</small> <span>" Green Light"</span></h1>
       <Toolbar/>
@@ -21,7 +22,7 @@ view Page() {
     <LinkNotice/>
     <Stage/>
     <Controls/>
-    <Help/>
+    <Help><KeyList/></Help>
     <toasts.ToastList/>
   </main>
 }

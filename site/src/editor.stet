@@ -58,7 +58,7 @@ fn change_route(make_change: fn(edit Route)) {
 }
 
 // Changes the street on show, unless it turns out that another tab has deleted it.
-fn change(make_change: fn(edit Street)) {
+fn change_street(make_change: fn(edit Street)) {
   letter = travel.journey.leg.letter
   change_route(it => {
     var changed = copy it.street(letter) else return
@@ -67,21 +67,23 @@ fn change(make_change: fn(edit Street)) {
   })
 }
 
-pub fn toggle_walnut(lane: LaneNumber, dash: Dash) { change(it => it.toggle_walnut(lane, dash)) }
-
-pub fn choose_vehicle(lane: LaneNumber, vehicle: Vehicle) {
-  change(it => it.lanes[lane].vehicle = vehicle)
+pub fn toggle_walnut(lane: LaneNumber, dash: Dash) {
+  change_street(it => it.toggle_walnut(lane, dash))
 }
 
-pub fn choose_sign(dash: Dash, sign: Sign) { change(it => it.signs[dash] = sign) }
-pub fn choose_scale(scale: Scale) { change(it => it.scale = scale) }
-pub fn choose_swing(swing: Swing) { change(it => it.swing = swing) }
-pub fn choose_green_time(green_time: GreenTime) { change(it => it.green_time = green_time) }
-pub fn sweep() { change(it => it.sweep()) }
+pub fn choose_vehicle(lane: LaneNumber, vehicle: Vehicle) {
+  change_street(it => it.lanes[lane].vehicle = vehicle)
+}
+
+pub fn choose_sign(dash: Dash, sign: Sign) { change_street(it => it.signs[dash] = sign) }
+pub fn choose_scale(scale: Scale) { change_street(it => it.scale = scale) }
+pub fn choose_swing(swing: Swing) { change_street(it => it.swing = swing) }
+pub fn choose_green_time(green_time: GreenTime) { change_street(it => it.green_time = green_time) }
+pub fn sweep() { change_street(it => it.sweep()) }
 
 pub fn reseed() {
   seeded = seeded_street(Random.below(1_000_000_000))
-  change(it => it = Street { ..seeded, swing: it.swing })
+  change_street(it => it = Street { ..seeded, swing: it.swing })
 }
 
 // These two return the new leg, if there's still room for it.

@@ -1,7 +1,7 @@
 import test_tabs { css, wait }
 import ./helpers { FakeSpeaker, choose_vehicle, open_route, open_street, shows_wheel }
 import ./rules/route { Route }
-import ./rules/sample_routes { case_a }
+import ./rules/sample_routes { two_kicks }
 import ./sound/speaker { Speaker }
 
 with test_tabs
@@ -26,7 +26,7 @@ test "a closed lane has no wheels in it" {
 test "a lane is marked as on its way until the chosen bus comes into sight, on any screen"
     with Speaker = FakeSpeaker {} {
   set_time_limit(120s)
-  tab = open_route(Route(case_a()))
+  tab = open_route(Route(two_kicks()))
   choose_vehicle(tab, "Clap", "Van")
   expect not tab.is_visible("on its way")
   tab.click("Turn the light green")

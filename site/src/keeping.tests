@@ -3,8 +3,8 @@ import test_tabs { BrowserTab, css, open_tab, wait }
 import ./helpers {
   FakeSpeaker, choose_vehicle, leg_sign, open_route, open_street, route_shown, shows_street,
 }
-import ./rules/code { decode, encode }
-import ./rules/sample_routes { four_kicks, route_of, route_through }
+import ./rules/code { decode_street, encode_street }
+import ./rules/sample_routes { four_kicks, route_with_streets, seeded_route }
 import ./rules/seeds { seeded_street }
 import ./rules/street { Street }
 import ./sound/speaker { Speaker }
@@ -26,11 +26,11 @@ fn street_with(kicks: Int) -> Text {
 }
 
 fn shows_kicks(tab: BrowserTab, kicks: Int) -> Bool {
-  shows_street(tab, decode(street_with(kicks)) else panic("that's a street"))
+  shows_street(tab, decode_street(street_with(kicks)) else panic("that's a street"))
 }
 
 fn stored_street(tab: BrowserTab) -> Street {
-  decode(tab.stored(:local, "street") else "") else panic("no street is saved")
+  decode_street(tab.stored(:local, "street") else "") else panic("no street is saved")
 }
 
 test "edits outlast a reload, and so does an undo" {
@@ -164,13 +164,13 @@ test "every kind of edit changes just its own part of the newest street, heard o
   tab = open_street()
   for seed, kind in Edit.all {
     var street = seeded_street(seed)
-    tab.store(:local, "street", encode(street), is_heard: is_heard)
+    tab.store(:local, "street", encode_street(street), is_heard: is_heard)
     if is_heard {
       expect tab.texts(css(".lane-sign small")) == street.lanes.map(it => "{it.vehicle.label}")
     }
 
     edit_both(tab, edit street, kind)
-    expect tab.stored(:local, "street") == encode(street)
+    expect tab.stored(:local, "street") == encode_street(street)
   }
 }
 
@@ -393,7 +393,7 @@ test "a linked street says that it isn't saved, and Make this mine saves it as o
   // A page that's unloading books sound as it's hidden, and by then it can't reach a fake speaker.
   tab.click("Stop the traffic")
   tab.reload()
-  var street = decode(buses) else panic("that's a street")
+  var street = decode_street(buses) else panic("that's a street")
   street.toggle_walnut(1, 1)
   expect shows_street(tab, street)
   tab.click("Undo")
@@ -433,7 +433,7 @@ test "however a street is reached, either its edits are saved, or a notice shows
   )
   tab.visit("/{query}")
   before = (tab.stored(:local, "street"), tab.stored(:local, "history"))
-  var street = decode(query.strip_prefix("?street=") else "") else stored_street(tab)
+  var street = decode_street(query.strip_prefix("?street=") else "") else stored_street(tab)
   for kind in Edit.all {
     edit_both(tab, edit street, kind)
     tab.click("Undo")
@@ -465,7 +465,7 @@ const damaged = "That link is damaged, so this is your own street."
 
 test "a route's link that's cut short says that it's damaged, even with nothing left of the route" {
   set_time_limit(120s)
-  code = encode_route(route_of("ABCDEFABCDEFABCD"))
+  code = encode_route(seeded_route("ABCDEFABCDEFABCD"))
   tab = open_street(address: "/?street={code}")
   expect not tab.is_visible(damaged)
   for size in [code.size - 1, code.bytes.find_last('~') else 0, 33, 32, 2, 0] {
@@ -510,7 +510,7 @@ test "a route, a history and a link from before there was swing open straight, w
 
 test "a link opens in another browser with each street's own swing" {
   set_time_limit(120s)
-  sharing = open_route(route_through("AB", [four_kicks(:straight), four_kicks(:straight)]))
+  sharing = open_route(route_with_streets("AB", [four_kicks(:straight), four_kicks(:straight)]))
   sharing.type("Swing", "66%")
   tab = open_tab(shared_address(sharing), browser: "friend")
   tab.set_frame_rate(1)
@@ -521,7 +521,7 @@ test "a link opens in another browser with each street's own swing" {
 
 test "the largest route is shared whole, and Make this mine is one step" {
   set_time_limit(120s)
-  var route = route_of("ABCDEFFEDCBAABCD")
+  var route = seeded_route("ABCDEFFEDCBAABCD")
   route.set_tempo(99)
   sharing = open_route(route)
   sharing.click(leg_sign(3))
@@ -544,7 +544,7 @@ test "the largest route is shared whole, and Make this mine is one step" {
 }
 
 test "a tap on a street that another tab has deleted, unheard, changes no other street" {
-  var route = route_of("AB")
+  var route = seeded_route("AB")
   tab = open_route(route)
   route.remove_leg(route.legs[0])
   tab.store(:local, "street", encode_route(route), is_heard: false)
@@ -571,8 +571,8 @@ test "New street on a linked street or route changes its address, and nothing th
 
 test "Share says whether it copied a street or a route, and leaves the address alone" {
   (legs, noun) = each(("A", "street"), ("AA", "route"), ("AB", "route"))
-  tab = open_route(route_of(legs))
-  expect shared_address(tab) == "/?street={encode_route(route_of(legs))}"
+  tab = open_route(seeded_route(legs))
+  expect shared_address(tab) == "/?street={encode_route(seeded_route(legs))}"
   expect tab.is_visible("Copied a link to this {noun}.") and tab.count(css(".toast")) == 1
   expect tab.address() == "/"
 }

@@ -4,7 +4,7 @@ import ./helpers {
 }
 import ./rules/code { decode_route }
 import ./rules/route { Route }
-import ./rules/sample_routes { case_a, case_b, route_of, route_through }
+import ./rules/sample_routes { double_clap, seeded_route, sparse_route }
 import ./rules/seeds { opening_street }
 
 with test_tabs
@@ -49,7 +49,7 @@ test "a copy takes its swing along, New street and Sweep up leave it, and Undo b
 }
 
 test "six streets leave no room for a copy, and sixteen legs none for a leg" {
-  tab = open_route(route_of("ABCDEFABCDEFABC"))
+  tab = open_route(seeded_route("ABCDEFABCDEFABC"))
   tab.click("Add a leg")
   expect tab.is_disabled("No room for a seventh street")
   tab.click("Street A again")
@@ -57,18 +57,18 @@ test "six streets leave no room for a copy, and sixteen legs none for a leg" {
 }
 
 test "with the traffic stopped, a tapped leg's walnuts are on the road in the next frame" {
-  tab = open_route(route_through("AB", [case_a(), case_b()]))
+  tab = open_route(sparse_route("AB"))
   tab.set_frame_rate(20)
   wait(1s)
   expect shows_walnut(tab, 5, 8) and not shows_walnut(tab, 1, 4)
   tab.click(leg_sign(2))
   wait(50ms)
   expect shows_walnut(tab, 1, 4) and not shows_walnut(tab, 5, 8)
-  expect shows_street(tab, case_b()) and tab.is_disabled("Undo")
+  expect shows_street(tab, double_clap()) and tab.is_disabled("Undo")
 }
 
 test "Sweep up goes to all of one street's legs, and the tempo to every street" {
-  tab = open_route(route_through("ABA", [case_a(), case_b()]))
+  tab = open_route(sparse_route("ABA"))
   tab.click("Sweep up")
   tab.type("Tempo", "99")
   tab.click(leg_sign(3))
@@ -81,7 +81,7 @@ type Way = keys | taps | mouse | finger
 
 test "a leg is moved in one step, by keys, taps or dragging, and that doesn't show it" {
   set_time_limit(120s)
-  tab = open_route(route_of("ABCD"))
+  tab = open_route(seeded_route("ABCD"))
   for way in Way.all {
     move_fourth_before_second(tab, way)
     wait(500ms)
@@ -139,7 +139,7 @@ test "the keys alone add a leg, show another and remove one" {
 
 test "sixteen legs are all in reach at any size, and cover none of the road" {
   set_time_limit(120s)
-  tab = open_route(route_of("ABCDEFABCDEFABCD"))
+  tab = open_route(seeded_route("ABCDEFABCDEFABCD"))
   for (width, height) in [(1280, 800), (844, 390), (720, 900), (390, 844), (320, 568)] {
     tab.resize(width, height)
     expect not tab.overflows_horizontally(css("html"))

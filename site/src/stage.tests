@@ -1,7 +1,7 @@
 import test_tabs { BoundingBox, BrowserTab, TestColor, css, open_blank_tab, wait }
 import ./helpers { color_at, open_route, open_street, remove_leg, shows_walnut }
 import ./rules/code { encode_route }
-import ./rules/sample_routes { route_of }
+import ./rules/sample_routes { seeded_route }
 
 with test_tabs
 
@@ -83,7 +83,7 @@ fn is_on_first_screen(tab: BrowserTab, parts: Str, width: Int, height: Int) -> B
 
 test "with sixteen legs, the road and the start button are on the first screen, notice or none" {
   set_time_limit(120s)
-  route = route_of("ABCDEFABCDEFABCD")
+  route = seeded_route("ABCDEFABCDEFABCD")
   tab = if each(true, false) {
     open_route(route)
   } else {
@@ -102,7 +102,7 @@ test "with sixteen legs, the road and the start button are on the first screen, 
 
 test "with sixteen legs, Swing is beside Scale, on a laptop's first screen and within a phone's width" {
   set_time_limit(120s)
-  tab = open_route(route_of("ABCDEFABCDEFABCD"))
+  tab = open_route(seeded_route("ABCDEFABCDEFABCD"))
   for (width, height) in [
     (1280, 800), (1280, 720), (844, 390), (500, 900), (390, 844), (320, 568),
   ] {
@@ -151,7 +151,7 @@ test "on any phone, the street and its arrows run the long way, and nothing is c
   set_time_limit(5m)
   tab = open_blank_tab()
   tab.add_touch_screen()
-  tab.visit(each("/", "/?street={encode_route(route_of("ABCDEFABCDEFABCD"))}"))
+  tab.visit(each("/", "/?street={encode_route(seeded_route("ABCDEFABCDEFABCD"))}"))
   tab.set_frame_rate(1)
   for (short, long) in phones {
     for (width, height) in [(long, short), (max(short, 320), long)] {

@@ -5,7 +5,9 @@ import ./helpers {
 }
 import ./rules/code { encode_route }
 import ./rules/history { History }
-import ./rules/sample_routes { case_a, case_b, case_c, four_kicks, route_through }
+import ./rules/sample_routes {
+  double_clap, four_kicks, late_kicks, route_with_streets, sparse_route, two_kicks,
+}
 import ./rules/seeds { seeded_street }
 import ./sound/instruments { Sound }
 import ./sound/speaker { Speaker }
@@ -14,7 +16,7 @@ with test_tabs, Speaker = FakeSpeaker {}
 
 // Opens a route, and plays it up to its first downbeat.
 fn start(legs: Str) -> BrowserTab {
-  tab = open_route(route_through(legs, [case_a(), case_b(), case_c()]))
+  tab = open_route(sparse_route(legs))
   tab.click("Turn the light green")
   wait(625ms)
   tab
@@ -27,10 +29,12 @@ test "the page turns to B as red's third bar is heard, plays it, and comes back 
   set_time_limit(120s)
   tab = start("AB")
   wait(11_950ms)
-  expect shows_street(tab, case_a()) and shows_walnut(tab, 5, 8)
+  expect shows_street(tab, two_kicks()) and shows_walnut(tab, 5, 8)
   tab.set_frame_rate(10)
   wait(450ms)
-  expect shows_street(tab, case_b()) and not shows_walnut(tab, 5, 8) and not shows_walnut(tab, 1, 4)
+  expect shows_street(tab, double_clap())
+    and not shows_walnut(tab, 5, 8)
+    and not shows_walnut(tab, 1, 4)
   wait(700ms)
   expect shows_walnut(tab, 1, 4)
   tab.set_frame_rate(1)
@@ -42,7 +46,7 @@ test "the page turns to B as red's third bar is heard, plays it, and comes back 
 
 test "the Swing menu and the music both go from A's swing to B's at the turn" {
   set_time_limit(120s)
-  tab = open_route(route_through("AB", [four_kicks(:shuffle), four_kicks(:hard)]))
+  tab = open_route(route_with_streets("AB", [four_kicks(:shuffle), four_kicks(:hard)]))
   tab.click("Turn the light green")
   wait(625ms + 11_950ms)
   expect tab.value("Swing") == "shuffle"
@@ -57,7 +61,7 @@ test "the Swing menu and the music both go from A's swing to B's at the turn" {
 
 test "stopping stays on the leg that's on show, and the music starts from there" {
   set_time_limit(120s)
-  (time, street, kicks) = each((11_900ms, case_a(), 5), (12_100ms, case_b(), 4))
+  (time, street, kicks) = each((11_900ms, two_kicks(), 5), (12_100ms, double_clap(), 4))
   tab = start("AB")
   wait(time)
   tab.click("Stop the traffic")
@@ -71,7 +75,7 @@ test "stopping stays on the leg that's on show, and the music starts from there"
 test "an edit goes to the street that's seen, though the next one's ticks are already booked" {
   set_time_limit(120s)
   tab = start("AB")
-  var a = case_a(), b = case_b()
+  var a = two_kicks(), b = double_clap()
   a.toggle_walnut(0, 2)
   b.toggle_walnut(0, 6)
   wait(11_900ms)
@@ -85,14 +89,14 @@ test "an edit goes to the street that's seen, though the next one's ticks are al
   tab.click("Undo")
   expect tab.is_visible("Undo changed street A.")
   wait(5s)
-  expect shows_street(tab, case_b()) and heard(:clap) == [17_000, 17_125, 21_000, 21_125]
+  expect shows_street(tab, double_clap()) and heard(:clap) == [17_000, 17_125, 21_000, 21_125]
   tab.click("Stop the traffic")
   tab.reload()
-  expect shows_street(tab, case_a())
+  expect shows_street(tab, two_kicks())
   for _ in 0..2 { tab.click("Redo") }
   expect shows_street(tab, a) and tab.count(css(".toast")) == 1
   expect tab.is_visible("Redo changed street B.")
-  expect tab.stored(:local, "street") == encode_route(route_through("AB", [a, b]))
+  expect tab.stored(:local, "street") == encode_route(route_with_streets("AB", [a, b]))
 }
 
 test "a hidden tab takes its turns too" {
@@ -101,7 +105,7 @@ test "a hidden tab takes its turns too" {
   tab.hide()
   wait(31s)
   tab.show()
-  expect shows_street(tab, case_c())
+  expect shows_street(tab, late_kicks())
   expect heard(:peck) == [8000, 10_000, 12_500, 25_000, 28_250, 29_250]
 }
 
@@ -132,7 +136,7 @@ test "a tapped leg stays next through an edit and its Undo" {
   }
 
   wait(14s)
-  expect route_shown(tab) == "A> B A [C]" and shows_street(tab, case_c())
+  expect route_shown(tab) == "A> B A [C]" and shows_street(tab, late_kicks())
   expect heard(:kick) == [0, 2000, 4000, 6000, 16_500] and heard(:clap).is_empty()
 }
 
@@ -177,7 +181,7 @@ test "I keep my leg while either tab changes the route, and its follower takes o
   expect route_shown(tab) == "A [B] C>" and route_shown(other) == "A [B] C>"
   wait(2500ms)
   remove_leg(editing, 2)
-  expect route_shown(tab) == "A> [C]" and shows_street(tab, case_c())
+  expect route_shown(tab) == "A> [C]" and shows_street(tab, late_kicks())
   wait(10_500ms)
   expect heard(:clap) == [17_000, 17_125, 21_000, 21_125] and heard(:wiper)[15] == 24_000
   expect heard(:kick).last() == 32_000
@@ -188,7 +192,8 @@ test "I keep my leg while either tab changes the route, and its follower takes o
 
 test "with the largest route and a full history, no turn or edit in either tab moves a tick" {
   set_time_limit(5m)
-  var route = route_through("ABCDEFABCDEFABCD", List.filled(6, case_a())), history = History(route)
+  var route = route_with_streets("ABCDEFABCDEFABCD", List.filled(6, two_kicks()))
+  var history = History(route)
   for seed in 0..1000 {
     route.set_street(:f, seeded_street(seed))
     history.step_to(route)

@@ -1,4 +1,4 @@
-import ./sample_routes { Change, apply, route_of }
+import ./sample_routes { Change, apply, seeded_route }
 import ./seeds { opening_street }
 import ./street { Street }
 
@@ -36,10 +36,10 @@ test "a change is named if it's to a street that isn't on show, and not if it's 
     (Change.move(1, 3), ""),
     (Change.tempo(99), ""),
   )
-  var route = route_of("ABAC")
+  var route = seeded_route("ABAC")
   apply(edit route, change)
-  expect (changes_out_of_sight(route_of("ABAC"), route, :a) else "") == words
-  expect (changes_out_of_sight(route, route_of("ABAC"), :a) else "") == words
+  expect (changes_out_of_sight(seeded_route("ABAC"), route, :a) else "") == words
+  expect (changes_out_of_sight(route, seeded_route("ABAC"), :a) else "") == words
 }
 
-expect changes_out_of_sight(route_of("ABCD"), route_of("A"), :a) == "streets B, C and D"
+expect changes_out_of_sight(seeded_route("ABCD"), seeded_route("A"), :a) == "streets B, C and D"

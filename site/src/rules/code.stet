@@ -9,7 +9,7 @@ import ./vehicles { Vehicle }
 // legs come first, so that a line that's cut short can't pass for a shorter route. A route of just
 // its first leg is written as that street alone, as it was before there were routes.
 pub fn encode_route(route: Route) -> Text {
-  streets = route.streets.filter_map(street => street.map(encode)).join("~")
+  streets = route.streets.filter_map(street => street.map(encode_street)).join("~")
   if route.legs == [Leg { letter: :a }] { return streets }
   legs = route.legs.map(leg => "{leg.letter.label}{leg.number.hex(1)}").join("")
   "{legs}~{streets}"
@@ -18,7 +18,7 @@ pub fn encode_route(route: Route) -> Text {
 pub fn decode_route(code: Str) -> Route? {
   claim never panics
 
-  (row, some(rest)) = code.cut('~') else return Route(try decode(code))
+  (row, some(rest)) = code.cut('~') else return Route(try decode_street(code))
   var legs = List<Leg>()
   for pair in row.bytes.chunks(2) {
     [initial, digit] = pair else return none
@@ -30,7 +30,7 @@ pub fn decode_route(code: Str) -> Route? {
   codes = rest.split('~').list()
   if codes.size != letters.size { return none }
   var streets: [Street?; most_streets] = [none; most_streets]
-  for i, letter in letters { streets[Int(letter)] = try decode(codes[i]) }
+  for i, letter in letters { streets[Int(letter)] = try decode_street(codes[i]) }
   tempo = try streets[Int(try letters.first())]?.tempo
   Route.of(legs, tempo, streets)
 }
@@ -39,7 +39,7 @@ pub fn decode_route(code: Str) -> Route? {
 // "120.midnight.short.2535453225657643.scooter-aaaa.…". A lane's number has a bit for each dash.
 // Any swing follows the tempo, as in "120-66.midnight.…". At the end of the line it could be cut
 // off, and leave a street that passed for straight.
-pub fn encode(street: Street) -> Text {
+pub fn encode_street(street: Street) -> Text {
   signs = street.signs.map(sign => "{Int(sign)}").join("")
   lanes = street.lanes.map(encode_lane).join(".")
   swing = if street.swing == :straight { "" } else { "-{street.swing.percent}" }
@@ -55,7 +55,7 @@ fn encode_lane(lane: Lane) -> Text {
   "{lane.vehicle.name}-{bits.hex(4)}"
 }
 
-pub fn decode(code: Str) -> Street? {
+pub fn decode_street(code: Str) -> Street? {
   claim never panics
 
   parts = code.split('.').list()

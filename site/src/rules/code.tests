@@ -1,25 +1,25 @@
-import ./sample_routes { Change, route_after, route_of, spelling }
+import ./sample_routes { Change, route_after, seeded_route, spelling }
 import ./seeds { opening_street }
 
 // People keep links, so this has to go on being read as it is.
 const opening = "120.midnight.short.2535453225657643.scooter-aaaa.bus-0404.truck-0400"
   + ".taxi-0909.bubble_car-4929.van-1111"
 
-expect decode(opening) == opening_street()
+expect decode_street(opening) == opening_street()
 
 test "any street is read back as it was" (street: Street) {
-  expect decode(encode(street)) == street
+  expect decode_street(encode_street(street)) == street
 }
 
 test "a swing follows the tempo, and a street without one is straight" {
-  expect decode(opening)?.swing == Swing.straight
-  codes = Swing.all.map(swing => encode(Street { ..opening_street(), swing }))
+  expect decode_street(opening)?.swing == Swing.straight
+  codes = Swing.all.map(swing => encode_street(Street { ..opening_street(), swing }))
   expect codes == ["120", "120-55", "120-60", "120-66", "120-75"].map(beat => beat + opening[3..])
 }
 
 test "a code that's cut short is refused" {
-  code = encode(Street { ..opening_street(), swing: each(Swing.straight, Swing.shuffle) })
-  expect decode(code.first_bytes(each(0..code.size))) is none
+  code = encode_street(Street { ..opening_street(), swing: each(Swing.straight, Swing.shuffle) })
+  expect decode_street(code.first_bytes(each(0..code.size))) is none
 }
 
 test "a code with a part that's out of range is refused" {
@@ -35,7 +35,7 @@ test "a code with a part that's out of range is refused" {
     ("aaaa", "-aaa"),
     ("van-1111", "van-1111.van-1111"),
   )
-  expect decode(opening.replace(good, bad)) is none
+  expect decode_street(opening.replace(good, bad)) is none
 }
 
 const song = "B0A1Bf~{opening}~{opening.replace("midnight", "kumoi")}"
@@ -54,7 +54,7 @@ test "any route is read back as it was" (changes: List<Change>) {
 }
 
 test "a route's code that's cut short anywhere is refused" {
-  code = encode_route(route_of(each("AA", "AB", "ABCDEFABCDEFABCD")))
+  code = encode_route(seeded_route(each("AA", "AB", "ABCDEFABCDEFABCD")))
   for size in 0..code.size { expect decode_route(code.first_bytes(size)) is none }
 }
 

@@ -2,7 +2,7 @@ import ../sound/cues { Cue, cues_of }
 import ../sound/instruments { Sound }
 import ./road { Road }
 import ./sample_routes {
-  Change, apply, case_a, case_b, case_c, four_kicks, route_of, route_through,
+  Change, apply, double_clap, four_kicks, late_kicks, route_with_streets, sparse_route, two_kicks,
 }
 import ./street { GreenTime, Lane }
 import ./timeline { Tick, Timeline }
@@ -65,19 +65,19 @@ fn Drive.greens(edit self, count: Int) -> Text {
   List
     .filled_by(count, i => {
       street = @timeline.at(16_000_000 * i).road.street
-      ["A", "B", "C"][[case_a(), case_b(), case_c()].find(street) else panic("it's none of them")]
+      ["A", "B", "C"][
+        [two_kicks(), double_clap(), late_kicks()].find(street) else panic("it's none of them")
+      ]
     })
     .join("")
 }
 
-fn through(legs: Str) -> Route { route_through(legs, [case_a(), case_b(), case_c()]) }
-
 test "A is pecked out, B is laid and played, and then A is back" {
-  var drive = Drive(through("AB"), lead: each(250, 1000, 2000))
+  var drive = Drive(sparse_route("AB"), lead: each(250, 1000, 2000))
   drive.until(11_999)
-  expect drive.journey.street() == case_a()
+  expect drive.journey.street() == two_kicks()
   drive.until(12_000)
-  expect drive.journey.street() == case_b()
+  expect drive.journey.street() == double_clap()
   drive.until(32_100 - drive.lead)
   expect drive.heard(:kick) == "0E 2E 4E 6E 32E"
   expect drive.heard(:peck) == "8E 10E 12.5G 25G 28E 29E"
@@ -85,10 +85,10 @@ test "A is pecked out, B is laid and played, and then A is back" {
 }
 
 test "a roll that runs into the red is the old street's, and the same dash is laid as the new's" {
-  var a = case_a(), b = case_b()
+  var a = two_kicks(), b = double_clap()
   a.lanes[2] = Lane.of(:truck, "...............o")
   b.lanes[2] = Lane.of(:cart, "...............o")
-  var drive = Drive(route_through("AB", [a, b]))
+  var drive = Drive(route_with_streets("AB", [a, b]))
   drive.until(24_000)
   expect drive.heard(:taiko).split(' ').list()[12..].join(" ")
     == "7.75E 8EE 8.25E 8.5E 8.625E 8.75E 8.875E 9E 9.0625E 9.125E 9.1875E 9.25E 19.75G 23.75G"
@@ -97,7 +97,7 @@ test "a roll that runs into the red is the old street's, and the same dash is la
 
 test "red has the old street's swing until the turn, and the new street's from there" {
   var drive = Drive(
-    route_through("AB", [four_kicks(:shuffle), four_kicks(:hard)]),
+    route_with_streets("AB", [four_kicks(:shuffle), four_kicks(:hard)]),
     lead: each(250, 1000, 2000),
   )
   drive.until(17_000)
@@ -109,21 +109,21 @@ test "red has the old street's swing until the turn, and the new street's from t
 }
 
 test "left alone, the legs come in their order and go round" {
-  var drive = Drive(through("ABAC"))
+  var drive = Drive(sparse_route("ABAC"))
   expect drive.greens(5) == "ABACA"
 }
 
 test "a tap counts for this red until its second bar is heard, and then for the red after" {
   (time, greens) =
     each((9000, "ACAB"), (9999, "ACAB"), (10_000, "ABCA"), (11_000, "ABCA"), (11_900, "ABCA"))
-  var drive = Drive(through("ABAC"), lead: each(250, 1000))
+  var drive = Drive(sparse_route("ABAC"), lead: each(250, 1000))
   drive.tap(time, 3)
   expect drive.greens(4) == greens
 }
 
 test "Stay here repeats a leg until it's switched off" {
   (on, off, greens) = each((17_000, 33_000, "ABBA"), (11_000, 43_000, "ABBBA"), (1000, 9900, "AB"))
-  var drive = Drive(through("ABAC"))
+  var drive = Drive(sparse_route("ABAC"))
   drive.until(on)
   drive.journey.set_staying(true)
   drive.until(off)
@@ -132,33 +132,33 @@ test "Stay here repeats a leg until it's switched off" {
 }
 
 test "a tap gets past Stay here, which then repeats that leg" {
-  var drive = Drive(through("ABAC"))
+  var drive = Drive(sparse_route("ABAC"))
   drive.journey.set_staying(true)
   drive.tap(17_000, 3)
   expect drive.greens(4) == "AACC"
 }
 
 test "removing an earlier leg, and bringing it back, leaves the music alone" {
-  var drive = Drive(through("ABC"))
+  var drive = Drive(sparse_route("ABC"))
   drive.change(17_000, :remove(0))
   drive.until(19_000)
-  drive.journey.reroute(through("ABC"))
+  drive.journey.reroute(sparse_route("ABC"))
   drive.until(32_500)
   expect drive.heard(:clap) == "17G 17.125G 21G 21.125G"
   expect drive.heard(:kick).ends_with("6E 32.5E")
 }
 
 test "if the leg on show goes, its follower takes over the same green" {
-  var drive = Drive(through("ABC"))
+  var drive = Drive(sparse_route("ABC"))
   drive.change(18_000, :remove(1))
-  expect drive.journey.street() == case_c() and drive.greens(3) == "ABA"
+  expect drive.journey.street() == late_kicks() and drive.greens(3) == "ABA"
   expect [23_999_999, 24_000_000].map(time => drive.timeline.at(time).road.phase.light())
     == [:amber, :red]
   expect drive.heard(:kick).ends_with("6E 20.5E 22.5E 32E")
 }
 
 test "if the settled leg goes, its follower is played in full, however late that is" {
-  var drive = Drive(through("ABC"))
+  var drive = Drive(sparse_route("ABC"))
   drive.change(each(10_000, 11_000, 11_700, 11_990), :remove(1))
   expect drive.greens(3) == "ACA"
   expect drive.heard(:kick).ends_with("6E 16.5E 18.5E 20.5E 22.5E 32E")
@@ -166,19 +166,19 @@ test "if the settled leg goes, its follower is played in full, however late that
 
 test "moving or adding a leg counts for this red only until it's settled" {
   (time, greens) = each((9900, "ACB"), (10_100, "ABA"))
-  var drive = Drive(through("ABC"))
+  var drive = Drive(sparse_route("ABC"))
   drive.change(time, :move(2, 1))
   expect drive.greens(3) == greens
 }
 
 test "the second leg of a street stays the second when the first is removed or moved" {
-  var drive = Drive(through("ABAC"))
+  var drive = Drive(sparse_route("ABAC"))
   drive.change(33_000, each(Change.remove(0), Change.move(0, 3)))
   expect drive.greens(4) == "ABAC"
 }
 
 test "a tap is forgotten if its leg goes, or the music stops" {
-  var drive = Drive(through("ABAC"))
+  var drive = Drive(sparse_route("ABAC"))
   drive.tap(1000, 3)
   if each(true, false) {
     drive.change(2000, :remove(3))
@@ -190,9 +190,9 @@ test "a tap is forgotten if its leg goes, or the music stops" {
 }
 
 test "a long freeze misses no turn" {
-  var drive = Drive(through("ABAC"))
+  var drive = Drive(sparse_route("ABAC"))
   drive.skip_to(50_000)
-  expect drive.journey.street() == case_c() and drive.greens(5) == "ABACA"
+  expect drive.journey.street() == late_kicks() and drive.greens(5) == "ABACA"
 }
 
 // Each tick's sounds, and how long it is until the next tick's.
@@ -218,7 +218,7 @@ test "whichever street came before, a leg is laid, played and pecked as its stre
 ) {
   before = Street { ..first, tempo: 120, green_time: :brief }
   street = Street { ..second, tempo: 120, green_time: if is_long { :short } else { :brief } }
-  var drive = Drive(route_through("AB", [before, street]), lead: 250 + 7 * Int(lead))
+  var drive = Drive(route_with_streets("AB", [before, street]), lead: 250 + 7 * Int(lead))
   var alone = Drive(Route(street))
   drive.until(if is_long { 36_000 } else { 28_000 })
   alone.until(if is_long { 44_000 } else { 28_000 })
@@ -230,8 +230,11 @@ test "whichever street came before, a leg is laid, played and pecked as its stre
 }
 
 fn cues_through(streets: [Street]) -> List<List<Cue>> {
-  var drive =
-    Drive(route_through("AB", streets.map(it => Street { ..it, tempo: 120, green_time: :brief })))
+  var drive = Drive(route_with_streets("AB", streets.map(it => Street {
+    ..it,
+    tempo: 120,
+    green_time: :brief,
+  })))
 
   // With the lead, that ends on a beat.
   drive.until(19_750)
@@ -250,7 +253,7 @@ type Moves = List<(Move, u8)> where it.size <= 12
 test "whatever is done, the leg on show is the one on the road, but for the lead after a change" (
   moves: Moves,
 ) {
-  var drive = Drive(through("ABAC"))
+  var drive = Drive(sparse_route("ABAC"))
   for (move, pause) in moves {
     match move {
       :change(change) => drive.change(drive.now, change)

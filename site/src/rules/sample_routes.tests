@@ -3,8 +3,9 @@ import ./route { Letter, Route }
 import ./seeds { seeded_street }
 import ./street { Lane, Street, Swing, Tempo }
 
-// Three streets that are easy to tell apart by ear. Each has one open lane, and hums one note.
-pub fn case_a() -> Street {
+// These three are easy to tell apart by ear. Each has one open lane, hums one note, and has a green
+// of four bars.
+pub fn two_kicks() -> Street {
   var street = Street {
     lanes: [Lane { vehicle: :closed }; 6],
     signs: [:noodles; 16],
@@ -15,28 +16,28 @@ pub fn case_a() -> Street {
   street
 }
 
-pub fn case_b() -> Street {
-  var street = Street { ..case_a(), signs: [:lantern; 16], scale: :festival }
+pub fn double_clap() -> Street {
+  var street = Street { ..two_kicks(), signs: [:lantern; 16], scale: :festival }
   street.lanes[5] = Lane { vehicle: :closed }
   street.lanes[1] = Lane.of(:scooter, "....o")
   street
 }
 
-pub fn case_c() -> Street {
-  var street = case_a()
+pub fn late_kicks() -> Street {
+  var street = two_kicks()
   street.lanes[5] = Lane.of(:cart, "..o.......o")
   street
 }
 
 // A cart with a kick on each of the first four steps, which shows a swing plainly.
 pub fn four_kicks(swing: Swing) -> Street {
-  var street = Street { ..case_a(), swing }
+  var street = Street { ..two_kicks(), swing }
   street.lanes[5] = Lane.of(:cart, "oooo")
   street
 }
 
 // The route with these legs, such as "ABAC", in which each letter first comes in its turn.
-pub fn route_through(legs: Str, streets: [Street]) -> Route {
+pub fn route_with_streets(legs: Str, streets: [Street]) -> Route {
   var route = Route(streets[0])
   for byte in legs.bytes[1..] {
     letter = Letter.all[byte - 'A']
@@ -49,8 +50,14 @@ pub fn route_through(legs: Str, streets: [Street]) -> Route {
   route
 }
 
-pub fn route_of(legs: Str) -> Route {
-  route_through(legs, List.filled_by(6, seed => Street { ..seeded_street(seed), tempo: 120 }))
+// Its streets are the three sparse ones above, so a test can list every sound that it makes.
+pub fn sparse_route(legs: Str) -> Route {
+  route_with_streets(legs, [two_kicks(), double_clap(), late_kicks()])
+}
+
+// Its streets, up to six, are as busy as New street makes them.
+pub fn seeded_route(legs: Str) -> Route {
+  route_with_streets(legs, List.filled_by(6, seed => Street { ..seeded_street(seed), tempo: 120 }))
 }
 
 pub fn spelling(route: Route) -> Text { route.legs.map(leg => leg.letter.label).join("") }
@@ -82,7 +89,7 @@ pub fn apply(edit route: Route, change: Change) {
 }
 
 pub fn route_after(changes: [Change]) -> Route {
-  var route = route_of("A")
+  var route = seeded_route("A")
   for change in changes { apply(edit route, change) }
   route
 }

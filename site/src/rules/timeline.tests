@@ -18,7 +18,7 @@ test "no other edit moves a straight street's ticks" (streets: List<(Street, Boo
   for number, tick in timeline.ticks { expect tick.start == 1000 + number * 62_500 }
 }
 
-// Where the ticket puts a tick, in microseconds into its beat.
+// Where README.md's rule for swing puts a tick, in microseconds into its beat.
 fn swung_time(place: Int, percent: Int, beat_length: F64) -> F64 {
   (share, halves) = (F64(percent) / 100.0, F64(place) / 4.0)
   beat_length * if halves < 1.0 { halves * share } else { share + (halves - 1.0) * (1.0 - share) }
