@@ -5,7 +5,7 @@
 // and `plan` tells it.
 import ./crows { muster_time }
 import ./route { Leg, Route }
-import ./signal { Phase, settle_time, turn_time }
+import ./signal { Phase, settle_time, start_of_second_bar, start_of_third_bar, turn_time }
 import ./street { Street }
 
 // How far the next turn has got. Times are the timeline's.
@@ -157,13 +157,20 @@ pub fn Journey.plan(edit self, phase: Phase, start: Int) -> Plan {
   spec before = old self
   spec now = phase.red_clock()
   claim @route == before.route and @is_staying == before.is_staying
-  claim if now == 32 { @turn == :settling(start) } else { @leg == before.leg }
+
+  // Red's second bar starts the settling, the muster ends it, and the third bar books the turn.
+  claim if now == start_of_second_bar { @turn == :settling(start) } else { @leg == before.leg }
   claim if now == muster_time and before.turn is :settling(_) {
     @turn == :settled(before.next_leg())
   }
 
-  claim if now == 64 and before.turn is :settled(leg) { @turn == :booked(leg, start) }
-  claim if now != 32 and now != muster_time and now != 64 { identical(self, before) }
+  claim if now == start_of_third_bar and before.turn is :settled(leg) {
+    @turn == :booked(leg, start)
+  }
+
+  claim if now != start_of_second_bar and now != muster_time and now != start_of_third_bar {
+    identical(self, before)
+  }
 
   // The road has the leg on show until the turn is booked, and is told of any other that's settled.
   claim result.street == @route.street_of(if @turn is :booked(leg, _) { leg } else { @leg })

@@ -1,6 +1,6 @@
 // The whole scene during one tick, and what strikes a walnut as that tick begins.
 import ./crows { Pose, at_walnut, lay_time, muster_time, peck_time, pose, settled }
-import ./signal { Phase, last_beat, turn_time }
+import ./signal { Phase, last_beat, last_tick_of_red, start_of_third_bar, turn_time }
 import ./spots { Order, Spot, Touch }
 import ./street { Street }
 import ./traffic { Place, brings_new_wave, gantry_end, is_in_sight, road_start, stop_line, wave_at }
@@ -142,14 +142,19 @@ pub proof fn the_turn_lays_the_new_street(
   calls_red: Bool,
 ) {
   spec clock = road.phase.red_clock() else -1
+  spec is_next_before_turn = clock + 1 < start_of_third_bar
   claim if clock == muster_time - 1 { is_on_course(road, new_street) }
   claim if road.next(old_street, calls_red, coming: new_street) returns next {
-    if is_on_course(road, new_street) and clock < 63 { is_on_course(next, new_street) }
+    if is_on_course(road, new_street) and is_next_before_turn { is_on_course(next, new_street) }
   }
 
   claim if road.next(new_street, calls_red) returns next {
-    if is_on_course(road, new_street) and clock >= 63 {
-      if clock < 127 { is_on_course(next, new_street) } else { is_laid_out(next, new_street) }
+    if is_on_course(road, new_street) and not is_next_before_turn {
+      if clock < last_tick_of_red {
+        is_on_course(next, new_street)
+      } else {
+        is_laid_out(next, new_street)
+      }
     }
   }
 }
@@ -175,14 +180,17 @@ spec fn gets_ready(before: Spot, road: Road, lane: LaneNumber, dash: Dash, is_tu
   }
 
   clock = road.phase.red_clock() else return true
-  if clock >= 64 and is_turn == (clock == 64) and is_ready(before, is_wanted, dash, clock - 1) {
+  if clock >= start_of_third_bar
+      and is_turn == (clock == start_of_third_bar)
+      and is_ready(before, is_wanted, dash, clock - 1) {
     is_ready(after, is_wanted, dash, clock)
   }
 }
 
+// Before the turn, a walnut's crow is on its way. After it, they lay a dash every two ticks.
 spec fn is_ready(spot: Spot, is_wanted: Bool, dash: Dash, clock: Int) -> Bool {
-  if clock < 64 { return not is_wanted or spot.errand > clock - muster_time }
-  spot.has_walnut() == (is_wanted and clock >= 64 + 2 * dash)
+  if clock < start_of_third_bar { return not is_wanted or spot.errand > clock - muster_time }
+  spot.has_walnut() == (is_wanted and clock >= start_of_third_bar + 2 * dash)
     and (if is_wanted { spot.last_errand == settled and spot.errand == settled })
 }
 

@@ -29,6 +29,12 @@ pub const go_tick = ticks_per_bar - ticks_per_dash
 pub const settle_time = ticks_per_bar
 pub const turn_time = 2 * ticks_per_bar
 
+// Only claims use these moments of the red clock. They're written out, so that the two above are
+// checked against them.
+pub const start_of_second_bar = 32
+pub const start_of_third_bar = 64
+pub const last_tick_of_red = 127
+
 pub fn Phase.light(self) -> Light {
   match @bar {
     :pulling_away | :entering | :crossing => :green
