@@ -1,5 +1,7 @@
 import test_tabs { BrowserTab, css, wait }
-import ./helpers { FakeSpeaker, color_at, open_route, open_street, times_of }
+import ./helpers {
+  FakeSpeaker, color_at, first_downbeat, heard, open_route, open_street, play_to_downbeat, times_of,
+}
 import ./rules/route { Route }
 import ./rules/sample_routes { four_kicks }
 import ./sound/speaker { Speaker }
@@ -23,8 +25,7 @@ test "a swing that's chosen before the music starts is heard from the first down
   tab.type("Swing", "66%")
   tab.click("Turn the light green")
   wait(5500ms)
-  expect times_of(:kick).map(time => (time - 625_000) / 1000)
-    == [0, 330, 500, 830, 4000, 4330, 4500, 4830]
+  expect heard(:kick) == [0, 330, 500, 830, 4000, 4330, 4500, 4830]
 }
 
 test "a new swing takes over on the first beat that isn't booked, and no beat moves" {
@@ -32,10 +33,9 @@ test "a new swing takes over on the first beat that isn't booked, and no beat mo
   var street = four_kicks(:straight)
   street.lanes[5].walnuts = [true; 16]
   tab = open_route(Route(street))
-  tab.click("Turn the light green")
+  play_to_downbeat(tab)
 
   // Each of these comes with part of a beat already booked.
-  wait(625ms)
   tab.type("Swing", "75%")
   wait(1100ms)
   tab.type("Swing", "60%")
@@ -43,8 +43,7 @@ test "a new swing takes over on the first beat that isn't booked, and no beat mo
   tab.click("Undo")
   tab.click("Undo")
   wait(900ms)
-  expect times_of(:kick).map(time => (time - 625_000) / 1000)
-    == [0, 250, 500, 875, 1000, 1375, 1500, 1800, 2000, 2250, 2500]
+  expect heard(:kick) == [0, 250, 500, 875, 1000, 1375, 1500, 1800, 2000, 2250, 2500]
 }
 
 test "a scale retunes the signs" {
@@ -82,8 +81,7 @@ test "calling red brings one breakdown to a light that's held on green" {
 
 test "stopping forgets a call for red" {
   tab = open_street()
-  tab.click("Turn the light green")
-  wait(800ms)
+  play_to_downbeat(tab)
   tab.click("Call red")
   tab.click("Stop the traffic")
   wait(200ms)
@@ -112,7 +110,7 @@ test "a swipe down from a slider's left end scrolls the page and nothing else, a
   }
 
   expect tab.texts(css(".settings b")) == ["120 bpm", "85%"] and tab.is_disabled("Undo")
-  expect times_of(:kick) == List.filled_by(5, i => 625_000 + i * 500_000)
+  expect times_of(:kick) == List.filled_by(5, i => first_downbeat + i * 500_000)
   expect Speaker.set_volume.calls.map(call => call.args.percent) == [85]
 
   scroll_to_sliders(tab)

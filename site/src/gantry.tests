@@ -1,5 +1,7 @@
 import test_tabs { css, wait }
-import ./helpers { FakeSpeaker, choose_vehicle, open_route, open_street, shows_wheel }
+import ./helpers {
+  FakeSpeaker, choose_vehicle, open_route, open_street, play_to_downbeat, shows_wheel,
+}
 import ./rules/route { Route }
 import ./rules/sample_routes { two_kicks }
 import ./sound/speaker { Speaker }
@@ -29,8 +31,8 @@ test "a lane is marked as on its way until the chosen bus comes into sight, on a
   tab = open_route(Route(two_kicks()))
   choose_vehicle(tab, "Clap", "Van")
   expect not tab.is_visible("on its way")
-  tab.click("Turn the light green")
-  wait(625ms + 1s)
+  play_to_downbeat(tab)
+  wait(1s)
   choose_vehicle(tab, "Kick", "Bus")
   expect tab.is_visible("Kick lane: Bus, on its way") and tab.count(css(".on-its-way")) == 1
   wait(2100ms)

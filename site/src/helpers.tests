@@ -1,6 +1,6 @@
 // What the page tests share.
 import test_tabs { BrowserTab, TestColor, css, open_blank_tab, open_tab, wait }
-import ./rules/code { encode_route }
+import ./rules/code { decode_route, encode_route }
 import ./rules/route { Route }
 import ./rules/street { Street }
 import ./sound/cues { Cue }
@@ -22,6 +22,10 @@ pub fn open_route(route: Route) -> BrowserTab {
   tab.visit("/")
   tab.set_frame_rate(1)
   tab
+}
+
+pub fn stored_route(tab: BrowserTab) -> Route {
+  decode_route(tab.stored(:local, "street") else "") else panic("no route is saved")
 }
 
 // The color at a point of the picture, in its own units. Dash d is at x = 60d, and in lane l
@@ -130,9 +134,30 @@ pub FakeSpeaker is Speaker {
   fn hush(self) {}
 }
 
-// The times that a sound has been booked for, in microseconds.
+// Most tests play at 120 beats a minute. A tick is then this many microseconds, and the first
+// downbeat comes ten ticks after the press.
+const tick_length = 62_500
+pub const first_downbeat = 10 * tick_length
+
+pub fn play_to_downbeat(tab: BrowserTab) {
+  tab.click("Turn the light green")
+  wait(Duration.from_ms(first_downbeat / 1000))
+}
+
+// The times that a sound has been booked for, in microseconds from the press.
 pub fn times_of(sound: Sound) -> List<Int> {
   Speaker.play.calls
     .filter(call => call.args.cues.any(cue => cue.sound == sound))
     .map(call => call.args.at)
+}
+
+// The same, in milliseconds from the first downbeat.
+pub fn heard(sound: Sound) -> List<Int> {
+  times_of(sound).map(time => (time - first_downbeat) / 1000)
+}
+
+// Just these ticks have been booked, each once, in order and for its own time.
+pub fn expect_ticks_booked(count: Int) {
+  expect Speaker.play.calls.map(call => call.args.at)
+    == List.filled_by(count, i => (i + 1) * tick_length)
 }

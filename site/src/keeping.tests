@@ -1,10 +1,11 @@
 import random
 import test_tabs { BrowserTab, css, open_tab, wait }
 import ./helpers {
-  FakeSpeaker, choose_vehicle, leg_sign, open_route, open_street, route_shown, shows_street,
+  FakeSpeaker, choose_vehicle, expect_ticks_booked, leg_sign, open_route, open_street, route_shown,
+  shows_street, stored_route,
 }
 import ./rules/code { decode_street, encode_street }
-import ./rules/sample_routes { four_kicks, route_with_streets, seeded_route }
+import ./rules/sample_routes { four_kicks, only_street, route_with_streets, seeded_route }
 import ./rules/seeds { seeded_street }
 import ./rules/street { Street }
 import ./sound/speaker { Speaker }
@@ -27,10 +28,6 @@ fn street_with(kicks: Int) -> Text {
 
 fn shows_kicks(tab: BrowserTab, kicks: Int) -> Bool {
   shows_street(tab, decode_street(street_with(kicks)) else panic("that's a street"))
-}
-
-fn stored_street(tab: BrowserTab) -> Street {
-  decode_street(tab.stored(:local, "street") else "") else panic("no street is saved")
 }
 
 test "edits outlast a reload, and so does an undo" {
@@ -217,7 +214,7 @@ test "Undo brings my street back after N and a reload, and Redo outlasts a reloa
   tab = open_street()
   tab.click("Kick, step 2")
   tab.press("n")
-  new_street = stored_street(tab)
+  new_street = only_street(stored_route(tab))
   tab.reload()
   expect shows_street(tab, new_street) and not shows_kicks(tab, 0x1113) and tab.is_enabled("Undo")
   tab.click("Undo")
@@ -291,7 +288,7 @@ test "whichever tab is used and whatever is reloaded, Undo and Redo walk one lis
       }
       :new_street => {
         tab.click("New street")
-        street = stored_street(tab)
+        street = only_street(stored_route(tab))
       }
       :undo => tab.press("ctrl+z")
       :redo => tab.press("ctrl+shift+z")
@@ -386,7 +383,7 @@ test "a linked street says that it isn't saved, and Make this mine saves it as o
   wait(500ms)
   tab.click("Make this mine")
   wait(500ms)
-  expect Speaker.play.calls.map(call => call.args.at) == List.filled_by(20, i => (i + 1) * 62_500)
+  expect_ticks_booked(20)
   expect Speaker.hush.calls.is_empty()
   expect not tab.is_visible(notice) and tab.address() == "/"
 
@@ -433,7 +430,8 @@ test "however a street is reached, either its edits are saved, or a notice shows
   )
   tab.visit("/{query}")
   before = (tab.stored(:local, "street"), tab.stored(:local, "history"))
-  var street = decode_street(query.strip_prefix("?street=") else "") else stored_street(tab)
+  var street =
+    decode_street(query.strip_prefix("?street=") else "") else only_street(stored_route(tab))
   for kind in Edit.all {
     edit_both(tab, edit street, kind)
     tab.click("Undo")
@@ -441,7 +439,7 @@ test "however a street is reached, either its edits are saved, or a notice shows
     if tab.is_visible(notice) {
       expect (tab.stored(:local, "street"), tab.stored(:local, "history")) == before
     } else {
-      expect stored_street(tab) == street
+      expect stored_route(tab) == Route(street)
     }
   }
 }

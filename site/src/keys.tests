@@ -1,5 +1,7 @@
 import test_tabs { BrowserTab, css, wait }
-import ./helpers { FakeSpeaker, choose_vehicle, leg_sign, open_street, shows_street }
+import ./helpers {
+  FakeSpeaker, choose_vehicle, leg_sign, open_street, play_to_downbeat, shows_street,
+}
 import ./rules/code { decode_street, encode_street }
 import ./rules/seeds { seeded_street }
 import ./sound/speaker { Speaker }
@@ -62,30 +64,26 @@ test "N in a menu finds the noodle cart, and doesn't replace the street" {
   expect tab.is_visible("Kick lane: Noodle cart")
 }
 
-fn on_green() -> BrowserTab {
-  tab = open_street()
-  tab.click("Turn the light green")
-  wait(800ms)
-  tab
-}
-
 fn has_open_menu(tab: BrowserTab) -> Bool { tab.count(css("[aria-expanded=true]")) > 0 }
 
 test "R calls red just after a vehicle is chosen, and opens no menu" {
-  tab = on_green()
+  tab = open_street()
+  play_to_downbeat(tab)
   choose_vehicle(tab, "Kick", "Bus")
   tab.press("r")
   expect tab.is_visible("Red is coming") and not has_open_menu(tab)
 }
 
 test "R calls red with the focus on Scale, and leaves the scale alone" {
-  tab = on_green()
+  tab = open_street()
+  play_to_downbeat(tab)
   tab.press_in("Scale", "r")
   expect tab.value("Scale") == "midnight" and tab.is_visible("Red is coming")
 }
 
 test "G stops the traffic just after a sign is chosen" {
-  tab = on_green()
+  tab = open_street()
+  play_to_downbeat(tab)
   tab.click("Sign 1: Lantern, A4")
   tab.click(css(".choice", showing: "Umbrella"))
   tab.press("g")
@@ -134,7 +132,8 @@ test "with the focus on any kind of control, each key does what Help says and no
 
 test "while any menu or the dialog is open, G, R and N are left to it" {
   set_time_limit(120s)
-  tab = on_green()
+  tab = open_street()
+  play_to_downbeat(tab)
   for opener in ["Kick lane: Van", "Sign 1: Lantern, A4", "Green lasts", "Help"] {
     tab.click(opener)
     for key in ["r", "n", "g", "escape"] { tab.press(key) }

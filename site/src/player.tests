@@ -2,7 +2,10 @@
 // units a second. The first downbeat comes 625 ms after the press.
 import random
 import test_tabs { wait }
-import ./helpers { FakeSpeaker, choose_vehicle, open_street, shows_crow, shows_wheel, times_of }
+import ./helpers {
+  FakeSpeaker, choose_vehicle, expect_ticks_booked, first_downbeat, open_street, play_to_downbeat,
+  shows_crow, shows_wheel, times_of,
+}
 import ./rules/code { encode_route }
 import ./rules/history { History }
 import ./rules/route { Route }
@@ -78,7 +81,7 @@ test "with a full history, no edit in this tab or another moves a tick" {
     }
   }
 
-  expect Speaker.play.calls.map(call => call.args.at) == List.filled_by(20, i => (i + 1) * 62_500)
+  expect_ticks_booked(20)
 }
 
 type Way = menu | undo | redo
@@ -95,8 +98,8 @@ test "a bus still answers at its own loudness, whichever way it's changed to a c
     tab.click("Undo")
   }
 
-  tab.click("Turn the light green")
-  wait(625ms + 750ms)
+  play_to_downbeat(tab)
+  wait(750ms)
   match way {
     :menu => choose_vehicle(tab, "Taiko", "Noodle cart")
     :undo => tab.click("Undo")
@@ -104,7 +107,7 @@ test "a bus still answers at its own loudness, whichever way it's changed to a c
   }
 
   wait(9500ms)
-  expect times_of(:kick) == List.filled_by(11, i => 625_000 + i * second)
+  expect times_of(:kick) == List.filled_by(11, i => first_downbeat + i * second)
   expect times_of(:taiko) == [2_625_000, 3_625_000, 6_625_000, 10_625_000]
   taikos = Speaker.play.calls.flat_map(call => call.args.cues.filter(cue => cue.sound == :taiko))
   expect taikos.map(cue => cue.force) == [1.0, 0.8, 1.0, 1.0]
@@ -142,7 +145,7 @@ test "every tick is booked once and in order, while the timer, the hiding and th
   }
 
   // That took 2.3 s, and a hidden tab books 2 s ahead.
-  expect Speaker.play.calls.map(call => call.args.at) == List.filled_by(68, i => (i + 1) * 62_500)
+  expect_ticks_booked(68)
 }
 
 test "after a freeze, the missed notes are dropped and the rest are still on the beat" {
@@ -164,7 +167,7 @@ test "a page that takes 0.4 s over every frame still plays every kick" {
   tab.click("Turn the light green")
   take_turns(List.filled_by(8, i => (i + 1) * 400_000))
   expect times_of(:kick).filter(time => time < 3_200_000)
-    == List.filled_by(6, i => 625_000 + i * 500_000)
+    == List.filled_by(6, i => first_downbeat + i * 500_000)
 }
 
 test "no tick is lost as the page slows down and speeds up, and then edits are prompt again" {
@@ -184,8 +187,7 @@ test "no tick is lost as the page slows down and speeds up, and then edits are p
 
   // After four seconds of quick turns, it's back to booking a quarter of a second ahead.
   take_turns(times + List.filled_by(100, i => now + (i + 1) * 40_000))
-  expect Speaker.play.calls.map(call => call.args.at)
-    == List.filled_by((now + 4_250_000) / 62_500, i => (i + 1) * 62_500)
+  expect_ticks_booked((now + 4_250_000) / 62_500)
 }
 
 test "the page says so if the sound is refused, or is taken away" {

@@ -1,17 +1,12 @@
 import test_tabs { BrowserTab, css, wait }
 import ./helpers {
   add_leg, leg_sign, open_route, open_street, remove_leg, route_shown, shows_street, shows_walnut,
+  stored_route,
 }
-import ./rules/code { decode_route }
-import ./rules/route { Route }
 import ./rules/sample_routes { double_clap, seeded_route, sparse_route }
 import ./rules/seeds { opening_street }
 
 with test_tabs
-
-fn saved(tab: BrowserTab) -> Route {
-  decode_route(tab.stored(:local, "street") else "") else panic("no route is saved")
-}
 
 test "a copy is shown at once, N changes it alone, and one Undo brings it back once it's removed" {
   set_time_limit(120s)
@@ -19,13 +14,13 @@ test "a copy is shown at once, N changes it alone, and one Undo brings it back o
   add_leg(tab, "Copy A as a new street, B")
   expect route_shown(tab) == "A> [B]" and shows_street(tab, opening_street())
   tab.press("n")
-  made = saved(tab)
+  made = stored_route(tab)
   expect made.street(:a) == opening_street() and made.street(:b) != opening_street()
   expect made.tempo == 120 and shows_street(tab, made.street_of(made.legs[1]))
   remove_leg(tab, 2)
   expect route_shown(tab) == "[A]>" and tab.is_disabled("Remove a leg")
   tab.click("Undo")
-  expect saved(tab) == made and route_shown(tab) == "[A] B>"
+  expect stored_route(tab) == made and route_shown(tab) == "[A] B>"
 }
 
 test "a copy takes its swing along, New street and Sweep up leave it, and Undo brings it back" {
@@ -74,7 +69,7 @@ test "Sweep up goes to all of one street's legs, and the tempo to every street" 
   tab.click(leg_sign(3))
   expect tab.is_disabled("Sweep up")
   tab.click(leg_sign(2))
-  expect tab.is_enabled("Sweep up") and tab.is_visible("99 bpm") and saved(tab).tempo == 99
+  expect tab.is_enabled("Sweep up") and tab.is_visible("99 bpm") and stored_route(tab).tempo == 99
 }
 
 type Way = keys | taps | mouse | finger

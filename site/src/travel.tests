@@ -1,7 +1,7 @@
-import test_tabs { BrowserTab, css, wait }
+import test_tabs { css, wait }
 import ./helpers {
-  FakeSpeaker, add_leg, leg_sign, open_route, open_street, remove_leg, route_shown, shows_street,
-  shows_walnut, times_of,
+  FakeSpeaker, add_leg, expect_ticks_booked, heard, leg_sign, open_route, open_street,
+  play_to_downbeat, remove_leg, route_shown, shows_street, shows_walnut,
 }
 import ./rules/code { encode_route }
 import ./rules/history { History }
@@ -9,25 +9,14 @@ import ./rules/sample_routes {
   double_clap, four_kicks, late_kicks, route_with_streets, sparse_route, two_kicks,
 }
 import ./rules/seeds { seeded_street }
-import ./sound/instruments { Sound }
 import ./sound/speaker { Speaker }
 
 with test_tabs, Speaker = FakeSpeaker {}
 
-// Opens a route, and plays it up to its first downbeat.
-fn start(legs: Str) -> BrowserTab {
-  tab = open_route(sparse_route(legs))
-  tab.click("Turn the light green")
-  wait(625ms)
-  tab
-}
-
-// In milliseconds from the first downbeat.
-fn heard(sound: Sound) -> List<Int> { times_of(sound).map(time => (time - 625_000) / 1000) }
-
 test "the page turns to B as red's third bar is heard, plays it, and comes back to A" {
   set_time_limit(120s)
-  tab = start("AB")
+  tab = open_route(sparse_route("AB"))
+  play_to_downbeat(tab)
   wait(11_950ms)
   expect shows_street(tab, two_kicks()) and shows_walnut(tab, 5, 8)
   tab.set_frame_rate(10)
@@ -47,8 +36,8 @@ test "the page turns to B as red's third bar is heard, plays it, and comes back 
 test "the Swing menu and the music both go from A's swing to B's at the turn" {
   set_time_limit(120s)
   tab = open_route(route_with_streets("AB", [four_kicks(:shuffle), four_kicks(:hard)]))
-  tab.click("Turn the light green")
-  wait(625ms + 11_950ms)
+  play_to_downbeat(tab)
+  wait(11_950ms)
   expect tab.value("Swing") == "shuffle"
   wait(100ms)
   expect tab.value("Swing") == "hard"
@@ -62,7 +51,8 @@ test "the Swing menu and the music both go from A's swing to B's at the turn" {
 test "stopping stays on the leg that's on show, and the music starts from there" {
   set_time_limit(120s)
   (time, street, kicks) = each((11_900ms, two_kicks(), 5), (12_100ms, double_clap(), 4))
-  tab = start("AB")
+  tab = open_route(sparse_route("AB"))
+  play_to_downbeat(tab)
   wait(time)
   tab.click("Stop the traffic")
   wait(1s)
@@ -74,7 +64,8 @@ test "stopping stays on the leg that's on show, and the music starts from there"
 
 test "an edit goes to the street that's seen, though the next one's ticks are already booked" {
   set_time_limit(120s)
-  tab = start("AB")
+  tab = open_route(sparse_route("AB"))
+  play_to_downbeat(tab)
   var a = two_kicks(), b = double_clap()
   a.toggle_walnut(0, 2)
   b.toggle_walnut(0, 6)
@@ -101,7 +92,8 @@ test "an edit goes to the street that's seen, though the next one's ticks are al
 
 test "a hidden tab takes its turns too" {
   set_time_limit(120s)
-  tab = start("ABC")
+  tab = open_route(sparse_route("ABC"))
+  play_to_downbeat(tab)
   tab.hide()
   wait(31s)
   tab.show()
@@ -115,7 +107,8 @@ test "a tapped leg is marked as next, or as the one after if it's too late, and 
     (9950ms, "[A] B A C>", "A> B A [C]", "[A] B> A C"),
     (10_010ms, "[A] B> A C~", "A [B] A C>", "A> B A [C]"),
   )
-  tab = start("ABAC")
+  tab = open_route(sparse_route("ABAC"))
+  play_to_downbeat(tab)
   wait(time)
   tab.click(leg_sign(4))
   expect route_shown(tab) == marked
@@ -128,7 +121,8 @@ test "a tapped leg is marked as next, or as the one after if it's too late, and 
 
 test "a tapped leg stays next through an edit and its Undo" {
   set_time_limit(120s)
-  tab = start("ABAC")
+  tab = open_route(sparse_route("ABAC"))
+  play_to_downbeat(tab)
   for control in [leg_sign(4), "Hi-hat, step 3", "Undo"] {
     wait(1s)
     tab.click(control)
@@ -142,7 +136,8 @@ test "a tapped leg stays next through an edit and its Undo" {
 
 test "Stay here repeats the leg until it's switched off, and isn't saved or undone" {
   set_time_limit(120s)
-  tab = start("AB")
+  tab = open_route(sparse_route("AB"))
+  play_to_downbeat(tab)
   tab.click("Stay here")
   expect tab.attribute("Stay here", "aria-pressed") == "true" and tab.is_disabled("Undo")
   wait(17s)
@@ -157,7 +152,8 @@ test "Stay here repeats the leg until it's switched off, and isn't saved or undo
 
 test "a called red leads to the next leg, and adding a leg as the music plays doesn't show it" {
   set_time_limit(120s)
-  tab = start("A")
+  tab = open_route(sparse_route("A"))
+  play_to_downbeat(tab)
   tab.type("Green lasts", "Until I call red")
   add_leg(tab, "Copy A")
   tab.click("Call red")
@@ -169,7 +165,8 @@ test "a called red leads to the next leg, and adding a leg as the music plays do
 
 test "I keep my leg while either tab changes the route, and its follower takes over if it goes" {
   set_time_limit(5m)
-  tab = start("ABC")
+  tab = open_route(sparse_route("ABC"))
+  play_to_downbeat(tab)
   other = open_street()
   other.set_frame_rate(1)
   editing = each(tab, other)
@@ -187,7 +184,7 @@ test "I keep my leg while either tab changes the route, and its follower takes o
   expect heard(:kick).last() == 32_000
 
   // The last frame came 32.625 s after the press, and booked a quarter of a second ahead.
-  expect Speaker.play.calls.map(call => call.args.at) == List.filled_by(526, i => (i + 1) * 62_500)
+  expect_ticks_booked(526)
 }
 
 test "with the largest route and a full history, no turn or edit in either tab moves a tick" {
@@ -213,5 +210,5 @@ test "with the largest route and a full history, no turn or edit in either tab m
   }
 
   expect route_shown(tab) == "A B [C] D> E F A B C D E F A B C D"
-  expect Speaker.play.calls.map(call => call.args.at) == List.filled_by(228, i => (i + 1) * 62_500)
+  expect_ticks_booked(228)
 }

@@ -60,6 +60,11 @@ pub fn seeded_route(legs: Str) -> Route {
   route_with_streets(legs, List.filled_by(6, seed => Street { ..seeded_street(seed), tempo: 120 }))
 }
 
+pub fn only_street(route: Route) -> Street {
+  expect route.legs.size == 1
+  route.street_of(route.legs[0])
+}
+
 pub fn spelling(route: Route) -> Text { route.legs.map(leg => leg.letter.label).join("") }
 
 // A leg is given by its place, which wraps round.
