@@ -3,7 +3,8 @@ import icons { Icon }
 import ./editor
 import ./player
 import ./rules/music { Scale }
-import ./rules/street { GreenTime, Swing, fastest_tempo, slowest_tempo }
+import ./rules/street { GreenTime, Swing }
+import ./rules/units { fastest_tempo, slowest_tempo }
 import ./slider { Slider }
 
 pub view Controls() {
@@ -33,12 +34,12 @@ view Transport() {
 view Settings() {
   <div class="settings">
     <label>
-      <span>"Tempo " <b>"{editor.street.tempo} bpm"</b></span>
+      <span>"Tempo " <b>"{editor.route.tempo} bpm"</b></span>
       <Slider
         aria-label="Tempo"
         min={slowest_tempo}
         max={fastest_tempo}
-        number={editor.street.tempo}
+        number={editor.route.tempo}
         on.slide={editor.slide_tempo(value)}
         on.finish={editor.finish_slide()}
       />

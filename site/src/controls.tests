@@ -20,7 +20,7 @@ test "a new tempo takes over from the last tick that was booked" {
 }
 
 test "a swing that's chosen before the music starts is heard from the first downbeat" {
-  tab = open_route(Route(four_kicks(:straight)))
+  tab = open_route(Route(four_kicks(:straight), 120))
   expect tab.texts(css("option"))[5..10] == ["Straight (50%)", "55%", "60%", "66%", "75%"]
   tab.type("Swing", "66%")
   tab.click("Turn the light green")
@@ -32,7 +32,7 @@ test "a new swing takes over on the first beat that isn't booked, and no beat mo
   set_time_limit(120s)
   var street = four_kicks(:straight)
   street.lanes[5].walnuts = [true; 16]
-  tab = open_route(Route(street))
+  tab = open_route(Route(street, 120))
   play_to_downbeat(tab)
 
   // Each of these comes with part of a beat already booked.

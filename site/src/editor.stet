@@ -6,8 +6,8 @@ import ./rules/history { History }
 import ./rules/music { Scale, Sign }
 import ./rules/route { Leg, Letter, Route }
 import ./rules/seeds { seeded_street }
-import ./rules/street { GreenTime, Street, Swing, Tempo }
-import ./rules/units { Dash, LaneNumber }
+import ./rules/street { GreenTime, Street, Swing }
+import ./rules/units { Dash, LaneNumber, Tempo }
 import ./rules/vehicles { Vehicle }
 import ./travel
 
@@ -82,8 +82,9 @@ pub fn choose_green_time(green_time: GreenTime) { change_street(it => it.green_t
 pub fn sweep() { change_street(it => it.sweep()) }
 
 pub fn reseed() {
-  seeded = seeded_street(Random.below(1_000_000_000))
-  change_street(it => it = Street { ..seeded, swing: it.swing })
+  (seeded, tempo) = seeded_street(Random.below(1_000_000_000))
+  letter = travel.journey.leg.letter
+  change_route(it => it.renew_street(letter, seeded, tempo))
 }
 
 // These two return the new leg, if there's still room for it.

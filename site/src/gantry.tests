@@ -28,7 +28,7 @@ test "a closed lane has no wheels in it" {
 test "a lane is marked as on its way until the chosen bus comes into sight, on any screen"
     with Speaker = FakeSpeaker {} {
   set_time_limit(120s)
-  tab = open_route(Route(two_kicks()))
+  tab = open_route(Route(two_kicks(), 120))
   choose_vehicle(tab, "Clap", "Van")
   expect not tab.is_visible("on its way")
   play_to_downbeat(tab)

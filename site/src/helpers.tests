@@ -2,7 +2,9 @@
 import test_tabs { BrowserTab, TestColor, css, open_blank_tab, open_tab, wait }
 import ./rules/code { decode_route, encode_route }
 import ./rules/route { Route }
+import ./rules/sample_routes { only_street }
 import ./rules/street { Street }
+import ./rules/units { Tempo }
 import ./sound/cues { Cue }
 import ./sound/instruments { Sound }
 import ./sound/speaker { Reading, Speaker }
@@ -55,8 +57,8 @@ pub fn shows_wheel(tab: BrowserTab, lane: Int, x: F64) -> Bool {
 // Nothing else on the ground is as black as a crow.
 pub fn shows_crow(tab: BrowserTab, x: F64, y: F64) -> Bool { color_at(tab, x, y).b < 25 }
 
-// Whether the page's controls show this street, in every part.
-pub fn shows_street(tab: BrowserTab, street: Street) -> Bool {
+// Whether the page's controls show this street, in every part, and this tempo.
+pub fn shows_street(tab: BrowserTab, street: Street, tempo: Tempo = 120) -> Bool {
   var walnuts = List<Text>()
   for number, lane in street.lanes {
     for dash, has_walnut in lane.walnuts {
@@ -69,10 +71,15 @@ pub fn shows_street(tab: BrowserTab, street: Street) -> Bool {
     and (walnuts.is_empty() or tab.count(css("{pressed}:is({walnuts.join(", ")})")) == walnuts.size)
     and tab.texts(css(".lane-sign small")) == street.lanes.map(lane => "{lane.vehicle.label}")
     and tab.texts(css(".shop")) == street.signs.map(sign => street.scale.note_of(sign).name())
-    and tab.value("Tempo") == "{street.tempo}"
+    and tab.value("Tempo") == "{tempo}"
     and tab.value("Scale") == street.scale.name
     and tab.value("Swing") == street.swing.name
     and tab.value("Green lasts") == street.green_time.name
+}
+
+// The same, for the street and the tempo of a route that has one leg.
+pub fn shows_alone(tab: BrowserTab, route: Route) -> Bool {
+  shows_street(tab, only_street(route), tempo: route.tempo)
 }
 
 // The route as the page shows it, such as "[A] B> C", where A is on show and B is next. A "~" marks

@@ -7,7 +7,7 @@ import widgets/toasts
 import ./rules/code { decode_route, encode_route }
 import ./rules/history { History }
 import ./rules/route { Route }
-import ./rules/seeds { opening_street }
+import ./rules/seeds { opening_route }
 
 // The route has a key to itself, so that nothing that befalls its history can lose it. The key and
 // the link's parameter are still called "street", so that old saves and links open.
@@ -35,7 +35,7 @@ fn stored() -> (Text?, Text?) {
 
 fn linked_route() -> Route? { decode_route(try router.query("street")) }
 fn saved_route() -> Route? { decode_route(try Storage.get(:local, route_key)) }
-fn own_route() -> Route { saved_route() else Route(opening_street()) }
+fn own_route() -> Route { saved_route() else opening_route() }
 
 // A history that doesn't lead to this route is as good as damaged.
 fn saved_history(route: Route, known: read History?) -> History? {

@@ -2,12 +2,13 @@ import random
 import test_tabs { BrowserTab, css, open_tab, wait }
 import ./helpers {
   FakeSpeaker, choose_vehicle, expect_ticks_booked, leg_sign, open_route, open_street, route_shown,
-  shows_street, stored_route,
+  shows_alone, shows_street, stored_route,
 }
-import ./rules/code { decode_street, encode_street }
-import ./rules/sample_routes { four_kicks, only_street, route_with_streets, seeded_route }
-import ./rules/seeds { seeded_street }
+import ./rules/sample_routes {
+  four_kicks, only_street, route_from_seed, route_with_streets, seeded_route,
+}
 import ./rules/street { Street }
+import ./rules/units { Tempo }
 import ./sound/speaker { Speaker }
 
 with test_tabs
@@ -27,7 +28,7 @@ fn street_with(kicks: Int) -> Text {
 }
 
 fn shows_kicks(tab: BrowserTab, kicks: Int) -> Bool {
-  shows_street(tab, decode_street(street_with(kicks)) else panic("that's a street"))
+  shows_alone(tab, decode_route(street_with(kicks)) else panic("that's a street"))
 }
 
 test "edits outlast a reload, and so does an undo" {
@@ -155,56 +156,63 @@ test "Undo takes back the latest change in either tab, and a friend's street sta
 
 type Edit = walnut | vehicle | sign | scale | swing | green_time | tempo | sweep
 
+// A plain model of a route that has one leg.
+data Model { street: Street, tempo: Tempo }
+
+fn Model.of(route: Route) -> Model { Model { street: only_street(route), tempo: route.tempo } }
+fn Model.route(self) -> Route { Route(@street, @tempo) }
+
 test "every kind of edit changes just its own part of the newest street, heard of or not" {
   set_time_limit(120s)
   is_heard = each(true, false)
   tab = open_street()
   for seed, kind in Edit.all {
-    var street = seeded_street(seed)
-    tab.store(:local, "street", encode_street(street), is_heard: is_heard)
+    var model = Model.of(route_from_seed(seed))
+    tab.store(:local, "street", encode_route(model.route()), is_heard: is_heard)
     if is_heard {
-      expect tab.texts(css(".lane-sign small")) == street.lanes.map(it => "{it.vehicle.label}")
+      expect tab.texts(css(".lane-sign small"))
+        == model.street.lanes.map(it => "{it.vehicle.label}")
     }
 
-    edit_both(tab, edit street, kind)
-    expect tab.stored(:local, "street") == encode_street(street)
+    edit_both(tab, edit model, kind)
+    expect tab.stored(:local, "street") == encode_route(model.route())
   }
 }
 
-fn edit_both(tab: BrowserTab, edit street: Street, kind: Edit) {
+fn edit_both(tab: BrowserTab, edit model: Model, kind: Edit) {
   match kind {
     :walnut => {
       tab.click("Kick, step 1")
-      street.lanes[5].walnuts[0] = false
+      model.street.lanes[5].walnuts[0] = false
     }
     :vehicle => {
       choose_vehicle(tab, "Kick", "Long truck")
-      street.lanes[5].vehicle = :truck
+      model.street.lanes[5].vehicle = :truck
     }
     :sign => {
       tab.click(css(".shop[aria-label^='Sign 2:']"))
       tab.click(css(".choice", showing: "Moon"))
-      street.signs[1] = :moon
+      model.street.signs[1] = :moon
     }
     :scale => {
       tab.type("Scale", "Cloudy kumoi")
-      street.scale = :kumoi
+      model.street.scale = :kumoi
     }
     :swing => {
       tab.type("Swing", "60%")
-      street.swing = :lazy
+      model.street.swing = :lazy
     }
     :green_time => {
       tab.type("Green lasts", "16 bars")
-      street.green_time = :long
+      model.street.green_time = :long
     }
     :tempo => {
       tab.type("Tempo", "99")
-      street.tempo = 99
+      model.tempo = 99
     }
     :sweep => {
       tab.click("Sweep up")
-      street.sweep()
+      model.street.sweep()
     }
   }
 }
@@ -214,9 +222,9 @@ test "Undo brings my street back after N and a reload, and Redo outlasts a reloa
   tab = open_street()
   tab.click("Kick, step 2")
   tab.press("n")
-  new_street = only_street(stored_route(tab))
+  new_street = stored_route(tab)
   tab.reload()
-  expect shows_street(tab, new_street) and not shows_kicks(tab, 0x1113) and tab.is_enabled("Undo")
+  expect shows_alone(tab, new_street) and not shows_kicks(tab, 0x1113) and tab.is_enabled("Undo")
   tab.click("Undo")
   expect shows_kicks(tab, 0x1113)
   tab.click("Undo")
@@ -224,7 +232,7 @@ test "Undo brings my street back after N and a reload, and Redo outlasts a reloa
   tab.reload()
   tab.click("Redo")
   tab.click("Redo")
-  expect shows_street(tab, new_street) and tab.is_disabled("Redo")
+  expect shows_alone(tab, new_street) and tab.is_disabled("Redo")
 }
 
 test "two tabs undo one history, and a third redoes it once they're closed" {
@@ -270,7 +278,7 @@ type Step = change | new_street | undo | redo | reload | reopen
 test "whichever tab is used and whatever is reloaded, Undo and Redo walk one list of streets" {
   set_time_limit(5m)
   var tabs = [open_street(), open_street()], dice = random.new(each(1, 2))
-  var streets: List<Street> = [opening_street()], at = 0
+  var models: List<Model> = [Model.of(opening_route())], at = 0
   var steps: List<Step> = [:new_street, :reopen]
     + List.filled(7, Step.change)
     + List.filled(8, Step.undo)
@@ -280,15 +288,15 @@ test "whichever tab is used and whatever is reloaded, Undo and Redo walk one lis
   for step in steps {
     number = dice.below(2)
     tab = tabs[number]
-    var street = streets[at]
+    var model = models[at]
     match step {
       :change => {
         kind = Edit.all[dice.below(Edit.all.size)]
-        if kind != :sweep or not street.is_bare() { edit_both(tab, edit street, kind) }
+        if kind != :sweep or not model.street.is_bare() { edit_both(tab, edit model, kind) }
       }
       :new_street => {
         tab.click("New street")
-        street = only_street(stored_route(tab))
+        model = Model.of(stored_route(tab))
       }
       :undo => tab.press("ctrl+z")
       :redo => tab.press("ctrl+shift+z")
@@ -299,17 +307,17 @@ test "whichever tab is used and whatever is reloaded, Undo and Redo walk one lis
       }
     }
 
-    if street != streets[at] {
-      streets = streets[..at + 1] + [street]
+    if model != models[at] {
+      models = models[..at + 1] + [model]
       at += 1
     }
 
     if step == :undo and at > 0 { at -= 1 }
-    if step == :redo and at < streets.size - 1 { at += 1 }
+    if step == :redo and at < models.size - 1 { at += 1 }
     for open in tabs {
-      expect shows_street(open, streets[at])
+      expect shows_alone(open, models[at].route())
       expect open.is_enabled("Undo") == (at > 0)
-      expect open.is_enabled("Redo") == (at < streets.size - 1)
+      expect open.is_enabled("Redo") == (at < models.size - 1)
     }
   }
 }
@@ -357,15 +365,15 @@ test "a history that belongs to another street isn't offered" {
 test "a tab that was frozen adds its edit to the history that it missed" {
   set_time_limit(120s)
   tab = open_street()
-  var missed = History(Route(opening_street()))
-  missed.step_to(Route(seeded_street(1)))
-  missed.step_to(Route(opening_street()))
+  var missed = History(opening_route())
+  missed.step_to(route_from_seed(1))
+  missed.step_to(opening_route())
   tab.store(:local, "street", encode_route(missed.route()), is_heard: false)
   tab.store(:local, "history", missed.text(), is_heard: false)
   tab.click("Kick, step 2")
   tab.click("Undo")
   tab.click("Undo")
-  expect shows_street(tab, seeded_street(1))
+  expect shows_alone(tab, route_from_seed(1))
 }
 
 const notice = "This street came from a link, and isn't saved here."
@@ -390,7 +398,7 @@ test "a linked street says that it isn't saved, and Make this mine saves it as o
   // A page that's unloading books sound as it's hidden, and by then it can't reach a fake speaker.
   tab.click("Stop the traffic")
   tab.reload()
-  var street = decode_street(buses) else panic("that's a street")
+  var street = only_street(decode_route(buses) else panic("that's a street"))
   street.toggle_walnut(1, 1)
   expect shows_street(tab, street)
   tab.click("Undo")
@@ -430,16 +438,15 @@ test "however a street is reached, either its edits are saved, or a notice shows
   )
   tab.visit("/{query}")
   before = (tab.stored(:local, "street"), tab.stored(:local, "history"))
-  var street =
-    decode_street(query.strip_prefix("?street=") else "") else only_street(stored_route(tab))
+  var model = Model.of(decode_route(query.strip_prefix("?street=") else "") else stored_route(tab))
   for kind in Edit.all {
-    edit_both(tab, edit street, kind)
+    edit_both(tab, edit model, kind)
     tab.click("Undo")
     tab.click("Redo")
     if tab.is_visible(notice) {
       expect (tab.stored(:local, "street"), tab.stored(:local, "history")) == before
     } else {
-      expect stored_route(tab) == Route(street)
+      expect stored_route(tab) == model.route()
     }
   }
 }
@@ -531,7 +538,7 @@ test "the largest route is shared whole, and Make this mine is one step" {
   expect route_shown(tab) == "[A] B> C D E F F E D C B A A B C D"
   for number in 1..=6 {
     tab.click(leg_sign(number))
-    expect shows_street(tab, route.street_of(route.legs[number - 1]))
+    expect shows_street(tab, route.street_of(route.legs[number - 1]), tempo: 99)
   }
 
   expect tab.stored(:local, "street") == street_with(0x1113)

@@ -1,9 +1,9 @@
 import test_tabs { BrowserTab, css, wait }
 import ./helpers {
-  FakeSpeaker, choose_vehicle, leg_sign, open_street, play_to_downbeat, shows_street,
+  FakeSpeaker, choose_vehicle, leg_sign, open_street, play_to_downbeat, shows_alone,
 }
-import ./rules/code { decode_street, encode_street }
-import ./rules/seeds { seeded_street }
+import ./rules/code { decode_route, encode_route }
+import ./rules/sample_routes { route_from_seed }
 import ./sound/speaker { Speaker }
 
 with test_tabs, Speaker = FakeSpeaker {}
@@ -93,8 +93,8 @@ test "G stops the traffic just after a sign is chosen" {
 // A linked street is spelled out in the address, so any change to it shows there.
 test "with the focus on any kind of control, each key does what Help says and nothing else" {
   set_time_limit(5m)
-  street = seeded_street(1)
-  link = "/?street={encode_street(street)}"
+  route = route_from_seed(1)
+  link = "/?street={encode_route(route)}"
   tab = open_street(address: link)
   tab.set_frame_rate(1)
   menus = [
@@ -104,8 +104,8 @@ test "with the focus on any kind of control, each key does what Help says and no
     "Swing",
     "Green lasts",
   ]
-  route = [leg_sign(1), css(".sortable-handle"), "Add a leg"]
-  for control in menus[..] + route[..] + ["Kick, step 1", "Tempo", "Share", "Make this mine"] {
+  signpost = [leg_sign(1), css(".sortable-handle"), "Add a leg"]
+  for control in menus[..] + signpost[..] + ["Kick, step 1", "Tempo", "Share", "Make this mine"] {
     tab.press_in(control, "g")
     wait(800ms)
     tab.press("r")
@@ -116,12 +116,12 @@ test "with the focus on any kind of control, each key does what Help says and no
     tab.press("n")
     new_link = tab.address()
     expect new_link != link
-      and shows_street(tab, decode_street(new_link.cut('=').1 else "") else street)
+      and shows_alone(tab, decode_route(new_link.cut('=').1 else "") else route)
     tab.press("ctrl+z")
     tab.press("ctrl+shift+z")
     expect tab.address() == new_link
     tab.press("ctrl+z")
-    expect shows_street(tab, street) and tab.is_disabled("Undo")
+    expect shows_alone(tab, route) and tab.is_disabled("Undo")
 
     tab.press("?")
     expect tab.is_visible("Back to the street")
@@ -171,7 +171,7 @@ test "a closed menu keeps its arrows, Enter and Space" {
 // Once a menu has been used, Stet sends such a key again, to where the button was.
 test "a key acts just once after the button that had the focus is greyed out or has gone" {
   set_time_limit(120s)
-  tab = open_street(address: "/?street={encode_street(seeded_street(1))}")
+  tab = open_street(address: "/?street={encode_route(route_from_seed(1))}")
   choose_vehicle(tab, "Kick", "Lane closed")
   for button in ["Sweep up", "Make this mine"] {
     tab.click(button)

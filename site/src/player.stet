@@ -21,7 +21,7 @@ var lead: Lead = shortest_lead
 // The speaker's time when sound was last booked.
 var last_turn = 0
 
-var timeline = Timeline(Road.waiting(editor.street), 0)
+var timeline = Timeline(Road.waiting(editor.street), editor.route.tempo, 0)
 
 // What to add to the page's clock to get the point on the timeline that's being heard.
 var clock_offset = 0
@@ -82,7 +82,7 @@ action play() {
 
   is_open = await Speaker.open() is :opened
   if is_open and Speaker.clock(page_clock()) is some(start) {
-    @timeline = Timeline(Road.starting(editor.street), start.now)
+    @timeline = Timeline(Road.starting(editor.street), editor.route.tempo, start.now)
     @clock_offset = start.offset
     @lead = shortest_lead
     @last_turn = start.now
@@ -128,7 +128,7 @@ fn keep_ahead() -> Bool {
   horizon = reading.now + (if Window.is_visible() { @lead } else { lead_while_hidden })
   while @timeline.newest().end <= horizon {
     plan = travel.plan(@timeline.newest().road.next_phase(), @timeline.newest().end)
-    @timeline.extend(plan.street, @is_red_called, coming: plan.coming)
+    @timeline.extend(plan.street, plan.tempo, @is_red_called, coming: plan.coming)
     @timeline.forget_before(heard_time() - afterglow)
     tick = @timeline.newest()
 
@@ -172,7 +172,10 @@ task idle {
 
     // A hidden tab gets no frames, and there's no need to catch up with those.
     if now > @timeline.newest().end + second { wait_at_the_line(travel.journey.leg) }
-    while @timeline.newest().end <= now + second / 30 { @timeline.extend(editor.street, false) }
+    while @timeline.newest().end <= now + second / 30 {
+      @timeline.extend(editor.street, editor.route.tempo, false)
+    }
+
     @timeline.forget_before(now - afterglow)
     report()
   }
@@ -180,7 +183,7 @@ task idle {
 
 fn wait_at_the_line(leg: Leg) {
   travel.stop_at(leg)
-  @timeline = Timeline(Road.waiting(editor.street), page_clock())
+  @timeline = Timeline(Road.waiting(editor.street), editor.route.tempo, page_clock())
   @clock_offset = 0
   report()
 }

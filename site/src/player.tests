@@ -8,8 +8,8 @@ import ./helpers {
 }
 import ./rules/code { encode_route }
 import ./rules/history { History }
-import ./rules/route { Route }
-import ./rules/seeds { opening_street, seeded_street }
+import ./rules/sample_routes { route_from_seed }
+import ./rules/seeds { opening_route }
 
 with test_tabs, Speaker = FakeSpeaker {}
 
@@ -68,9 +68,9 @@ test "edits are heard, and don't move the beat" {
 test "with a full history, no edit in this tab or another moves a tick" {
   set_time_limit(120s)
   (tab, other) = (open_street(), open_street())
-  var history = History(Route(opening_street()))
-  for seed in 0..1000 { history.step_to(Route(seeded_street(seed))) }
-  history.step_to(Route(opening_street()))
+  var history = History(opening_route())
+  for seed in 0..1000 { history.step_to(route_from_seed(seed)) }
+  history.step_to(opening_route())
   tab.store(:local, "street", encode_route(history.route()))
   tab.store(:local, "history", history.text())
   tab.click("Turn the light green")

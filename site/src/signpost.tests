@@ -3,8 +3,7 @@ import ./helpers {
   add_leg, leg_sign, open_route, open_street, remove_leg, route_shown, shows_street, shows_walnut,
   stored_route,
 }
-import ./rules/sample_routes { double_clap, seeded_route, sparse_route }
-import ./rules/seeds { opening_street }
+import ./rules/sample_routes { double_clap, opening_street, seeded_route, sparse_route }
 
 with test_tabs
 

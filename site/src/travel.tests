@@ -192,7 +192,7 @@ test "with the largest route and a full history, no turn or edit in either tab m
   var route = route_with_streets("ABCDEFABCDEFABCD", List.filled(6, two_kicks()))
   var history = History(route)
   for seed in 0..1000 {
-    route.set_street(:f, seeded_street(seed))
+    route.set_street(:f, seeded_street(seed).0)
     history.step_to(route)
   }
 

@@ -1,10 +1,10 @@
 import ../rules/street { Lane, Street }
 
 test "a crack flashes from the moment that it's heard, though it was booked before" {
-  var street = Street { tempo: 120 }
+  var street = Street {}
   street.lanes[0] = Lane.of(:cart, "o")
-  var timeline = Timeline(Road.starting(street), 0)
-  for _ in 0..30 { timeline.extend(street, false) }
+  var timeline = Timeline(Road.starting(street), 120, 0)
+  for _ in 0..30 { timeline.extend(street, 120, false) }
 
   // The downbeat is ten ticks after the start.
   counts =

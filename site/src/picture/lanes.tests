@@ -11,8 +11,8 @@ with Paper = Sheet {}
 fn cycle_of(lane: LaneNumber, vehicle: Vehicle, swing: Swing = :straight) -> Timeline {
   var street = Street { lanes: [Lane { vehicle: :closed }; lane_count], green_time: :brief, swing }
   street.lanes[lane] = Lane.of(vehicle, "oooooooooooooooo")
-  var timeline = Timeline(Road.starting(street), -625_000)
-  for _ in 0..265 { timeline.extend(street, false) }
+  var timeline = Timeline(Road.starting(street), 120, -625_000)
+  for _ in 0..265 { timeline.extend(street, 120, false) }
   timeline.forget_before(0)
   timeline
 }

@@ -1,6 +1,6 @@
 // What's going on, in words.
 import ./road { Road }
-import ./route { Letter, Route, is_changed }
+import ./route { Letter, Route }
 import ./signal { last_beat }
 
 pub fn caption_of(road: Road) -> Text {
@@ -29,7 +29,7 @@ fn green_caption(bar: Int, bar_count: Int?) -> Text {
 // The streets that differ between two routes, apart from the one on show, as in "streets B and D".
 pub fn changes_out_of_sight(before: Route, after: Route, on_show: Letter) -> Text? {
   var names = Letter.all
-    .filter(letter => letter != on_show and is_changed(before, after, letter))
+    .filter(letter => letter != on_show and before.street(letter) != after.street(letter))
     .map(letter => "{letter.label}")
   last = try names.pop()
   if names.is_empty() { "street {last}" } else { "streets {names.join(", ")} and {last}" }

@@ -1,5 +1,4 @@
-import ./sample_routes { Change, apply, seeded_route }
-import ./seeds { opening_street }
+import ./sample_routes { Change, apply, opening_street, seeded_route }
 import ./street { Street }
 
 test "the captions tell the story of one change of the lights" {

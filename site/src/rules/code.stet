@@ -1,15 +1,17 @@
 // Routes and streets as lines of text, for saving and for links.
 import ./music { Scale, Sign }
 import ./route { Leg, LegNumber, Letter, Route, most_streets }
-import ./street { GreenTime, Lane, Street, Swing, Tempo }
-import ./units { dash_count, lane_count }
+import ./street { GreenTime, Lane, Street, Swing }
+import ./units { Tempo, dash_count, lane_count }
 import ./vehicles { Vehicle }
 
 // The legs, and then their streets from A to F, as in "A0B0A1~120.midnight.…~120.festival.…". The
 // legs come first, so that a line that's cut short can't pass for a shorter route. A route of just
-// its first leg is written as that street alone, as it was before there were routes.
+// its first leg is written as that street alone, as it was before there were routes. That's why
+// every street's code begins with the route's tempo.
 pub fn encode_route(route: Route) -> Text {
-  streets = route.streets.filter_map(street => street.map(encode_street)).join("~")
+  streets =
+    route.streets.filter_map(street => street.map(it => encode_street(it, route.tempo))).join("~")
   if route.legs == [Leg { letter: :a }] { return streets }
   legs = route.legs.map(leg => "{leg.letter.label}{leg.number.hex(1)}").join("")
   "{legs}~{streets}"
@@ -18,7 +20,11 @@ pub fn encode_route(route: Route) -> Text {
 pub fn decode_route(code: Str) -> Route? {
   claim never panics
 
-  (row, some(rest)) = code.cut('~') else return Route(try decode_street(code))
+  (row, some(rest)) = code.cut('~') else {
+    (street, tempo) = try decode_street(code)
+    return Route(street, tempo)
+  }
+
   var legs = List<Leg>()
   for pair in row.bytes.chunks(2) {
     [initial, digit] = pair else return none
@@ -29,21 +35,26 @@ pub fn decode_route(code: Str) -> Route? {
   letters = Letter.all.filter(letter => legs.any(leg => leg.letter == letter))
   codes = rest.split('~').list()
   if codes.size != letters.size { return none }
-  var streets: [Street?; most_streets] = [none; most_streets]
-  for i, letter in letters { streets[Int(letter)] = try decode_street(codes[i]) }
-  tempo = try streets[Int(try letters.first())]?.tempo
-  Route.of(legs, tempo, streets)
+  var streets: [Street?; most_streets] = [none; most_streets], tempos = List<Tempo>()
+  for i, letter in letters {
+    (street, tempo) = try decode_street(codes[i])
+    streets[Int(letter)] = street
+    tempos.push(tempo)
+  }
+
+  if tempos.min() != tempos.max() { return none }
+  Route.of(legs, try tempos.first(), streets)
 }
 
 // The tempo, the scale, the length of green, a digit for each sign, and then the lanes, as in
 // "120.midnight.short.2535453225657643.scooter-aaaa.…". A lane's number has a bit for each dash.
 // Any swing follows the tempo, as in "120-66.midnight.…". At the end of the line it could be cut
 // off, and leave a street that passed for straight.
-pub fn encode_street(street: Street) -> Text {
+fn encode_street(street: Street, tempo: Tempo) -> Text {
   signs = street.signs.map(sign => "{Int(sign)}").join("")
   lanes = street.lanes.map(encode_lane).join(".")
   swing = if street.swing == :straight { "" } else { "-{street.swing.percent}" }
-  "{street.tempo}{swing}.{street.scale.name}.{street.green_time.name}.{signs}.{lanes}"
+  "{tempo}{swing}.{street.scale.name}.{street.green_time.name}.{signs}.{lanes}"
 }
 
 fn encode_lane(lane: Lane) -> Text {
@@ -55,16 +66,16 @@ fn encode_lane(lane: Lane) -> Text {
   "{lane.vehicle.name}-{bits.hex(4)}"
 }
 
-pub fn decode_street(code: Str) -> Street? {
+fn decode_street(code: Str) -> (Street, Tempo)? {
   claim never panics
 
   parts = code.split('.').list()
   [beat, scale, green_time, signs, ..] = parts else return none
-  (tempo, swing) = beat.cut('-')
+  (digits, swing) = beat.cut('-')
   lanes = parts[4..]
   if signs.size != dash_count or lanes.size != lane_count { return none }
+  tempo = try Tempo.of(try digits.to_int())
   var street = Street {
-    tempo: try Tempo.of(try tempo.to_int()),
     scale: try Scale.from_name(scale),
     green_time: try GreenTime.from_name(green_time),
   }
@@ -78,7 +89,7 @@ pub fn decode_street(code: Str) -> Street? {
   }
 
   for number, lane in lanes { street.lanes[number] = try decode_lane(lane) }
-  street
+  (street, tempo)
 }
 
 fn decode_lane(code: Str) -> Lane? {

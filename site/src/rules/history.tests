@@ -1,6 +1,7 @@
 import ./sample_routes { Change, apply, route_after }
-import ./seeds { opening_street }
+import ./seeds { opening_route }
 import ./street { Street }
+import ./units { Tempo }
 
 // Browsers keep this text, so it has to go on being read as it is.
 const opening = "120.midnight.short.2535453225657643.scooter-aaaa.bus-0404.truck-0400"
@@ -11,12 +12,16 @@ const saved = "1 of 3\n99{opening[3..]}\n{opening}\n160{opening[3..]}"
 test "a saved history has its streets in order, and its place among them" {
   history = History.from_text(saved) else panic("it wasn't read")
   expect history.steps.map(step => step.route.tempo) == [99, 120, 160]
-  expect history.route() == Route(opening_street()) and history.text() == saved
+  expect history.route() == opening_route() and history.text() == saved
 }
 
-test "any history is read back as it was" (first: Street, later: List<Street>, undos: u8) {
-  var history = History(Route(first))
-  for street in later { history.step_to(Route(street)) }
+test "any history is read back as it was" (
+  first: (Street, Tempo),
+  later: List<(Street, Tempo)>,
+  undos: u8,
+) {
+  var history = History(Route(first.0, first.1))
+  for (street, tempo) in later { history.step_to(Route(street, tempo)) }
   for _ in 0..undos { history.undo() }
   expect History.from_text(history.text()) == history
 }

@@ -7,6 +7,7 @@ import ./crows { muster_time }
 import ./route { Leg, Route }
 import ./signal { Phase, settle_time, start_of_second_bar, start_of_third_bar, turn_time }
 import ./street { Street }
+import ./units { Tempo }
 
 // How far the next turn has got. Times are the timeline's.
 type Turn = open | settling(at: Int) | settled(leg: Leg) | booked(leg: Leg, at: Int)
@@ -149,8 +150,8 @@ fn Journey.arrive(edit self) {
   @turn = :open
 }
 
-// What `Road.next` needs to know of the route.
-pub data Plan { street: Street, coming: Street? = none }
+// What `Timeline.extend` needs to know of the route.
+pub data Plan { street: Street, tempo: Tempo, coming: Street? = none }
 
 // Plans the tick that has this phase and this start. It's asked about each tick in its turn.
 pub fn Journey.plan(edit self, phase: Phase, start: Int) -> Plan {
@@ -172,6 +173,8 @@ pub fn Journey.plan(edit self, phase: Phase, start: Int) -> Plan {
     identical(self, before)
   }
 
+  claim result.tempo == @route.tempo
+
   // The road has the leg on show until the turn is booked, and is told of any other that's settled.
   claim result.street == @route.street_of(if @turn is :booked(leg, _) { leg } else { @leg })
   claim result.coming
@@ -191,12 +194,14 @@ pub fn Journey.plan(edit self, phase: Phase, start: Int) -> Plan {
   // Where ticks are decided a long way ahead, the crows can't wait for the bar to be heard.
   if clock == muster_time { @settle() }
   if clock == turn_time and @turn is :settled(leg) { @turn = :booked(leg, start) }
+  tempo = @route.tempo
   match @turn {
-    :booked(leg, _) => Plan { street: @route.street_of(leg) }
+    :booked(leg, _) => Plan { street: @route.street_of(leg), tempo }
     :settled(leg) if leg.letter != @leg.letter => Plan {
       street: @street(),
+      tempo,
       coming: @route.street_of(leg),
     }
-    else => Plan { street: @street() }
+    else => Plan { street: @street(), tempo }
   }
 }

@@ -13,7 +13,11 @@ data Drive { journey: Journey, timeline: Timeline, lead: Int, now: Int = -625 }
 
 fn Drive.new(route: Route, lead: Int = 250) -> Drive {
   journey = Journey(route)
-  Drive { timeline: Timeline(Road.starting(journey.street()), -625_000), journey, lead }
+  Drive {
+    timeline: Timeline(Road.starting(journey.street()), route.tempo, -625_000),
+    journey,
+    lead,
+  }
 }
 
 fn Drive.until(edit self, time: Int) {
@@ -24,7 +28,7 @@ fn Drive.skip_to(edit self, time: Int) {
   @now = time
   while @timeline.newest().end <= 1000 * (time + @lead) {
     plan = @journey.plan(@timeline.newest().road.next_phase(), @timeline.newest().end)
-    @timeline.extend(plan.street, false, coming: plan.coming)
+    @timeline.extend(plan.street, plan.tempo, false, coming: plan.coming)
   }
 
   @journey.hear(1000 * time)
@@ -216,10 +220,10 @@ test "whichever street came before, a leg is laid, played and pecked as its stre
   is_long: Bool,
   lead: u8,
 ) {
-  before = Street { ..first, tempo: 120, green_time: :brief }
-  street = Street { ..second, tempo: 120, green_time: if is_long { :short } else { :brief } }
+  before = Street { ..first, green_time: :brief }
+  street = Street { ..second, green_time: if is_long { :short } else { :brief } }
   var drive = Drive(route_with_streets("AB", [before, street]), lead: 250 + 7 * Int(lead))
-  var alone = Drive(Route(street))
+  var alone = Drive(Route(street, 120))
   drive.until(if is_long { 36_000 } else { 28_000 })
   alone.until(if is_long { 44_000 } else { 28_000 })
   expect between_turns(drive) == between_turns(alone)
@@ -230,11 +234,8 @@ test "whichever street came before, a leg is laid, played and pecked as its stre
 }
 
 fn cues_through(streets: [Street]) -> List<List<Cue>> {
-  var drive = Drive(route_with_streets("AB", streets.map(it => Street {
-    ..it,
-    tempo: 120,
-    green_time: :brief,
-  })))
+  var drive =
+    Drive(route_with_streets("AB", streets.map(it => Street { ..it, green_time: :brief })))
 
   // With the lead, that ends on a beat.
   drive.until(19_750)
@@ -264,7 +265,8 @@ test "whatever is done, the leg on show is the one on the road, but for the lead
     drive.until(drive.now + 400)
     for _ in 0..pause {
       drive.until(drive.now + 40)
-      expect drive.timeline.at(1000 * drive.now).road.street == drive.journey.street()
+      tick = drive.timeline.at(1000 * drive.now)
+      expect tick.road.street == drive.journey.street() and tick.tempo == drive.journey.route.tempo
       drive.timeline.forget_before(1000 * drive.now)
     }
   }

@@ -1,6 +1,7 @@
 // A route is the song that someone has written: all that's saved, shared and undone. It's a row of
 // legs, and each leg names a street.
-import ./street { Street, Tempo }
+import ./street { Street }
+import ./units { Tempo }
 
 pub const most_legs = 16
 pub const most_streets = 6
@@ -27,9 +28,6 @@ pub type Route {
   claim 1 <= @legs.size <= 16 and are_distinct(@legs)
   // Every leg has its street, and no street is kept without a leg.
   claim every letter: Letter { (@street(letter) is not none) == names(@legs, letter) }
-  claim every letter: Letter {
-    if @street(letter) is some(street) { street.tempo == @tempo }
-  }
 
 fn names(legs: [Leg], letter: Letter) -> Bool { legs.any(leg => leg.letter == letter) }
 
@@ -42,14 +40,11 @@ fn are_distinct(legs: [Leg]) -> Bool {
 }
 
 // The route of A alone.
-pub fn Route.new(street: Street) -> Route {
+pub fn Route.new(street: Street, tempo: Tempo) -> Route {
   claim result.legs == [Leg { letter: :a }] and result.street(:a) == street
+  claim result.tempo == tempo
 
-  Route {
-    legs: [Leg { letter: :a }],
-    tempo: street.tempo,
-    streets: [street, none, none, none, none, none],
-  }
+  Route { legs: [Leg { letter: :a }], tempo, streets: [street, none, none, none, none, none] }
 }
 
 // It's none unless the parts make a route.
@@ -62,9 +57,7 @@ pub fn Route.of(
 
   if not (1 <= legs.size <= most_legs and are_distinct(legs)) { return none }
   for letter in Letter.all {
-    if streets[Int(letter)]?.tempo != (if names(legs, letter) { some(tempo) } else { none }) {
-      return none
-    }
+    if (streets[Int(letter)] is not none) != names(legs, letter) { return none }
   }
 
   Route { legs, tempo, streets }
@@ -95,29 +88,35 @@ pub fn Route.noun(self) -> Str {
 }
 
 pub fn Route.set_tempo(edit self, tempo: Tempo) {
-  claim @tempo == tempo and @legs == old @legs
-  claim every letter: Letter { not is_changed(old self, self, letter) }
+  claim @tempo == tempo and @legs == old @legs and @streets == old @streets
 
   @tempo = tempo
-  for edit found in @streets {
-    if edit found is some(street) { street.tempo = tempo }
-  }
 }
 
-// Replaces a street in all of its legs. It brings its own tempo only if there's no other street.
+// Replaces a street in all of its legs.
 pub fn Route.set_street(edit self, letter: Letter, street: Street) {
   spec before = old self
+  claim @legs == before.legs and @tempo == before.tempo
+  claim if before.street(letter) is not none { @street(letter) == street }
+  claim every other: Letter { other == letter or @street(other) == before.street(other) }
+
+  if @street(letter) is not none { @streets[Int(letter)] = street }
+}
+
+// This is New street. It keeps the old swing, and brings its tempo only if there's no other street.
+pub fn Route.renew_street(edit self, letter: Letter, street: Street, tempo: Tempo) {
+  spec before = old self
   claim @legs == before.legs
-  claim if before.street(letter) is not none {
-    @street(letter) == Street { ..street, tempo: @tempo }
+  claim if before.street(letter) is some(replaced) {
+    @street(letter) == Street { ..street, swing: replaced.swing }
   }
 
   claim every other: Letter { other == letter or @street(other) == before.street(other) }
-  claim @tempo == if @legs.all(leg => leg.letter == letter) { street.tempo } else { before.tempo }
+  claim @tempo == if @legs.all(leg => leg.letter == letter) { tempo } else { before.tempo }
 
-  if @street(letter) is none { return }
-  if @legs.all(leg => leg.letter == letter) { @tempo = street.tempo }
-  @streets[Int(letter)] = Street { ..street, tempo: @tempo }
+  swing = @street(letter)?.swing else return
+  @set_street(letter, Street { ..street, swing })
+  if @legs.all(leg => leg.letter == letter) { @tempo = tempo }
 }
 
 // Adds one more leg of a street that's already there, and returns it.
@@ -189,10 +188,4 @@ pub fn Route.remove_leg(edit self, leg: Leg) {
   if @legs.size == 1 { return }
   @legs.retain(it => it != leg)
   if not names(@legs, leg.letter) { @streets[Int(leg.letter)] = none }
-}
-
-// Whether a street was edited, made or deleted. The tempo is the route's, and so doesn't count.
-pub fn is_changed(before: Route, after: Route, letter: Letter) -> Bool {
-  before.street(letter).map(street => Street { ..street, tempo: after.tempo })
-    != after.street(letter)
 }

@@ -36,6 +36,7 @@ test "a leg moves earlier or later, and the rest keep their order" {
 test "a new street brings its tempo only if there's no other street" {
   (legs, tempo) = each(("A", 99), ("AA", 99), ("AB", 120))
   var route = seeded_route(legs)
-  route.set_street(:a, Street { ..seeded_street(7), tempo: 99 })
-  expect route.tempo == tempo and route.street(:a) == Street { ..seeded_street(7), tempo }
+  (street, _) = seeded_street(7)
+  route.renew_street(:a, street, 99)
+  expect route.tempo == tempo and route.street(:a) == street
 }

@@ -1,7 +1,16 @@
 // Routes for the tests.
 import ./route { Letter, Route }
-import ./seeds { seeded_street }
-import ./street { Lane, Street, Swing, Tempo }
+import ./seeds { opening_route, seeded_street }
+import ./street { Lane, Street, Swing }
+import ./units { Tempo }
+
+pub fn opening_street() -> Street { only_street(opening_route()) }
+
+// What New street makes of a route of A alone.
+pub fn route_from_seed(seed: Int) -> Route {
+  (street, tempo) = seeded_street(seed)
+  Route(street, tempo)
+}
 
 // These three are easy to tell apart by ear. Each has one open lane, hums one note, and has a green
 // of four bars.
@@ -36,9 +45,10 @@ pub fn four_kicks(swing: Swing) -> Street {
   street
 }
 
-// The route with these legs, such as "ABAC", in which each letter first comes in its turn.
+// The route with these legs, such as "ABAC", in which each letter first comes in its turn. It's at
+// 120 beats a minute.
 pub fn route_with_streets(legs: Str, streets: [Street]) -> Route {
-  var route = Route(streets[0])
+  var route = Route(streets[0], 120)
   for byte in legs.bytes[1..] {
     letter = Letter.all[byte - 'A']
     if route.add_leg(letter) is none {
@@ -57,7 +67,7 @@ pub fn sparse_route(legs: Str) -> Route {
 
 // Its streets, up to six, are as busy as New street makes them.
 pub fn seeded_route(legs: Str) -> Route {
-  route_with_streets(legs, List.filled_by(6, seed => Street { ..seeded_street(seed), tempo: 120 }))
+  route_with_streets(legs, List.filled_by(6, seed => seeded_street(seed).0))
 }
 
 pub fn only_street(route: Route) -> Street {
@@ -84,7 +94,10 @@ pub fn apply(edit route: Route, change: Change) {
     :add_copy(of) => _ = route.add_copy(legs[of % legs.size].letter)
     :move(from, to) => route.move_leg(legs[from % legs.size], to % legs.size)
     :remove(at) => route.remove_leg(legs[at % legs.size])
-    :reseed(at, seed) => route.set_street(legs[at % legs.size].letter, seeded_street(seed))
+    :reseed(at, seed) => {
+      (street, tempo) = seeded_street(seed)
+      route.renew_street(legs[at % legs.size].letter, street, tempo)
+    }
     :swing(at, swing) => {
       leg = legs[at % legs.size]
       route.set_street(leg.letter, Street { ..route.street_of(leg), swing })

@@ -2,8 +2,9 @@
 // the signs play a call and an answer.
 import random
 import ./music { Scale, Sign, Voice }
+import ./route { Route }
 import ./street { Lane, Street, voice_of }
-import ./units { lane_count }
+import ./units { Tempo, lane_count }
 
 fn riffs(voice: Voice) -> List<Lane> {
   match voice {
@@ -46,15 +47,16 @@ fn riffs(voice: Voice) -> List<Lane> {
   }
 }
 
+const tempos: List<Tempo> = [120, 104, 112, 116, 128]
+
 // Each digit is a sign, from 0 for the lowest.
 const calls: List<Text> = ["25354532", "23565323", "75645342", "02320353", "55345623"]
 const answers: List<Text> = ["25657643", "45676531", "23432101", "76535432", "25352121"]
 
-// Makes a street, given a way to pick one out of so many.
-fn compose(pick: fn(Int) -> Int) -> Street {
+// Makes a street and a tempo for it, given a way to pick one out of so many.
+fn compose(pick: fn(Int) -> Int) -> (Street, Tempo) {
   var street = Street { scale: Scale.all[pick(Scale.all.size)] }
-  tempos = [120, 104, 112, 116, 128]
-  street.tempo = tempos[pick(tempos.size)]
+  tempo = tempos[pick(tempos.size)]
   for lane in 0..lane_count {
     choices = riffs(voice_of(lane))
     street.lanes[lane] = choices[pick(choices.size)]
@@ -62,13 +64,16 @@ fn compose(pick: fn(Int) -> Int) -> Street {
 
   tune = calls[pick(calls.size)] + answers[pick(answers.size)]
   for dash, digit in tune.bytes { street.signs[dash] = Sign.all[digit - '0'] }
-  street
+  (street, tempo)
 }
 
 // The street that the page opens on has the first of everything.
-pub fn opening_street() -> Street { compose(_ => 0) }
+pub fn opening_route() -> Route {
+  (street, tempo) = compose(_ => 0)
+  Route(street, tempo)
+}
 
-pub fn seeded_street(seed: Int) -> Street {
+pub fn seeded_street(seed: Int) -> (Street, Tempo) {
   var dice = random.new(seed)
   compose(count => dice.below(count))
 }

@@ -1,3 +1,5 @@
+import ./sample_routes { opening_street }
+
 // The sixteenth notes of a lap on which a lane sounds, once the traffic is flowing.
 fn sixteenths(lane: Lane) -> List<Int> {
   var ticks = List<Int>()
@@ -22,7 +24,7 @@ test "it shows off a different vehicle in every lane" {
 }
 
 test "every seeded street uses all its lanes, and has a kick on the downbeat" (seed: Int) {
-  street = seeded_street(seed)
+  (street, _) = seeded_street(seed)
   expect street.lanes.all(lane => not sixteenths(lane).is_empty())
   expect street.has_walnut(5, 0)
 }

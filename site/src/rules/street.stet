@@ -3,12 +3,6 @@ import ./music { Scale, Sign, Voice }
 import ./units { Dash, LaneNumber, dash_count, lane_count }
 import ./vehicles { Vehicle }
 
-pub const slowest_tempo = 70
-pub const fastest_tempo = 160
-
-// In beats a minute.
-pub type Tempo = Int where slowest_tempo <= it <= fastest_tempo
-
 // How long the light lets traffic through.
 pub table GreenTime | label: Str         | bars: Int? {
   brief             | "4 bars"           | 4
@@ -33,7 +27,6 @@ pub data Street {
   signs: [Sign; dash_count] = [Sign.lantern; dash_count],
   scale: Scale = :midnight,
   swing: Swing = :straight,
-  tempo: Tempo = 120,
   green_time: GreenTime = :short,
 }
 

@@ -3,14 +3,22 @@
 // reaches the ticks that haven't been added yet, so the two can't disagree.
 import ./road { Road, Strike }
 import ./signal { BarTick }
-import ./street { Street, Swing, Tempo }
-import ./units { ticks_per_bar, ticks_per_beat, ticks_per_dash }
+import ./street { Street, Swing }
+import ./units { Tempo, ticks_per_bar, ticks_per_beat, ticks_per_dash }
 
 // Times are in microseconds, on the speaker's clock.
 pub const second = 1_000_000
 
-// The swing is the one that its beat began with, whatever has been chosen since.
-pub data Tick { start: Int, end: Int, swing: Swing, road: Road, strikes: List<Strike> }
+// The tempo is the one that it was booked with, and the swing is the one that its beat began with,
+// whatever has been chosen since.
+pub data Tick {
+  start: Int,
+  end: Int,
+  tempo: Tempo,
+  swing: Swing,
+  road: Road,
+  strikes: List<Strike>,
+}
 
 pub fn tick_length(tempo: Tempo) -> Int {
   // It's a thirty-second note, rounded down to a microsecond: eight make a beat, and `tempo` beats
@@ -31,10 +39,10 @@ fn swung_length(tempo: Tempo, swing: Swing, tick: BarTick) -> Int {
 }
 
 // A beat that changed its swing partway through would end early or late.
-fn Tick.of(take road: Road, start: Int, swing_so_far: Swing) -> Tick {
+fn Tick.of(take road: Road, start: Int, tempo: Tempo, swing_so_far: Swing) -> Tick {
   swing = if road.phase.tick % ticks_per_beat == 0 { road.street.swing } else { swing_so_far }
-  end = start + swung_length(road.street.tempo, swing, road.phase.tick)
-  Tick { start, end, swing, strikes: road.strikes(), road }
+  end = start + swung_length(tempo, swing, road.phase.tick)
+  Tick { start, end, tempo, swing, strikes: road.strikes(), road }
 }
 
 // How much of the tick has gone by, from 0 to 1.
@@ -49,7 +57,7 @@ pub type Timeline { pub readonly ticks: List<Tick> }
   // The tempo never stumbles. Each tick is as long as its tempo and its swing say, and it follows
   // the one before with no gap and no overlap, as the next in the bar.
   claim every tick in @ticks {
-    tick.end - tick.start == swung_length(tick.road.street.tempo, tick.swing, tick.road.phase.tick)
+    tick.end - tick.start == swung_length(tick.tempo, tick.swing, tick.road.phase.tick)
   }
   claim every i in 1..@ticks.size {
     @ticks[i].start == @ticks[i - 1].end
@@ -71,10 +79,11 @@ pub proof fn swing_keeps_the_beat(timeline: Timeline, first: Size) {
 
   spec ticks = timeline.ticks
   spec street = ticks[first].road.street
-  spec is_steady = every i in first..first + 8 { ticks[i].road.street.tempo == street.tempo }
+  spec tempo = ticks[first].tempo
+  spec is_steady = every i in first..first + 8 { ticks[i].tempo == tempo }
   spec beat = ticks[first + 7].end - ticks[first].start
   spec half = ticks[first + 4].start - ticks[first].start
-  claim if is_steady { beat == 8 * tick_length(street.tempo) }
+  claim if is_steady { beat == 8 * tick_length(tempo) }
 
   // The share is rounded down, by less than four microseconds.
   claim if is_steady { 100 * half <= beat * street.swing.percent < 100 * (half + 4) }
@@ -86,26 +95,34 @@ pub proof fn swing_keeps_the_beat(timeline: Timeline, first: Size) {
 }
 
 // What's left of a beat that has already begun is straight, so the start is the same for any swing.
-pub fn Timeline.new(take road: Road, start: Int) -> Timeline {
+pub fn Timeline.new(take road: Road, tempo: Tempo, start: Int) -> Timeline {
   claim result.ticks.size == 1
     and result.ticks[0].start == start
+    and result.ticks[0].tempo == tempo
     and result.ticks[0].road == old road
   claim result.ticks[0].road.phase.tick % 8 == 0 or result.ticks[0].swing == :straight
 
-  Timeline { ticks: [Tick.of(road, start, :straight)] }
+  Timeline { ticks: [Tick.of(road, start, tempo, :straight)] }
 }
 
 pub fn Timeline.newest(self) -> read Tick { @ticks[@ticks.size - 1] }
 
-// Decides one more tick, from the street as it's now written.
-pub fn Timeline.extend(edit self, street: Street, calls_red: Bool, coming: Street? = none) {
+// Decides one more tick, from the street and the tempo as they're now written.
+pub fn Timeline.extend(
+  edit self,
+  street: Street,
+  tempo: Tempo,
+  calls_red: Bool,
+  coming: Street? = none,
+) {
   // What has been booked is never changed.
   claim identical(@ticks[..@ticks.size - 1], (old @ticks)[..])
   claim @ticks[@ticks.size - 1].road
     == @ticks[@ticks.size - 2].road.next(street, calls_red, coming: coming)
+  claim @ticks[@ticks.size - 1].tempo == tempo
 
-  tick =
-    Tick.of(@newest().road.next(street, calls_red, coming: coming), @newest().end, @newest().swing)
+  road = @newest().road.next(street, calls_red, coming: coming)
+  tick = Tick.of(road, @newest().end, tempo, @newest().swing)
   @ticks.push(tick)
 }
 

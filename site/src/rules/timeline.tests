@@ -1,6 +1,6 @@
 fn timeline_at(tempos: [Tempo]) -> Timeline {
-  var timeline = Timeline(Road.starting(Street { tempo: 120 }), 1000)
-  for tempo in tempos { timeline.extend(Street { tempo }, false) }
+  var timeline = Timeline(Road.starting(Street {}), 120, 1000)
+  for tempo in tempos { timeline.extend(Street {}, tempo, false) }
   timeline
 }
 
@@ -12,7 +12,7 @@ test "a new tempo begins where the last tick ended" {
 test "no other edit moves a straight street's ticks" (streets: List<(Street, Bool)>) {
   var timeline = timeline_at([])
   for (street, calls_red) in streets {
-    timeline.extend(Street { ..street, tempo: 120, swing: :straight }, calls_red)
+    timeline.extend(Street { ..street, swing: :straight }, 120, calls_red)
   }
 
   for number, tick in timeline.ticks { expect tick.start == 1000 + number * 62_500 }
@@ -28,9 +28,9 @@ test "whatever is edited, the beats stay put, and each swings as its street did 
   tempo: Tempo,
   edits: List<(Street, Bool)>,
 ) {
-  var timeline = Timeline(Road.starting(Street { tempo, swing: :hard }), 0)
+  var timeline = Timeline(Road.starting(Street { swing: :hard }), tempo, 0)
   for (street, calls_red) in edits {
-    for _ in 0..3 { timeline.extend(Street { ..street, tempo }, calls_red) }
+    for _ in 0..3 { timeline.extend(street, tempo, calls_red) }
   }
 
   // The music starts two ticks before a beat.

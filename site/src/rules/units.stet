@@ -15,4 +15,10 @@ pub const dash_spacing = stride * ticks_per_dash
 pub type LaneNumber = Int where 0 <= it < lane_count
 pub type Dash = Int where 0 <= it < dash_count
 
+pub const slowest_tempo = 70
+pub const fastest_tempo = 160
+
+// In beats a minute.
+pub type Tempo = Int where slowest_tempo <= it <= fastest_tempo
+
 pub fn dash_position(dash: Dash) -> Int { dash * dash_spacing }

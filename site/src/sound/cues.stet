@@ -65,7 +65,7 @@ pub fn cues_of(tick: Tick) -> List<Cue> {
 
 // Swing only moves sounds. A scene has the same ones however it swings, and whenever it's played.
 pub proof fn swing_changes_no_sound(tick: Tick, other: Tick) {
-  require other.strikes == tick.strikes
+  require other.strikes == tick.strikes and other.tempo == tick.tempo
   require other.road
     == Road { ..tick.road, street: Street { ..tick.road.street, swing: other.road.street.swing } }
   claim identical(rev_pitch(other), rev_pitch(tick))
@@ -206,6 +206,6 @@ fn breakdown(tick: Tick) -> List<Cue> {
 // by the tempo and not by the tick's own length, or swing would make it warble.
 pub fn rev_pitch(tick: Tick) -> F64? {
   if tick.road.phase.bar != :revving { return none }
-  bar_seconds = F64(tick_length(tick.road.street.tempo) * ticks_per_bar) / F64(second)
+  bar_seconds = F64(tick_length(tick.tempo) * ticks_per_bar) / F64(second)
   -12.0 * bar_seconds.log2()
 }

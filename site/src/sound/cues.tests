@@ -1,28 +1,37 @@
 import ../rules/sample_routes { four_kicks }
-import ../rules/street { GreenTime, Lane, Street, Swing, Tempo }
+import ../rules/street { GreenTime, Lane, Street, Swing }
 import ../rules/timeline { Timeline }
 import ../rules/traffic { Place, wave_at }
+import ../rules/units { Tempo }
 import ../rules/vehicles { Vehicle }
 
-// A tick for each street in turn, from the first downbeat.
-fn ticks_of(streets: [Street]) -> List<Tick> {
-  var timeline = Timeline(Road.starting(streets[0]), 0)
-  for _ in 0..9 { timeline.extend(streets[0], false) }
-  for street in streets { timeline.extend(street, false) }
+// A tick for each street and its tempo, from the first downbeat.
+fn ticks_at(choices: [(Street, Tempo)]) -> List<Tick> {
+  (first, first_tempo) = choices[0]
+  var timeline = Timeline(Road.starting(first), first_tempo, 0)
+  for _ in 0..9 { timeline.extend(first, first_tempo, false) }
+  for (street, tempo) in choices { timeline.extend(street, tempo, false) }
   timeline.ticks[10..]
 }
 
+fn ticks_of(streets: [Street], tempo: Tempo = 120) -> List<Tick> {
+  ticks_at(streets.map(street => (street, tempo)))
+}
+
 // Four bars of green and four of red.
-fn cycle_of(street: Street) -> List<Tick> {
-  ticks_of(List.filled(256, Street { ..street, green_time: :brief }))
+fn cycle_of(street: Street, tempo: Tempo = 120) -> List<Tick> {
+  ticks_of(List.filled(256, Street { ..street, green_time: :brief }), tempo: tempo)
 }
 
 fn heard(ticks: [Tick], sound: Sound) -> List<Cue> {
   ticks.flat_map(cues_of).filter(cue => cue.sound == sound)
 }
 
-test "on green, a shell sounds for each crack, and there's silence between them" (street: Street) {
-  for tick in cycle_of(street)[..128] {
+test "on green, a shell sounds for each crack, and there's silence between them" (
+  street: Street,
+  tempo: Tempo,
+) {
+  for tick in cycle_of(street, tempo: tempo)[..128] {
     cues = cues_of(tick)
     expect cues.count(cue => cue.sound == :shell) == tick.strikes.size
     expect cues.is_empty() == tick.strikes.is_empty()
@@ -68,15 +77,14 @@ test "red has wipers, idling bass and soft pecks, and no drums" {
 test "whatever each tick's tempo, red's last bar plays just the rev's one second" (
   tempos: [Tempo; ticks_per_bar],
 ) {
-  streets =
-    List.filled_by(288, i => Street { tempo: tempos[i % ticks_per_bar], green_time: :brief })
-  expect rev_played(streets).is_near(F64(second), 1.0)
+  choices = List.filled_by(288, i => (Street { green_time: :brief }, tempos[i % ticks_per_bar]))
+  expect rev_played(ticks_at(choices)).is_near(F64(second), 1.0)
 }
 
 // How much of the rev's recording is played, in microseconds.
-fn rev_played(streets: [Street]) -> F64 {
+fn rev_played(ticks: [Tick]) -> F64 {
   var played = 0.0
-  for tick in ticks_of(streets) {
+  for tick in ticks {
     semitones = rev_pitch(tick) else continue
     played += F64(tick.end - tick.start) * (semitones / 12.0).exp2()
   }
@@ -119,7 +127,10 @@ fn beak_times(lane: Lane, dash: Int) -> List<Int> {
   if lane.walnuts[dash] { [128 + 4 * dash, 192 + 2 * dash] } else { [] }
 }
 
-test "through green and red, any street plays its score and nothing else" (street: Street) {
+test "through green and red, any street plays its score and nothing else" (
+  street: Street,
+  tempo: Tempo,
+) {
   voices: List<List<Text>> = [
     ["hat"],
     ["clap"],
@@ -144,7 +155,7 @@ test "through green and red, any street plays its score and nothing else" (stree
     for time in beats { sounds[time].extend(voices[number]) }
   }
 
-  for time, tick in cycle_of(street) {
+  for time, tick in cycle_of(street, tempo: tempo) {
     cues = cues_of(tick)
     struck = cues.filter(cue => cue.sound is not (:hum | :wiper | :engine | :rev | :wings))
     expect struck.map(cue => "{cue.sound.name}").sorted() == sounds[time].sorted()
@@ -252,18 +263,18 @@ fn axles_on_walnuts(
 }
 
 // Any edit may follow any other, as with New street, Undo and Redo.
-data Edit { street: Street, ticks_kept: u8 }
+data Edit { street: Street, tempo: Tempo, ticks_kept: u8 }
 type Edits = List<Edit> where it.size <= 6
 
 test "however a street is edited, each crack is as loud as the axle that's on it usually plays" (
-  first: Street,
+  first: (Street, Tempo),
   edits: Edits,
-  last: Street,
+  last: (Street, Tempo),
 ) {
   usual = List.filled_by(lane_count, lane => Vehicle.all.map(it => usual_forces(lane, it)))
   by_beak = heard(cycle_of(taiko_street(:closed))[128..], :hum)[0].force
-  edited = edits.flat_map(it => List.filled(it.ticks_kept, it.street))
-  for tick in ticks_of([first] + edited + List.filled(96, last)) {
+  edited = edits.flat_map(it => List.filled(it.ticks_kept, (it.street, it.tempo)))
+  for tick in ticks_at([first] + edited + List.filled(96, last)) {
     cues = cues_of(tick)
     axles = axles_on_walnuts(tick.road, usual)
     expect cues.filter(cue => cue.sound == :shell).map(cue => cue.force).sorted()
@@ -301,7 +312,7 @@ test "swing leaves steps 1 and 3 on their beats, and makes steps 2 and 4 late" {
     (Swing.hard, 80, [0, 562_500, 750_000, 1_312_500]),
   )
   lap = 8 * 60 * second / tempo
-  expect starts_of(cycle_of(Street { ..four_kicks(swing), tempo }), :kick)
+  expect starts_of(cycle_of(four_kicks(swing), tempo: tempo), :kick)
     == kicks[..] + kicks.map(time => lap + time)
 }
 
@@ -334,15 +345,14 @@ test "a truck's roll swings, and each beat is as loud as it is when straight" {
 
 test "however the swing changes, green and red have a straight street's sounds, and its rev" (
   street: Street,
+  tempo: Tempo,
   swings: [Swing; 16],
 ) {
-  straight = cycle_of(Street { ..street, swing: :straight })
-  swung = ticks_of(List.filled_by(256, i => Street {
-    ..street,
-    green_time: :brief,
-    swing: swings[i / 3 % 16],
-  }))
+  straight = cycle_of(Street { ..street, swing: :straight }, tempo: tempo)
+  streets =
+    List.filled_by(256, i => Street { ..street, green_time: :brief, swing: swings[i / 3 % 16] })
 
+  swung = ticks_of(streets, tempo: tempo)
   expect swung.map(cues_of) == straight.map(cues_of)
   expect swung.map(rev_pitch) == straight.map(rev_pitch)
 }
@@ -350,11 +360,11 @@ test "however the swing changes, green and red have a straight street's sounds, 
 test "a swung bar plays the rev's one second too, whatever is chosen for each tick" (
   choices: [(Tempo, Swing); ticks_per_bar],
 ) {
-  streets = List.filled_by(288, i => {
+  timed_streets = List.filled_by(288, i => {
     (tempo, swing) = choices[i % ticks_per_bar]
-    Street { tempo, swing, green_time: :brief }
+    (Street { swing, green_time: :brief }, tempo)
   })
 
   // Each of its 32 ticks is rounded to a microsecond.
-  expect rev_played(streets).is_near(F64(second), 32.0)
+  expect rev_played(ticks_at(timed_streets)).is_near(F64(second), 32.0)
 }
