@@ -4,6 +4,7 @@ import ./helpers {
   FakeSpeaker, choose_vehicle, expect_ticks_booked, leg_sign, open_route, open_street, route_shown,
   shows_alone, shows_street, stored_route,
 }
+import ./rules/code { decode_route, encode_route }
 import ./rules/sample_routes {
   four_kicks, only_street, route_from_seed, route_with_streets, seeded_route,
 }

@@ -2,7 +2,7 @@
 import icons { Icon }
 import ./editor
 import ./help
-import ./keeping
+import ./sharing
 
 pub view Toolbar() {
   <div class="toolbar">
@@ -25,7 +25,7 @@ pub view Toolbar() {
       disabled={not editor.history.can_redo()}
       on.click={editor.step_forward()}
     />
-    <Tool label="Share" icon={icons.link} on.click={keeping.share(editor.route)}/>
+    <Tool label="Share" icon={icons.link} on.click={sharing.share(editor.route)}/>
     <Tool label="Help" icon={icons.circle_question_mark} on.click={help.open()}/>
   </div>
 }
