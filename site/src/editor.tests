@@ -1,11 +1,7 @@
 import test_tabs { BrowserTab, css, wait }
-import ./helpers { open_street, shows_walnut }
+import ./helpers { open_street, shows_walnut, street_with }
 
 with test_tabs
-
-// The opening street as it's saved, after its tempo.
-const opening_code = "midnight.short.2535453225657643.scooter-aaaa.bus-0404.truck-0400.taxi-0909"
-  + ".bubble_car-4929.van-1111"
 
 fn walnut_count(tab: BrowserTab) -> Int { tab.count(css(".dashes [aria-pressed=true]")) }
 
@@ -66,7 +62,8 @@ test "a slide of the tempo is saved as its tab is hidden, with the button still 
   tab.point_at("Tempo", 400.0, 8.0)
   expect tab.is_visible("160 bpm") and tab.stored_keys(:local).is_empty()
   tab.hide()
-  (before, after) = ("120.{opening_code}", "160.{opening_code}")
+  before = street_with(0x1111)
+  after = before.replace("120.", "160.")
   expect tab.stored(:local, "street") == after
   expect tab.stored(:local, "history") == "1 of 2\n{before}\n{after}"
 }

@@ -82,6 +82,29 @@ pub fn shows_alone(tab: BrowserTab, route: Route) -> Bool {
   shows_street(tab, only_street(route), tempo: route.tempo)
 }
 
+// The opening street, with a bit for each dash of the Kick lane.
+pub fn street_with(kicks: Int) -> Text {
+  "120.midnight.short.2535453225657643.scooter-aaaa.bus-0404.truck-0400.taxi-0909"
+    + ".bubble_car-4929.van-{kicks.hex(4)}"
+}
+
+pub const link_notice_text = "This street came from a link, and isn't saved here."
+pub const buses = "120.midnight.short.2535453225657643" + ".bus-0101".repeat(6)
+
+pub fn has_walnut(tab: BrowserTab, dash: Str) -> Bool {
+  tab.attribute(dash, "aria-pressed") == "true"
+}
+
+pub fn shows_kicks(tab: BrowserTab, kicks: Int) -> Bool {
+  shows_alone(tab, decode_route(street_with(kicks)) else panic("that's a street"))
+}
+
+pub fn shared_address(tab: BrowserTab) -> Text {
+  tab.click("Share")
+  (_, some(query)) = (tab.copied() else "").cut('?') else panic("no link was copied")
+  "/?{query}"
+}
+
 // The route as the page shows it, such as "[A] B> C", where A is on show and B is next. A "~" marks
 // a leg that's chosen for the red after.
 pub fn route_shown(tab: BrowserTab) -> Text {

@@ -1,9 +1,9 @@
 import test_tabs { css }
-import ./helpers { open_street }
+import ./helpers { buses, open_street }
 
 with test_tabs
 
-const link = "/?street=120.midnight.short.2535453225657643" + ".bus-0101".repeat(6)
+const link = "/?street={buses}"
 
 test "the notice is on the first screen, and covers no part of the road and no control" {
   set_time_limit(120s)
