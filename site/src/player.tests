@@ -10,6 +10,7 @@ import ./rules/code { encode_route }
 import ./rules/history { History }
 import ./rules/sample_routes { route_from_seed }
 import ./rules/seeds { opening_route }
+import ./sound/speaker { Reading }
 
 with test_tabs, Speaker = FakeSpeaker {}
 
@@ -156,8 +157,8 @@ test "after a freeze, the missed notes are dropped and the rest are still on the
   expect times_of(:kick) == [2_125_000, 2_625_000]
 }
 
-// Lets the page's timer come round, with the speaker's clock at each of these times in turn.
-fn take_turns(times: [Int]) {
+// Lets the page's timer run a round of booking with the speaker's clock at each of these times.
+fn run_rounds(times: [Int]) {
   for now in times { Speaker.clock.answer_next(Reading { now, offset: 0 }) }
   wait(40ms * times.size)
 }
@@ -165,7 +166,7 @@ fn take_turns(times: [Int]) {
 test "a page that takes 0.4 s over every frame still plays every kick" {
   tab = open_street()
   tab.click("Turn the light green")
-  take_turns(List.filled_by(8, i => (i + 1) * 400_000))
+  run_rounds(List.filled_by(8, i => (i + 1) * 400_000))
   expect times_of(:kick).filter(time => time < 3_200_000)
     == List.filled_by(6, i => first_downbeat + i * 500_000)
 }
@@ -176,7 +177,7 @@ test "no tick is lost as the page slows down and speeds up, and then edits are p
   tab.set_frame_rate(1)
   tab.click("Turn the light green")
 
-  // A turn takes up to 0.2 s, or up to twice as long as the last, but never as much as a second.
+  // A round takes up to 0.2 s, or up to twice as long as the last, but never as much as a second.
   var dice = random.new(1), now = 0, length = 0, times = List<Int>()
   for _ in 0..100 {
     longest = (2 * length).clamp(200_000, 950_000)
@@ -185,8 +186,8 @@ test "no tick is lost as the page slows down and speeds up, and then edits are p
     times.push(now)
   }
 
-  // After four seconds of quick turns, it's back to booking a quarter of a second ahead.
-  take_turns(times + List.filled_by(100, i => now + (i + 1) * 40_000))
+  // After four seconds of quick rounds, it's back to booking a quarter of a second ahead.
+  run_rounds(times + List.filled_by(100, i => now + (i + 1) * 40_000))
   expect_ticks_booked((now + 4_250_000) / 62_500)
 }
 

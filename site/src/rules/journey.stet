@@ -153,7 +153,7 @@ fn Journey.arrive(edit self) {
 // What `Timeline.extend` needs to know of the route.
 pub data Plan { street: Street, tempo: Tempo, coming: Street? = none }
 
-// Plans the tick that has this phase and this start. It's asked about each tick in its turn.
+// Plans the tick that has this phase and this start. It's asked about every tick, in order.
 pub fn Journey.plan(edit self, phase: Phase, start: Int) -> Plan {
   spec before = old self
   spec now = phase.red_clock()

@@ -280,7 +280,7 @@ pub fn Road.touch_at(self, lane: LaneNumber, dash: Dash) -> Touch? {
     pose(@spots[lane][dash].last_errand, dash, @phase) == Pose { out: at_walnut, height: 0 }
   }
 
-  // And one that has settled never misses its turn.
+  // And one that has settled never misses its time.
   claim if @spots[lane][dash].has_walnut() and @spots[lane][dash].last_errand == settled {
     (result is some(:peck)) == (@phase.red_clock() == peck_time(dash))
       and (result is some(:lay)) == (@phase.red_clock() == lay_time(dash))

@@ -9,6 +9,9 @@ import ./units { Tempo, ticks_per_bar, ticks_per_beat, ticks_per_dash }
 // Times are in microseconds, on the speaker's clock.
 pub const second = 1_000_000
 
+pub fn from_seconds(seconds: F64) -> Int { (seconds * F64(second)).to_int_clamped() }
+pub fn from_milliseconds(milliseconds: F64) -> Int { (milliseconds * 1000.0).to_int_clamped() }
+
 // The tempo is the one that it was booked with, and the swing is the one that its beat began with,
 // whatever has been chosen since.
 pub data Tick {

@@ -1,6 +1,6 @@
 // The way out to the loudspeaker. It's a port so that tests can listen, and can set its clock.
 import browser
-import ../rules/timeline { second }
+import ../rules/timeline { from_seconds, second }
 import ./cues { Cue }
 import ./desk { Desk }
 
@@ -39,8 +39,8 @@ pub WebSpeaker is Speaker {
     context = try speaker.desk?.context
     if context.state != :running { return none }
     latency = if context.supports("outputLatency") { context.output_latency } else { 0.0 }
-    now = microseconds(context.current_time)
-    Reading { now, offset: now - microseconds(context.base_latency + latency) - page_time }
+    now = from_seconds(context.current_time)
+    Reading { now, offset: now - from_seconds(context.base_latency + latency) - page_time }
   }
 
   fn play(self, cues: [Cue], at: Int) {
@@ -61,5 +61,3 @@ pub WebSpeaker is Speaker {
     if edit speaker.desk is some(desk) { desk.close_channel() }
   }
 }
-
-fn microseconds(seconds: F64) -> Int { (seconds * F64(second)).to_int_clamped() }
