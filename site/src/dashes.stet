@@ -1,4 +1,5 @@
 // A button over each dash. They're one stop for the Tab key, and the arrows move among them.
+import browser
 import widgets/list_keys { Axis }
 import ./editor
 import ./rules/street { voice_of }
@@ -9,10 +10,13 @@ fn step_by_key(key: Str, axis: Axis, from: Size, count: Size) -> Size? {
   list_keys.item_after(try list_keys.move_for(key, axis), from, count, :wrap, _ => true)
 }
 
+// style.css chooses the layout, and on an upright phone the street stands on end.
+fn is_on_end() -> Bool {
+  window.get_computed_style(document.document_element).get_property_value("--layout") == "upright"
+}
+
 fn move_focus(event: KeyEvent, lane: Size, dash: Size) {
-  // On an upright phone, stage.css stands the street on end.
-  is_on_end = Window.matches_media("(max-width: 479px), (max-width: 700px) and (min-height: 501px)")
-  (along, across) = if is_on_end { (Axis.column, Axis.row) } else { (Axis.row, Axis.column) }
+  (along, across) = if is_on_end() { (Axis.column, Axis.row) } else { (Axis.row, Axis.column) }
   if step_by_key(event.key, along, dash, dash_count) is some(next) {
     Window.focus("dash-{lane}-{next}")
   } else if step_by_key(event.key, across, lane, lane_count) is some(next) {

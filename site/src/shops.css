@@ -31,7 +31,7 @@
 }
 
 /* The name stands upright at the shop's front, and reaches a little onto the sidewalk. */
-@media (max-width: 479px), (max-width: 700px) and (min-height: 501px) {
+@container style(--layout: upright) {
   .shops { grid-template-rows: calc(126 * var(--unit)); }
 
   .shop {
@@ -44,6 +44,6 @@
   }
 }
 
-@media (min-width: 480px) and (max-height: 500px) {
+@container style(--layout: sideways) {
   .shop { line-height: 0.9; }
 }
