@@ -3,8 +3,8 @@
 import random
 import test_tabs { wait }
 import ./helpers {
-  FakeSpeaker, choose_vehicle, expect_ticks_booked, first_downbeat, open_street, play_to_downbeat,
-  shows_crow, shows_wheel, times_of,
+  FakeSpeaker, choose_vehicle, expect_ticks_booked, first_downbeat, heard, open_street,
+  play_to_downbeat, shared_address, shows_crow, shows_wheel, times_of,
 }
 import ./rules/code { encode_route }
 import ./rules/history { History }
@@ -21,6 +21,26 @@ test "it's silent until the light turns green, and then the kick is on every bea
   wait(2s)
   expect times_of(:kick) == [625_000, 1_125_000, 1_625_000, 2_125_000]
   expect times_of(:clap) == [1_125_000, 2_125_000]
+}
+
+test "the first beat in README.md makes its link, and both sound as it says" {
+  set_time_limit(120s)
+  link = "/?street=120.midnight.short.2535453225657643"
+    + ".scooter-0000.bus-0404.truck-0000.taxi-0000.bubble_car-0000.van-1111"
+  is_by_link = each(true, false)
+  tab = open_street(address: if is_by_link { link } else { "/" })
+  tab.set_frame_rate(1)
+  if not is_by_link {
+    tab.click("Sweep up")
+    for step in [1, 5, 9, 13] { tab.click("Kick, step {step}") }
+    for step in [3, 11] { tab.click("Clap, step {step}") }
+  }
+
+  expect shared_address(tab) == link
+  play_to_downbeat(tab)
+  wait(24s)
+  expect heard(:kick) == List.filled_by(32, i => 500 * i) + [24_000]
+  expect heard(:clap) == List.filled_by(16, i => 500 + 1000 * i)
 }
 
 test "a wheel is on the walnut as its crack is heard, even through slow headphones"
