@@ -34,6 +34,14 @@ function measure() {
   }
 }
 
+// This runs inside the page.
+function measureEverything() {
+  return [...document.querySelectorAll("main, main *")].map(element => {
+    const { x, y, width, height } = element.getBoundingClientRect()
+    return `${element.localName} ${element.classList}: ${width} by ${height} at ${x}, ${y}`
+  })
+}
+
 // Gives the window this size, with the page at its top, and measures it.
 async function resize(tab, width, height) {
   await tab.send("Emulation.setDeviceMetricsOverride", { width, height, deviceScaleFactor: 1, mobile: false })
@@ -69,6 +77,16 @@ function layoutOf(page) {
   if (start.left >= street.right) return "sideways"
   return start.top >= street.bottom ? "neither" : "mixed"
 }
+
+// README.md's rule.
+function layoutFor(width, height) {
+  if (width >= 480 && height <= 500) return "sideways"
+  return width <= 700 ? "upright" : "neither"
+}
+
+// These lie on both sides of every limit in the sheets, and far from them all.
+const widths = [320, 479, 480, 620, 621, 700, 701, 1280, 3840]
+const heights = [260, 310, 311, 500, 501, 2160]
 
 const cases = {
   async "an upright phone has the street down its screen, and its buttons in sight"(tab) {
@@ -130,5 +148,25 @@ await inBrowser(async (_, openTab) => {
       await test(`${hasStyleQueries ? "with" : "without"} style queries, ${title}`, () => check(tab))
     }
     await tab.close()
+  }
+
+  // A link to a route of two legs shows every part of the page, including the notice.
+  const street = "120.midnight.short.2535453225657643" + ".bus-0101".repeat(6)
+  const link = `/?street=A0B0~${street}~${street}`
+  const [newer, older] = [await open(link, true), await open(link, false)]
+  for (const [width, height] of widths.flatMap(width => heights.map(height => [width, height]))) {
+    await test(`at ${width} by ${height}, both browsers have the right layout, and the arrows go as they point`, async () => {
+      const boxes = []
+      for (const tab of [newer, older]) {
+        await tab.send("Page.bringToFront")
+        assert.equal(layoutOf(await resize(tab, width, height)), layoutFor(width, height))
+        boxes.push(await tab.run(measureEverything))
+        for (const arrow of ["Left", "Right", "Up", "Down"]) {
+          const [, way] = await pressArrow(tab, "Taiko, step 4", arrow)
+          assert.equal(way, arrow)
+        }
+      }
+      assert.deepEqual(boxes[1], boxes[0])
+    })
   }
 })
