@@ -60,15 +60,10 @@ h1 {
 
 .floating-panel { writing-mode: horizontal-tb; }
 
-/* The limits between the layouts are here. The other sheets ask for one by its name, as in
-   `@container style(--layout: upright)`, and so does dashes.stet. */
-@media (max-width: 700px) { :root { --breadth: narrow; } }
-@media (min-width: 701px) { :root { --breadth: wide; } }
-
 /* A narrow window is laid out as an upright phone, unless it's as low as a phone on its side and has
-   room for that layout. */
+   room for that layout. The other sheets repeat these two queries, since older browsers have no way
+   to ask for one by name. test/style-sheets.mjs checks that the copies agree. */
 @media (max-width: 479px), (max-width: 700px) and (min-height: 501px) {
-  :root { --layout: upright; }
   h1 { font-size: 1.35rem; }
 
   /* The focus and the toasts keep clear of the two buttons that are fixed to the bottom. */
@@ -78,8 +73,6 @@ h1 {
 
 /* On a phone that's on its side, the header keeps to one row, and leaves the rest to the street. */
 @media (min-width: 480px) and (max-height: 500px) {
-  :root { --layout: sideways; }
-
   main {
     position: relative;
     align-content: start;

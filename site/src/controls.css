@@ -50,7 +50,7 @@
 }
 
 /* With just the menus' gap, the two sliders would read as one line. */
-@container style(--breadth: wide) {
+@media (min-width: 701px) {
   .settings > :first-child :global(input) { width: calc(100% - 16px); }
 }
 
@@ -96,7 +96,7 @@ footer p { margin: 0; }
 .light-red { --lamp: var(--red); }
 
 /* The street is taller than a phone's screen, so these two buttons stay within reach. */
-@container style(--layout: upright) {
+@media (max-width: 479px), (max-width: 700px) and (min-height: 501px) {
   .transport {
     position: fixed;
     inset: auto 0 0;
@@ -120,7 +120,7 @@ footer p { margin: 0; }
 
 /* With the phone on its side they stand next to the street, in the room that stage.css leaves,
    and end above the route. */
-@container style(--layout: sideways) {
+@media (min-width: 480px) and (max-height: 500px) {
   .transport {
     position: absolute;
     inset: 92px 0 auto auto;
@@ -143,15 +143,14 @@ footer p { margin: 0; }
 }
 
 /* The very smallest have no room for the buttons' icons. */
-@container style(--layout: sideways) {
-  @media (max-width: 620px), (max-height: 310px) {
-    .transport button { padding-block: 0; line-height: 1.1; }
-    .transport :global(svg) { display: none; }
-  }
+@media (min-width: 480px) and (max-width: 620px) and (max-height: 500px),
+  (min-width: 480px) and (max-height: 310px) {
+  .transport button { padding-block: 0; line-height: 1.1; }
+  .transport :global(svg) { display: none; }
 }
 
 /* A small phone on its side has the sliders in one row, and the menus in another. */
-@container style(--layout: sideways) and style(--breadth: narrow) {
+@media (min-width: 480px) and (max-width: 700px) and (max-height: 500px) {
   .settings { grid-template-columns: repeat(6, minmax(0, 1fr)); column-gap: 24px; }
   .settings > * { grid-column: span 3; }
   .settings > :has(select) { grid-column: span 2; }

@@ -10,9 +10,10 @@ fn step_by_key(key: Str, axis: Axis, from: Size, count: Size) -> Size? {
   list_keys.item_after(try list_keys.move_for(key, axis), from, count, :wrap, _ => true)
 }
 
-// style.css chooses the layout, and on an upright phone the street stands on end.
+// On an upright phone, stage.css stands the street on end. The arrows go by how it really lies.
 fn is_on_end() -> Bool {
-  window.get_computed_style(document.document_element).get_property_value("--layout") == "upright"
+  dashes = document.query_selector(".dashes") else panic("the dashes are always drawn")
+  window.get_computed_style(dashes).get_property_value("writing-mode") == "vertical-lr"
 }
 
 fn move_focus(event: KeyEvent, lane: Size, dash: Size) {

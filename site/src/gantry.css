@@ -106,7 +106,7 @@ small {
   .lane-sign small { display: none; }
 }
 
-@container style(--layout: upright) {
+@media (max-width: 479px), (max-width: 700px) and (min-height: 501px) {
   .lane-sign {
     writing-mode: horizontal-tb;
     flex-direction: column;
@@ -129,7 +129,7 @@ small {
 }
 
 /* On a small phone on its side, the lane's name takes all of its sign. */
-@container style(--layout: sideways) {
+@media (min-width: 480px) and (max-height: 500px) {
   @container (max-inline-size: 520px) {
     .lane-sign .emblem { display: none; }
     .on-its-way { inset: auto -12px -7px auto; white-space: nowrap; }

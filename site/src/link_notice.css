@@ -11,6 +11,6 @@ p { margin: 0; }
 button { flex: none; }
 
 /* On a small phone on its side, a taller notice would reach down to the start button. */
-@container style(--layout: sideways) and style(--breadth: narrow) {
+@media (min-width: 480px) and (max-width: 700px) and (max-height: 500px) {
   p { font-size: 0.8rem; }
 }

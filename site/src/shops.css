@@ -31,7 +31,7 @@
 }
 
 /* The name stands upright at the shop's front, and reaches a little onto the sidewalk. */
-@container style(--layout: upright) {
+@media (max-width: 479px), (max-width: 700px) and (min-height: 501px) {
   .shops { grid-template-rows: calc(126 * var(--unit)); }
 
   .shop {
@@ -44,6 +44,6 @@
   }
 }
 
-@container style(--layout: sideways) {
+@media (min-width: 480px) and (max-height: 500px) {
   .shop { line-height: 0.9; }
 }

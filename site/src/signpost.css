@@ -120,7 +120,7 @@ h2 {
 }
 
 /* On a phone the stalls are a sliver down one side, so it stands before the street's near end. */
-@container style(--layout: upright) {
+@media (max-width: 479px), (max-width: 700px) and (min-height: 501px) {
   .route {
     order: -1;
     flex-wrap: wrap;
@@ -133,10 +133,10 @@ h2 {
   .legs :global(.sortable-handle) { width: 24px; padding-inline: 10px 4px; }
 }
 
-@container style(--layout: sideways) {
+@media (min-width: 480px) and (max-height: 500px) {
   .route { margin-top: -20px; }
 }
 
-@container style(--layout: sideways) and style(--breadth: narrow) {
+@media (min-width: 480px) and (max-width: 700px) and (max-height: 500px) {
   .route { flex-wrap: wrap; }
 }

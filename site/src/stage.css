@@ -22,7 +22,7 @@ canvas {
 }
 
 /* On an upright phone the street runs down the screen. This swaps the axes of all that's over it. */
-@container style(--layout: upright) {
+@media (max-width: 479px), (max-width: 700px) and (min-height: 501px) {
   .stage {
     writing-mode: vertical-lr;
     width: 100%;
@@ -32,6 +32,6 @@ canvas {
 
 /* On its side, a phone has room for the header, the street down to its stalls, and a row of the
    route. The two buttons stand to the right. */
-@container style(--layout: sideways) {
+@media (min-width: 480px) and (max-height: 500px) {
   .stage { width: min(100% - 112px, 200dvh - 144px); }
 }

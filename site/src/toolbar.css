@@ -5,7 +5,7 @@
 
 button { color: #dcd6f7; }
 
-@container style(--layout: upright) {
+@media (max-width: 479px), (max-width: 700px) and (min-height: 501px) {
   .toolbar {
     flex: 1 1 100%;
     justify-content: space-between;
@@ -20,7 +20,7 @@ button { color: #dcd6f7; }
   }
 }
 
-@container style(--layout: sideways) {
+@media (min-width: 480px) and (max-height: 500px) {
   button {
     gap: 4px;
     height: 32px;
@@ -31,6 +31,6 @@ button { color: #dcd6f7; }
 }
 
 /* A small phone on its side only has room for the words. */
-@container style(--layout: sideways) and style(--breadth: narrow) {
+@media (min-width: 480px) and (max-width: 700px) and (max-height: 500px) {
   button :global(svg) { display: none; }
 }
